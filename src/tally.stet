@@ -1,0 +1,55 @@
+// Decides which pictures count.
+import ./setup { BrightnessRange, Counts }
+
+pub data Picture {
+  start: Duration,  // The time after sunset at which the shutter opened.
+  exposure: Duration,
+  pointing: Int,
+  brightness: Counts,
+}
+
+pub table Verdict | words: Str {
+  accepted        | "accepted"
+  too_dark        | "too dark"
+  too_bright      | "too bright"
+}
+
+// The pictures that count for one filter of one camera.
+pub type Tally {
+  pub readonly allowed: BrightnessRange,
+  pub readonly wanted: Size,
+  pub readonly accepted: List<Picture> = [],
+  pub readonly rejected: Int = 0,
+}
+  // A picture counts only if its measured brightness is within the allowed range.
+  claim every picture in @accepted { @allowed.min <= picture.brightness <= @allowed.max }
+  // Nobody is given a black or a saturated picture to calibrate with.
+  claim every picture in @accepted { 0 < picture.brightness < 65_535 }
+  claim @accepted.size <= @wanted
+
+pub fn Tally.new(allowed: BrightnessRange, wanted: Size) -> Tally { Tally { allowed, wanted } }
+
+pub fn Tally.missing(self) -> Size {
+  claim result + @accepted.size == @wanted
+
+  @wanted - @accepted.size
+}
+
+pub fn Tally.record(edit self, picture: Picture) -> Verdict {
+  require @missing() > 0
+
+  // A good picture is never thrown away, and none that was accepted earlier is lost.
+  claim (result is :accepted) == (@allowed.min <= picture.brightness <= @allowed.max)
+  claim @accepted == if result is :accepted { old @accepted + [picture] } else { old @accepted }
+  claim @allowed == old @allowed and @wanted == old @wanted
+
+  verdict = judge(picture.brightness, @allowed)
+  if verdict is :accepted { @accepted.push(picture) } else { @rejected += 1 }
+  verdict
+}
+
+fn judge(brightness: Counts, allowed: BrightnessRange) -> Verdict {
+  if brightness < allowed.min { return :too_dark }
+  if brightness > allowed.max { return :too_bright }
+  :accepted
+}
