@@ -1,0 +1,64 @@
+// Works out exposures for light that fades or brightens exponentially. A time is a Duration after
+// sunset, or at dawn a negative one that counts up to sunrise. Amounts of light are kept as natural
+// logarithms, in which twilight is a straight line and can't overflow.
+import ./setup { BrightnessRange, ExposureRange }
+
+// The part of the brightness range that's kept free at each end, since predictions aren't exact.
+const margin = 0.1
+
+// The predicted light on one sensor through one filter.
+pub data Light {
+  time: Duration,
+  log_rate: F64,  // The counts per second at that time.
+  slope: F64,     // The change in `log_rate` each second. It's negative at dusk, and never zero.
+}
+
+// The times at which a filter is usable: an exposure that the camera can take is then predicted to
+// land in the brightness range, clear of the margins.
+pub data Window { opens: Duration, closes: Duration }
+
+// The light at dawn, when the evening runs backward.
+pub fn Light.mirrored(self) -> Light { Light { ..self, time: -@time, slope: -@slope } }
+
+pub fn Light.log_rate_at(self, time: Duration) -> F64 {
+  @log_rate + @slope * (time - @time).float_seconds()
+}
+
+// The brightness of a picture, allowing for the change in the light while the shutter is open.
+fn Light.log_counts(self, start: Duration, exposure: Duration) -> F64 {
+  change = @slope * exposure.float_seconds()
+  brightest = @log_rate_at(start) + max(change, 0.0)
+  brightest + (-(-change.abs()).expm1() / @slope.abs()).ln()
+}
+
+// The time at which an exposure has to start for the picture to have this brightness.
+fn Light.start_for(self, counts: F64, exposure: Duration) -> Duration {
+  seconds = (counts.ln() - @log_counts(@time, exposure)) / @slope
+  @time + (Duration.from_float_seconds(seconds) else panic("the light never stands still"))
+}
+
+pub fn Light.window(self, allowed: BrightnessRange, limits: ExposureRange) -> Window {
+  room = F64(allowed.max - allowed.min) * margin
+  bright_end = @start_for(F64(allowed.max) - room, limits.min)
+  dark_end = @start_for(F64(allowed.min) + room, limits.max)
+  Window { opens: min(bright_end, dark_end), closes: max(bright_end, dark_end) }
+}
+
+// Returns the exposure that comes closest to the middle of the brightness range.
+pub fn Light.best_exposure(
+  self,
+  start: Duration,
+  allowed: BrightnessRange,
+  limits: ExposureRange,
+) -> Duration {
+  claim limits.min <= result <= limits.max
+
+  target = (F64(allowed.min + allowed.max) / 2.0).ln()
+  var low: Duration = limits.min, high: Duration = limits.max
+  while low < high {
+    middle = low + (high - low) / 2
+    if @log_counts(start, middle) < target { low = middle + 1us } else { high = middle }
+  }
+
+  low
+}

@@ -1,0 +1,46 @@
+const allowed = BrightnessRange { min: 20_000, max: 40_000 }
+const limits = ExposureRange { min: 1s, max: 30s }
+
+// 38,000 counts per second at 100 s, halving every minute.
+const dusk = Light { time: 100s, log_rate: 38_000.0.ln(), slope: 0.5.ln() / 60.0 }
+
+// Adds up the light in many small slices. A time before zero is at dawn.
+fn collected(start: Duration, exposure: Duration) -> F64 {
+  slice = exposure.float_seconds() / 1000.0
+  var counts = 0.0
+  for index in 0..1000 {
+    time = start.float_seconds() + slice * (F64(index) + 0.5)
+    counts += slice * 38_000.0 * 0.5.pow((time.abs() - 100.0) / 60.0)
+  }
+
+  counts
+}
+
+test "at dusk, a filter is usable from its shortest exposure until its longest" {
+  window = dusk.window(allowed, limits)
+  expect collected(window.opens, 1s).is_near(38_000.0, 1.0)
+  expect collected(window.closes, 30s).is_near(22_000.0, 1.0)
+}
+
+test "at dawn, a filter is usable from its longest exposure until its shortest" {
+  window = dusk.mirrored().window(allowed, limits)
+  expect collected(window.opens, 30s).is_near(22_000.0, 1.0)
+  expect collected(window.closes, 1s).is_near(38_000.0, 1.0)
+}
+
+test "an exposure aims at the middle of the range" {
+  start = each(150s, 250s, 390s)
+  expect collected(start, dusk.best_exposure(start, allowed, limits)).is_near(30_000.0, 1.0)
+  at_dawn = dusk.mirrored().best_exposure(-start, allowed, limits)
+  expect collected(-start, at_dawn).is_near(30_000.0, 1.0)
+}
+
+test "an exposure stops at the camera's limits" {
+  expect dusk.best_exposure(0s, allowed, limits) == 1s
+  expect dusk.best_exposure(each(430s, 1000h), allowed, limits) == 30s
+}
+
+test "the longest exposure that a setup allows doesn't overflow at dawn" {
+  window = dusk.mirrored().window(allowed, ExposureRange { min: 1us, max: 24h })
+  expect -25h < window.opens < -24h
+}
