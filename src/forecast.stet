@@ -1,0 +1,124 @@
+// Predicts each filter's light from the pictures so far. How bright it is comes from the latest
+// picture. How fast it fades comes from all the cameras together, since they share one sky.
+import ./light { Light }
+import ./setup { Camera, saturation }
+import ./tally { Picture }
+
+// How much measured fading to average over. More is steadier, but lags as the fading quickens.
+const memory = 5m
+
+// Stands in for measurements until there are some: the light halves in about 200 s.
+const typical_fade = Fade { span: 10s, change: -0.035 }
+
+// Noise can make the sky seem to stand still or brighten, which would keep the cameras waiting for
+// ever. So it's taken to halve at least once an hour.
+const gentlest_slope = 0.5.ln() / 3600.0
+
+// Below this brightness, rounding to whole counts hides the fading.
+const least_precise_counts = 20
+
+// The change in the logarithm of the light between two pictures through the same filter. That
+// doesn't depend on how well the filter's sensitivity was stated.
+type Fade { span: Duration, change: F64 }
+
+type RecentFades { fades: Deque<Fade> = Deque(), span: Duration = 0s, change: F64 = 0.0 }
+
+fn RecentFades.add(edit self, fade: Fade) {
+  @fades.push_back(fade)
+  @span += fade.span
+  @change += fade.change
+  while @fades.first() is some(oldest) and @span - oldest.span >= memory {
+    @span -= oldest.span
+    @change -= oldest.change
+    _ = @fades.pop_front()
+  }
+}
+
+fn RecentFades.slope(self) -> F64 { min(@change / @span.float_seconds(), gentlest_slope) }
+
+type Quality = faint | precise | saturated
+
+// What one picture says about the light on its sensor.
+type Reading { filter: Size, time: Duration, log_rate: F64, quality: Quality }
+
+fn Reading.new(camera: Camera, filter: Size, picture: Picture) -> Reading {
+  time = picture.start + picture.exposure / 2
+  if picture.brightness == saturation {
+    // Guessing that the sensor filled early finds a good exposure in fewer tries. The guess stops
+    // at the shortest exposure, so that it never has the camera wait for no reason.
+    filled_in = max(picture.exposure / 4, camera.exposure.min)
+    log_rate = (F64(saturation) / filled_in.float_seconds()).ln()
+    return Reading { filter, time, log_rate, quality: :saturated }
+  }
+
+  counts = if picture.brightness == 0 { 0.5 } else { F64(picture.brightness) }  // Black is rounded.
+  quality: Quality = if picture.brightness < least_precise_counts { :faint } else { :precise }
+  Reading { filter, time, log_rate: (counts / picture.exposure.float_seconds()).ln(), quality }
+}
+
+fn Reading.light(self, slope: F64) -> Light { Light { time: @time, log_rate: @log_rate, slope } }
+
+type CameraReadings {
+  camera: Camera,
+  latest: List<Reading?>,  // One for each filter.
+  latest_unsaturated: Reading? = none,
+}
+
+// Estimates a filter's light from another's, by their stated sensitivities.
+fn CameraReadings.estimate(self, filter: Size, slope: F64) -> Light? {
+  other = try @latest_unsaturated
+  gain = @camera.filters[filter].sensitivity.ln() - @camera.filters[other.filter].sensitivity.ln()
+  Light { time: other.time, log_rate: other.log_rate + gain, slope }
+}
+
+pub type Forecast { cameras: List<CameraReadings>, recent: RecentFades }
+
+pub fn Forecast.new(cameras: [Camera]) -> Forecast {
+  var recent = RecentFades {}
+  recent.add(typical_fade)
+  Forecast {
+    cameras: cameras.map(camera => CameraReadings {
+      camera,
+      latest: List.filled(camera.filters.size, none),
+    }),
+    recent,
+  }
+}
+
+// Learns from a picture, whether or not it was accepted.
+pub fn Forecast.observe(edit self, camera: Size, filter: Size, picture: Picture) {
+  edit readings = @cameras[camera]
+  reading = Reading(readings.camera, filter, picture)
+  if readings.latest[filter] is some(earlier)
+      and earlier.quality is :precise
+      and reading.quality is :precise {
+    @recent.add(Fade {
+      span: reading.time - earlier.time,
+      change: reading.log_rate - earlier.log_rate,
+    })
+  }
+
+  readings.latest[filter] = reading
+  if reading.quality is not :saturated { readings.latest_unsaturated = reading }
+}
+
+// Whether the filter's light comes from a picture of its own, and isn't an estimate.
+pub fn Forecast.is_measured(self, camera: Size, filter: Size) -> Bool {
+  @cameras[camera].latest[filter] is some(reading) and reading.quality is not :saturated
+}
+
+// Returns none if the camera's pictures say nothing about this filter yet.
+pub fn Forecast.light(self, camera: Size, filter: Size) -> Light? {
+  readings = @cameras[camera]
+  slope = @recent.slope()
+  own = readings.latest[filter] else return readings.estimate(filter, slope)
+
+  // A saturated picture doesn't show how much brighter the light may be.
+  if own.quality is :saturated
+      and readings.estimate(filter, slope) is some(estimate)
+      and estimate.log_rate_at(own.time) > own.log_rate {
+    return estimate
+  }
+
+  own.light(slope)
+}

@@ -1,0 +1,76 @@
+import ./samples
+import ./setup { Counts }
+
+fn new_forecast() -> Forecast {
+  Forecast([samples.camera("a", [1.0, 4.0]), samples.camera("b", [1.0])])
+}
+
+// A picture that's halfway through its exposure at `time`.
+fn seen(time: Duration, brightness: Counts, exposure: Duration = 1s) -> Picture {
+  Picture { start: time - exposure / 2, exposure, pointing: 1, brightness }
+}
+
+fn Forecast.rate(self, camera: Size, filter: Size, time: Duration) -> Int? {
+  (try @light(camera, filter)).log_rate_at(time).exp().round().to_int()
+}
+
+test "a camera has no forecast before its first picture" {
+  var forecast = new_forecast()
+  forecast.observe(1, 0, seen(0s, 1000))
+  expect forecast.light(0, 0) is none
+}
+
+test "the fading that one camera measures is applied to the others" {
+  var forecast = new_forecast()
+  for minute in 0..=5 { forecast.observe(0, 0, seen(minute * 1m, 64_000 >> minute)) }
+  forecast.observe(1, 0, seen(5m, 30_000))
+  expect forecast.rate(0, 0, 6m) == 1000
+  expect forecast.rate(1, 0, 7m) == 7500
+}
+
+test "only recent pictures set the rate of fading" {
+  var forecast = new_forecast()
+  for minute in 0..=9 {
+    forecast.observe(0, 0, seen(minute * 1m, 41_000 - 1000 * minute))
+  }
+
+  for minute in 1..=5 {
+    forecast.observe(0, 0, seen(9m + minute * 1m, 32_000 >> minute))
+  }
+
+  expect forecast.rate(0, 0, 15m) == 500
+}
+
+test "a filter's own picture overrules its stated sensitivity" {
+  var forecast = new_forecast()
+  forecast.observe(0, 0, seen(0s, 1000))
+  expect forecast.rate(0, 1, 0s) == 4000 and not forecast.is_measured(0, 1)
+  forecast.observe(0, 1, seen(10s, 9000))
+  expect forecast.rate(0, 1, 10s) == 9000 and forecast.is_measured(0, 1)
+  expect forecast.recent.slope() == new_forecast().recent.slope()
+}
+
+test "saturated and nearly black pictures don't measure the fading" {
+  var forecast = new_forecast()
+  brightness: Counts = each(0, 3, 65_535)
+  for minute in 0..9 { forecast.observe(0, 0, seen(minute * 1m, brightness)) }
+  expect forecast.recent.slope() == new_forecast().recent.slope()
+}
+
+test "a saturated picture gives way to a brighter estimate" {
+  var forecast = new_forecast()
+  forecast.observe(0, 1, seen(0s, 65_535, each(1s, 2s, 4s)))
+  expect forecast.rate(0, 1, 0s) == 65_535 and not forecast.is_measured(0, 1)
+  expect forecast.light(0, 0) is none
+  forecast.observe(0, 0, seen(0s, 10_000))
+  expect forecast.rate(0, 1, 0s) == 65_535
+  forecast.observe(0, 0, seen(0s, 50_000))
+  expect forecast.rate(0, 1, 0s) == 200_000
+}
+
+test "a sky that seems to brighten is still predicted to fade" {
+  var forecast = new_forecast()
+  forecast.observe(0, 0, seen(0s, 1000))
+  forecast.observe(0, 0, seen(1m, 2000))
+  expect forecast.rate(0, 0, 61m) == 1000
+}
