@@ -17,6 +17,8 @@ pub data Light {
 // land in the brightness range, clear of the margins.
 pub data Window { opens: Duration, closes: Duration }
 
+pub fn Window.contains(self, time: Duration) -> Bool { @opens <= time <= @closes }
+
 // The light at dawn, when the evening runs backward.
 pub fn Light.mirrored(self) -> Light { Light { ..self, time: -@time, slope: -@slope } }
 
