@@ -1,5 +1,7 @@
 // Setups that the tests of several modules share.
-import ./setup { BrightnessRange, Camera, ExposureRange, Filter, Positive }
+import ./setup {
+  BrightnessRange, Camera, ExposureRange, Filter, Positive, Cameras, Setup, Simulation,
+}
 
 // A camera whose filters f0, f1 and so on have these sensitivities.
 pub fn camera(name: Str, sensitivities: [Positive], pictures: Size = 3) -> Camera {
@@ -13,5 +15,14 @@ pub fn camera(name: Str, sensitivities: [Positive], pictures: Size = 3) -> Camer
       pictures,
       sensitivity: sensitivities[index],
     }),
+  }
+}
+
+pub fn setup_of(cameras: Cameras) -> Setup {
+  Setup {
+    brightness: BrightnessRange { min: 20_000, max: 40_000 },
+    mount_move: 3s,
+    cameras,
+    simulation: Simulation { sky: 30_000.0, halving_time: 200s },
   }
 }

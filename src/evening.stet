@@ -1,0 +1,129 @@
+// What the evening has yielded so far, and what each camera should do next.
+import ./forecast { Forecast }
+import ./priority { Chance, most_urgent, next_to_open }
+import ./setup { Setup }
+import ./tally { Picture, Tally, Verdict }
+
+// A camera that's waiting for the sky to darken looks this often, in case the forecast is wrong.
+const test_interval = 1m
+
+pub type Action =
+  | expose(Duration)
+  | test_sky(Duration)  // An exposure that measures the light, and isn't expected to count.
+  | wait_until(Duration)
+
+// What to do once the filter is in place.
+pub data Step { filter: Size, action: Action }
+
+pub type Evening {
+  pub readonly setup: Setup,
+  pub readonly tallies: List<List<Tally>>,  // By camera, and then by filter.
+  pub readonly forecast: Forecast,
+  tests_due: List<Duration>,
+}
+
+pub fn Evening.new(setup: Setup) -> Evening {
+  Evening {
+    setup,
+    tallies: setup.cameras.map(
+      camera => camera.filters.map(filter => Tally(setup.brightness, filter.pictures))
+    ),
+    forecast: Forecast(setup.cameras),
+    tests_due: List.filled(setup.cameras.size, 0s),
+  }
+}
+
+pub fn Evening.record(edit self, camera: Size, filter: Size, picture: Picture) -> Verdict {
+  @forecast.observe(camera, filter, picture)
+  @tests_due[camera] = picture.start + test_interval
+  @tallies[camera][filter].record(picture)
+}
+
+// Returns none if there's no forecast for the filter yet.
+fn Evening.chance(self, camera: Size, filter: Size) -> Chance? {
+  light = try @forecast.light(camera, filter)
+  Chance { filter, light, window: light.window(@setup.brightness, @setup.cameras[camera].exposure) }
+}
+
+// Returns none when the camera has nothing more to do this evening. `in_readout` is the filter of a
+// picture that's still being read out, and is expected to count.
+pub fn Evening.next_step(self, camera: Size, now: Duration, in_readout: Size?) -> Step? {
+  require camera < @tallies.size, camera < @setup.cameras.size
+
+  // While a needed filter is usable, the camera exposes it or one that runs out of light no later.
+  claim every filter, tally in @tallies[camera] {
+    if tally.missing() > 0
+        and in_readout != filter
+        and @chance(camera, filter) is some(other)
+        and other.window.opens <= now <= other.window.closes {
+      result is some(step)
+        and step.action is :expose(_)
+        and @chance(camera, step.filter) is some(chosen)
+        and chosen.window.opens <= now <= chosen.window.closes <= other.window.closes
+    }
+  }
+
+  claim if result is some(step) { @tallies[camera][step.filter].missing() > 0 }
+  claim if result is some(step) and step.action is :expose(exposure) | :test_sky(exposure) {
+    @setup.cameras[camera].exposure.min <= exposure <= @setup.cameras[camera].exposure.max
+  }
+
+  needed = @needed_filters(camera, in_readout)
+  chances = needed.filter_map(filter => @chance(camera, filter))
+  prove every filter in needed {
+    if @chance(camera, filter) is some(other) {
+      any chance in chances { chance.window == other.window }
+    }
+  }
+
+  prove every chance in chances {
+    @chance(camera, chance.filter) is some(same) and same.window == chance.window
+  }
+
+  limits = @setup.cameras[camera].exposure
+  if most_urgent(chances, now) is some(urgent) {
+    exposure = urgent.light.best_exposure(now, @setup.brightness, limits)
+    return Step { filter: urgent.filter, action: :expose(exposure) }
+  }
+
+  filter = try @filter_to_watch(camera, needed, now)
+  if now < @tests_due[camera] and next_to_open(chances, now) is some(next) {
+    return Step { filter, action: :wait_until(min(next.window.opens, @tests_due[camera])) }
+  }
+
+  Step { filter, action: :test_sky(limits.min) }
+}
+
+fn Evening.needed_filters(self, camera: Size, in_readout: Size?) -> List<Size> {
+  claim every filter in result {
+    filter < @tallies[camera].size and @tallies[camera][filter].missing() > 0
+  }
+
+  claim every filter, tally in @tallies[camera] {
+    if tally.missing() > 0 and in_readout != filter { result.has(filter) }
+  }
+
+  var needed = List<Size>()
+  for filter, tally in @tallies[camera] {
+    expected = if in_readout == filter { 1 } else { 0 }
+    if tally.missing() > expected { needed.push(filter) }
+  }
+
+  needed
+}
+
+// The least sensitive filter is the first to become usable, and the last to saturate.
+fn Evening.filter_to_watch(self, camera: Size, needed: [Size], now: Duration) -> Size? {
+  claim if result is some(filter) { needed.has(filter) }
+
+  needed
+    .filter(filter => not @is_dark(camera, filter, now))
+    .min_by(filter => @setup.cameras[camera].filters[filter].sensitivity)
+}
+
+// A stated sensitivity may be wrong, so a filter is only given up after a picture of its own.
+fn Evening.is_dark(self, camera: Size, filter: Size, now: Duration) -> Bool {
+  @forecast.is_measured(camera, filter)
+    and @chance(camera, filter) is some(chance)
+    and chance.window.closes < now
+}

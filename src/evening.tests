@@ -1,0 +1,61 @@
+import ./samples
+import ./setup { Counts }
+
+// The least sensitive filter is in the middle, so that neither order of the list is right by luck.
+fn new_evening() -> Evening {
+  Evening(samples.setup_of([samples.camera("a", [2.0, 1.0, 4.0], 2)]))
+}
+
+fn Evening.see(edit self, filter: Size, start: Duration, brightness: Counts) {
+  _ = @record(0, filter, Picture { start, exposure: 1s, pointing: 1, brightness })
+}
+
+test "the evening begins with a short test through the least sensitive filter" {
+  expect new_evening().next_step(0, 0s, none) == Step { filter: 1, action: :test_sky(1s) }
+}
+
+test "a camera tests the sky each minute while it's too bright" {
+  var evening = new_evening()
+  evening.see(1, 0s, 65_535)
+  expect evening.next_step(0, 9s, none) == Step { filter: 1, action: :wait_until(1m) }
+  expect evening.next_step(0, 1m, none) == Step { filter: 1, action: :test_sky(1s) }
+}
+
+test "a wait ends as soon as a filter becomes usable" {
+  var evening = new_evening()
+  evening.see(1, 0s, 42_000)
+  some(:wait_until(time)) = evening.next_step(0, 9s, none)?.action else panic("it should wait")
+  expect 28s < time < 29s
+  expect evening.next_step(0, time, none) == Step { filter: 1, action: :expose(1s) }
+}
+
+test "the filter that will run out of light first is used until it has its pictures" {
+  var evening = new_evening()
+  evening.see(1, 0s, 5000)
+  expect evening.next_step(0, 0s, none) is some(Step { filter: 1, action: :expose(exposure) })
+    and 6s < exposure < 6.1s
+
+  evening.see(0, 10s, 3000)  // This filter turns out to be dimmer than stated.
+  expect evening.next_step(0, 20s, none)?.filter == 0
+}
+
+test "the next filter is chosen while the last picture of this one is being read out" {
+  var evening = new_evening()
+  evening.see(1, 0s, 20_000)
+  expect evening.next_step(0, 30s, none)?.filter == 1
+  expect evening.next_step(0, 30s, 1)?.filter == 0
+}
+
+test "each filter is tested before it's given up" {
+  var evening = new_evening()
+  for filter in [1, 0, 2] {
+    expect evening.next_step(0, 0s, none) == Step { filter, action: :test_sky(1s) }
+    evening.see(filter, 0s, 10)
+  }
+
+  expect evening.next_step(0, 0s, none) is none
+}
+
+test "a camera that needs no pictures does nothing" {
+  expect Evening(samples.setup_of([samples.camera("a", [1.0], 0)])).next_step(0, 0s, none) is none
+}
