@@ -33,6 +33,8 @@ pub fn Evening.new(setup: Setup) -> Evening {
   }
 }
 
+pub fn Evening.snapshot(self) -> Evening { self }
+
 pub fn Evening.record(edit self, camera: Size, filter: Size, picture: Picture) -> Verdict {
   @forecast.observe(camera, filter, picture)
   @tests_due[camera] = picture.start + test_interval

@@ -1,0 +1,108 @@
+// Runs the evening, with a task for each camera and one for the mount.
+import tasks
+import ./devices { Devices }
+import ./evening { Evening }
+import ./interlock { Interlock, Turns, mount_stopped, shutter_closed }
+import ./setup { Setup }
+import ./sky_clock { SkyClock }
+import ./tally { Picture }
+
+shared port Tonight = Evening { next_step, record, snapshot }
+
+// A wait was canceled, or a device didn't confirm its work. Either stops all the tasks.
+type Stopped {}
+
+pub data Outcome { evening: Evening, end: Duration, was_stopped: Bool }
+
+// Takes pictures until every filter has enough of them or has run out of light.
+pub fn run(setup: Setup, clock: SkyClock) -> Outcome {
+  with Tonight = Evening(setup), Interlock = Turns(setup.cameras.size) {
+    was_stopped = {
+      _ = tasks.all(
+        () => tasks.each_index(setup.cameras.size, camera => run_camera(camera, clock)),
+        () => run_mount(),
+      )
+      false
+    } catch Stopped(_) {
+      true
+    }
+
+    Outcome { evening: Tonight.snapshot(), end: clock.now(), was_stopped }
+  }
+}
+
+fn run_mount() {
+  loop {
+    if not shutter_closed.wait_until(() => Interlock.is_over() or Interlock.may_move()) {
+      fail Stopped {}
+    }
+
+    if Interlock.is_over() { return }
+    move_if_allowed()
+  }
+}
+
+fn move_if_allowed() {
+  // The interlock holds the shutters from before the move until the mount says that it has stopped.
+  claim before Devices.move_mount {
+    last Interlock.try_start_move returned true and not Interlock.end_move called
+  }
+
+  claim before Interlock.end_move { last Devices.move_mount returned :done }
+
+  if not Interlock.try_start_move() { return }
+  if Devices.move_mount() is not :done { fail Stopped {} }
+  Interlock.end_move()
+}
+
+// Decides afresh after every wait, so that a shutter never opens on a choice that has gone stale.
+fn run_camera(camera: Size, clock: SkyClock) {
+  var wheel = Wheel { camera }
+  while Tonight.next_step(camera, clock.now(), none) is some(step) {
+    if wheel.filter != step.filter {
+      wheel.turn_to(step.filter)
+      continue
+    }
+
+    match step.action {
+      :wait_until(time) => if not clock.sleep(time - clock.now()) { fail Stopped {} }
+      :expose(exposure) | :test_sky(exposure) => {
+        start = clock.now()
+        pointing = expose_if_allowed(camera, exposure) else {
+          if not mount_stopped.wait_until(() => Interlock.may_open(camera)) { fail Stopped {} }
+          continue
+        }
+
+        :measured(brightness) = Devices.read_out(camera) else fail Stopped {}
+        _ = Tonight.record(camera, step.filter, Picture { start, exposure, pointing, brightness })
+      }
+    }
+  }
+
+  Interlock.retire()
+}
+
+// Returns the pointing at which the picture was taken, or none if it isn't this camera's turn.
+fn expose_if_allowed(camera: Size, exposure: Duration) -> Int? {
+  // The interlock holds the mount from before the exposure until the camera says that it has ended.
+  claim before Devices.expose(exposed, _) {
+    exposed == camera
+      and last Interlock.try_open(camera) returned some(_)
+      and not Interlock.close called
+  }
+
+  claim before Interlock.close(closed) { closed == camera and last Devices.expose returned :done }
+
+  pointing = try Interlock.try_open(camera)
+  if Devices.expose(camera, exposure) is not :done { fail Stopped {} }
+  Interlock.close(camera)
+  pointing
+}
+
+// A camera's filter wheel, whose position is unknown until it has been turned.
+type Wheel { camera: Size, filter: Size? = none }
+
+fn Wheel.turn_to(edit self, filter: Size) {
+  if Devices.change_filter(@camera, filter) is not :done { fail Stopped {} }
+  @filter = filter
+}

@@ -1,0 +1,80 @@
+import sim
+import ./samples { camera, setup_of }
+import ./setup { Simulation }
+import ./simulator { SensorBank, Sensors, Simulator }
+import ./witness { Observations, Seen, Witness }
+
+// Runs an evening in front of a witness, and compares the tallies with what the cameras really
+// took.
+fn witnessed(setup: Setup) -> (Outcome, Observations) {
+  clock = SkyClock.start(1)
+  (outcome, seen) = with Seen = Observations {},
+      Sensors = SensorBank(setup),
+      Devices = Simulator { setup, clock } {
+    with Devices = Witness { clock } { (run(setup, clock), Seen.all()) }
+  }
+
+  for index, tallies in outcome.evening.tallies {
+    for filter, tally in tallies {
+      good = seen.frames.filter(
+        frame => frame.camera == index
+          and frame.filter == filter
+          and frame.brightness is some(counts)
+          and setup.brightness.min <= counts <= setup.brightness.max
+      )
+      expect tally.accepted.map(
+        picture => (picture.exposure, picture.pointing, some(picture.brightness))
+      ) == good.map(frame => (frame.exposure, frame.moves_before + 1, frame.brightness))
+      expect good.size + tally.missing() == setup.cameras[index].filters[filter].pictures
+    }
+  }
+
+  (outcome, seen)
+}
+
+fn Outcome.missing(self) -> Int {
+  @evening.tallies.sum(tallies => tallies.sum(tally => tally.missing()))
+}
+
+const pair = setup_of([camera("a", [2.0, 0.3, 8.0]), camera("b", [4.0, 0.5])])
+
+test "two cameras work at once, each from its dimmest filter to its brightest" {
+  (outcome, seen) = witnessed(pair)
+  expect outcome.missing() == 0 and not outcome.was_stopped and seen.under_way.is_empty()
+  expect seen.overlaps.has((:exposing(0), :exposing(1)))
+  expect seen.overlaps.has((:moving, :reading(0)))
+
+  var order = seen.frames.filter(frame => frame.camera == 0).map(frame => frame.filter)
+  order.dedup()
+  expect order == [1, 0, 2]
+}
+
+test "every picture is taken, however bright the sky starts and however fast it fades" {
+  simulation = Simulation {
+    sky: each(30_000.0, 3_000_000.0),
+    halving_time: each(60s, 200s, 10m),
+    noise: 0.02,
+    sensitivity_error: 0.3,
+    seed: each(0..3),
+  }
+
+  expect witnessed(Setup { ..pair, simulation }).0.missing() == 0
+}
+
+test "pictures are taken until the light runs out, and no longer" {
+  setup = setup_of([camera("a", [1.0], 1000)])
+  (outcome, seen) = witnessed(setup)
+  expect outcome.evening.tallies[0][0].rejected == 0
+  expect seen.frames.last() is some(frame) and frame.exposure == 20s
+  expect 20_000.0 < simulator.sky_light(setup.simulation, outcome.end, 20s) < 22_500.0
+}
+
+test "on a sky that's already dark, each filter is tried once" {
+  (outcome, seen) =
+    witnessed(Setup { ..pair, simulation: Simulation { sky: 0.001, halving_time: 200s } })
+  expect outcome.missing() == 15 and seen.frames.size == 5
+}
+
+test "the rules hold whatever order the tasks run in, and whichever call is lost or late" {
+  _ = simulate(() => witnessed(setup_of([camera("a", [0.5, 1.0], 2), camera("b", [0.2], 2)])))
+}

@@ -1,0 +1,96 @@
+// Stands between the control tasks and the simulator. It fails the test at any call that would
+// misuse a real telescope, and notes what each device really did.
+import ./devices { Devices }
+import ./setup { Counts }
+import ./sky_clock { SkyClock }
+
+pub type Work = moving | exposing(Size) | reading(Size) | turning(Size)
+
+pub data Frame {
+  camera: Size,
+  filter: Size,
+  start: Duration,
+  exposure: Duration,
+  moves_before: Int,
+  brightness: Counts? = none,
+}
+
+pub data Observations {
+  under_way: Set<Work> = Set(),
+  moves: Int = 0,
+  filters: Map<Size, Size> = Map(),
+  frames: List<Frame> = [],
+  overlaps: Set<(Work, Work)> = Set(),
+}
+
+pub shared port Seen = Observations { begin, end, turned, exposed, measured, all }
+
+fn conflicts(first: Work, second: Work) -> Bool {
+  :exposing(camera) = first else return first == second
+  [Work.moving, :exposing(camera), :reading(camera), :turning(camera)].has(second)
+}
+
+fn Observations.begin(edit self, work: Work) {
+  for other in @under_way {
+    expect not conflicts(work, other) and not conflicts(other, work)
+    @overlaps.extend([(work, other), (other, work)])
+  }
+
+  @under_way.add(work)
+  if work is :moving { @moves += 1 }
+}
+
+fn Observations.end(edit self, work: Work) { @under_way.swap_remove(work) }
+
+fn Observations.turned(edit self, camera: Size, filter: Size) { @filters[camera] = filter }
+
+fn Observations.exposed(edit self, camera: Size, start: Duration, exposure: Duration) {
+  if @frames.last_where(frame => frame.camera == camera) is some(previous) {
+    expect previous.moves_before < @moves and previous.brightness is not none
+  }
+
+  @frames.push(Frame { camera, filter: @filters[camera], start, exposure, moves_before: @moves })
+}
+
+fn Observations.measured(edit self, camera: Size, brightness: Counts) {
+  edit frame = @frames.last_where(each => each.camera == camera) else panic("nothing was exposed")
+  frame.brightness = brightness
+}
+
+fn Observations.all(self) -> Observations { self }
+
+pub data Witness { clock: SkyClock }
+
+// Work that isn't confirmed stays under way, since the device may still be doing it.
+pub Witness is Devices {
+  fn change_filter(self, camera: Size, filter: Size) -> Devices.change_filter {
+    Seen.begin(:turning(camera))
+    :done = Devices.change_filter(camera, filter) else return :canceled
+    Seen.turned(camera, filter)
+    Seen.end(:turning(camera))
+    :done
+  }
+
+  fn expose(self, camera: Size, exposure: Duration) -> Devices.expose {
+    Seen.begin(:exposing(camera))
+    Seen.exposed(camera, @clock.now(), exposure)
+    :done = Devices.expose(camera, exposure) else return :canceled
+    Seen.end(:exposing(camera))
+    :done
+  }
+
+  fn read_out(self, camera: Size) -> Devices.read_out {
+    Seen.begin(:reading(camera))
+    :measured(brightness) = Devices.read_out(camera) else return :canceled
+    Seen.measured(camera, brightness)
+    Seen.end(:reading(camera))
+    :measured(brightness)
+  }
+
+  fn move_mount(self) -> Devices.move_mount {
+    Seen.begin(:moving)
+    :done = Devices.move_mount() else return :canceled
+    Seen.end(:moving)
+    :done
+  }
+}
