@@ -1,13 +1,13 @@
 // Runs the evening, with a task for each camera and one for the mount.
 import tasks
 import ./devices { Devices }
-import ./evening { Evening }
+import ./evening { Evening, Step }
 import ./interlock { Interlock, Turns, mount_stopped, shutter_closed }
 import ./setup { Setup }
 import ./sky_clock { SkyClock }
 import ./tally { Picture }
 
-shared port Tonight = Evening { next_step, record, snapshot }
+shared port Tonight = Evening { next_step, filter_after_readout, record, snapshot }
 
 // A wait was canceled, or a device didn't confirm its work. Either stops all the tasks.
 type Stopped {}
@@ -66,20 +66,33 @@ fn run_camera(camera: Size, clock: SkyClock) {
 
     match step.action {
       :wait_until(time) => if not clock.sleep(time - clock.now()) { fail Stopped {} }
-      :expose(exposure) | :test_sky(exposure) => {
-        start = clock.now()
-        pointing = expose_if_allowed(camera, exposure) else {
-          if not mount_stopped.wait_until(() => Interlock.may_open(camera)) { fail Stopped {} }
-          continue
-        }
-
-        :measured(brightness) = Devices.read_out(camera) else fail Stopped {}
-        _ = Tonight.record(camera, step.filter, Picture { start, exposure, pointing, brightness })
-      }
+      :expose(exposure) | :test_sky(exposure) =>
+        take_picture_or_wait(edit wheel, step, exposure, clock)
     }
   }
 
   Interlock.retire()
+}
+
+// If it isn't this camera's turn, this waits until it is, and takes no picture.
+fn take_picture_or_wait(edit wheel: Wheel, step: Step, exposure: Duration, clock: SkyClock) {
+  camera = wheel.camera
+  start = clock.now()
+  pointing = expose_if_allowed(camera, exposure) else {
+    if not mount_stopped.wait_until(() => Interlock.may_open(camera)) { fail Stopped {} }
+    return
+  }
+
+  // The wheel turns during the readout, on the bet that this picture counts. If it doesn't, the
+  // wheel has to turn back.
+  next_filter = Tonight.filter_after_readout(camera, clock.now(), step)
+  _ = tasks.all(
+    () => wheel.turn_to(next_filter),
+    () => {
+      :measured(brightness) = Devices.read_out(camera) else fail Stopped {}
+      _ = Tonight.record(camera, step.filter, Picture { start, exposure, pointing, brightness })
+    },
+  )
 }
 
 // Returns the pointing at which the picture was taken, or none if it isn't this camera's turn.
@@ -103,6 +116,7 @@ fn expose_if_allowed(camera: Size, exposure: Duration) -> Int? {
 type Wheel { camera: Size, filter: Size? = none }
 
 fn Wheel.turn_to(edit self, filter: Size) {
+  if @filter == filter { return }
   if Devices.change_filter(@camera, filter) is not :done { fail Stopped {} }
   @filter = filter
 }

@@ -78,3 +78,23 @@ test "on a sky that's already dark, each filter is tried once" {
 test "the rules hold whatever order the tasks run in, and whichever call is lost or late" {
   _ = simulate(() => witnessed(setup_of([camera("a", [0.5, 1.0], 2), camera("b", [0.2], 2)])))
 }
+
+test "a filter change and a move cost no time while the camera reads out" {
+  sim.set_max_delay(0ms)
+  (_, seen) = witnessed(setup_of([camera("a", [0.8, 0.9, 1.0], 2)]))
+  expect seen.frames.map(frame => frame.filter) == [0, 0, 1, 1, 2, 2]
+  for index in 1..seen.frames.size {
+    previous = seen.frames[index - 1]
+    exposed = previous.start + previous.exposure.round_up(1ms)  // Timers count whole milliseconds.
+    expect seen.frames[index].start == exposed + 8s
+  }
+}
+
+test "the wheel turns back when the picture that it bet on is rejected" {
+  setup = setup_of([camera("a", [1.0, 1.1, 1.2], 1)])
+  misstated = Simulation { ..setup.simulation, sensitivity_error: 0.5, seed: 5 }
+  (outcome, seen) = witnessed(Setup { ..setup, simulation: misstated })
+  expect outcome.evening.tallies[0].map(tally => tally.rejected) == [0, 1, 0]
+  expect seen.turns == [0, 1, 2, 1, 2]
+  expect outcome.missing() == 0
+}

@@ -96,6 +96,13 @@ pub fn Evening.next_step(self, camera: Size, now: Duration, in_readout: Size?) -
   Step { filter, action: :test_sky(limits.min) }
 }
 
+// Returns the filter that the camera is likely to want once the picture of `taken` is read out.
+pub fn Evening.filter_after_readout(self, camera: Size, now: Duration, taken: Step) -> Size {
+  if taken.action is :test_sky(_) { return taken.filter }
+  next = @next_step(camera, now + @setup.cameras[camera].readout, taken.filter)
+  next?.filter else taken.filter
+}
+
 fn Evening.needed_filters(self, camera: Size, in_readout: Size?) -> List<Size> {
   claim every filter in result {
     filter < @tallies[camera].size and @tallies[camera][filter].missing() > 0

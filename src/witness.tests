@@ -19,6 +19,7 @@ pub data Observations {
   under_way: Set<Work> = Set(),
   moves: Int = 0,
   filters: Map<Size, Size> = Map(),
+  turns: List<Size> = [],
   frames: List<Frame> = [],
   overlaps: Set<(Work, Work)> = Set(),
 }
@@ -42,7 +43,10 @@ fn Observations.begin(edit self, work: Work) {
 
 fn Observations.end(edit self, work: Work) { @under_way.swap_remove(work) }
 
-fn Observations.turned(edit self, camera: Size, filter: Size) { @filters[camera] = filter }
+fn Observations.turned(edit self, camera: Size, filter: Size) {
+  @filters[camera] = filter
+  @turns.push(filter)
+}
 
 fn Observations.exposed(edit self, camera: Size, start: Duration, exposure: Duration) {
   if @frames.last_where(frame => frame.camera == camera) is some(previous) {
