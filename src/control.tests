@@ -98,3 +98,44 @@ test "the wheel turns back when the picture that it bet on is rejected" {
   expect seen.turns == [0, 1, 2, 1, 2]
   expect outcome.missing() == 0
 }
+
+test "no picture is taken while a dimmer filter could take a good one" {
+  setup = Setup {
+    ..setup_of([camera("a", [2.0, 0.5, 1.0, 0.7], 6), camera("b", [3.0, 0.4, 0.8], 8)]),
+    simulation: Simulation { sky: each(9000.0, 200_000.0), halving_time: each(90s, 200s) },
+  }
+
+  frames = witnessed(setup).1.frames
+  for index, frame in frames {
+    filters = setup.cameras[frame.camera].filters
+    for other, filter in filters {
+      taken = frames[..index].count(
+        earlier => earlier.camera == frame.camera
+          and earlier.filter == other
+          and earlier.brightness is some(20_000..=40_000)
+      )
+      shortest = filter.sensitivity * simulator.sky_light(setup.simulation, frame.start, 1s)
+      longest = filter.sensitivity * simulator.sky_light(setup.simulation, frame.start, 20s)
+      if taken < filter.pictures and shortest < 36_000.0 and longest > 24_000.0 {
+        expect filters[frame.filter].sensitivity <= filter.sensitivity
+      }
+    }
+  }
+}
+
+test "any evening ends by itself, and keeps the rules" (sample: samples.SetupSample) {
+  setup = sample.setup()
+  (outcome, seen) = witnessed(setup)
+  expect not outcome.was_stopped and seen.under_way.is_empty()
+  for frame in seen.frames {
+    limits = setup.cameras[frame.camera].exposure
+    expect limits.min <= frame.exposure <= limits.max
+  }
+}
+
+test "an evening that's interrupted stops at once, and keeps its pictures" {
+  sim.set_max_delay(0ms)
+  limit = each(1..60) * 2500ms
+  (outcome, _) = tasks.limit_waits(limit, () => witnessed(pair))
+  expect outcome.was_stopped and outcome.end == limit
+}

@@ -26,3 +26,59 @@ pub fn setup_of(cameras: Cameras) -> Setup {
     simulation: Simulation { sky: 30_000.0, halving_time: 200s },
   }
 }
+
+// Generated setups are made of these levels, which keep an evening short and reach the odd cases:
+// devices that take no time, a fixed exposure, equal filters, and a range that's one count wide.
+pub type Level = Int where 0 <= it <= 3
+pub type Levels = List<Level> where 1 <= it.size <= 4
+
+pub data CameraSample {
+  filters: Levels,
+  pictures: Level,
+  exposure: Level,
+  readout: Level,
+  filter_change: Level,
+}
+
+pub type CameraSamples = List<CameraSample> where 1 <= it.size <= 3
+
+pub data SetupSample {
+  cameras: CameraSamples,
+  brightness: Level,
+  mount_move: Level,
+  sky: Level,
+  halving_time: Level,
+  errors: Level,
+  seed: u8,
+}
+
+const delays = [0s, 2s, 9s, 50s]
+
+fn CameraSample.camera(self, name: Str) -> Camera {
+  (shortest, longest) = [(1s, 20s), (5s, 5s), (1ms, 2s), (2s, 2m)][@exposure]
+  sensitivities = @filters.map(level => Positive([1.0, 0.6, 4.0, 0.01][level]))
+  Camera {
+    ..camera(name, sensitivities, [3, 1, 0, 25][@pictures]),
+    exposure: ExposureRange { min: shortest, max: longest },
+    readout: delays[@readout],
+    filter_change: delays[@filter_change],
+  }
+}
+
+pub fn SetupSample.setup(self) -> Setup {
+  (darkest, brightest) =
+    [(20_000, 40_000), (1, 65_534), (30_000, 30_000), (60_000, 65_534)][@brightness]
+  (noise, sensitivity_error) = [(0.0, 0.0), (0.01, 0.1), (0.1, 0.5), (1.0, 1.0)][@errors]
+  Setup {
+    brightness: BrightnessRange { min: darkest, max: brightest },
+    mount_move: delays[@mount_move],
+    cameras: List.filled_by(@cameras.size, index => @cameras[index].camera("c{index}")),
+    simulation: Simulation {
+      sky: [30_000.0, 2000.0, 5e6, 0.1][@sky],
+      halving_time: [200s, 1m, 1s, 10m][@halving_time],
+      noise,
+      sensitivity_error,
+      seed: @seed,
+    },
+  }
+}
