@@ -36,7 +36,7 @@ fn RecentFades.add(edit self, fade: Fade) {
 
 fn RecentFades.slope(self) -> F64 { min(@change / @span.float_seconds(), gentlest_slope) }
 
-type Quality = faint | precise | saturated
+type Quality = black | faint | precise | saturated
 
 // What one picture says about the light on its sensor.
 type Reading { filter: Size, time: Duration, log_rate: F64, quality: Quality }
@@ -51,8 +51,12 @@ fn Reading.new(camera: Camera, filter: Size, picture: Picture) -> Reading {
     return Reading { filter, time, log_rate, quality: :saturated }
   }
 
-  counts = if picture.brightness == 0 { 0.5 } else { F64(picture.brightness) }  // Black is rounded.
-  quality: Quality = if picture.brightness < least_precise_counts { :faint } else { :precise }
+  (counts, quality) = match picture.brightness {
+    0 => (0.5, Quality.black)  // Any more light would have been rounded up.
+    faint if faint < least_precise_counts => (F64(faint), Quality.faint)
+    else => (F64(picture.brightness), Quality.precise)
+  }
+
   Reading { filter, time, log_rate: (counts / picture.exposure.float_seconds()).ln(), quality }
 }
 
@@ -105,6 +109,19 @@ pub fn Forecast.observe(edit self, camera: Size, filter: Size, picture: Picture)
 // Whether the filter's light comes from a picture of its own, and isn't an estimate.
 pub fn Forecast.is_measured(self, camera: Size, filter: Size) -> Bool {
   @cameras[camera].latest[filter] is some(reading) and reading.quality is not :saturated
+}
+
+// Whether the filter's light rests on a picture that's neither black nor saturated. Otherwise it's
+// only a bound, which will do for choosing the next try but not for planning ahead.
+pub fn Forecast.is_reliable(self, camera: Size, filter: Size) -> Bool {
+  readings = @cameras[camera]
+  source = if @is_measured(camera, filter) {
+    readings.latest[filter]
+  } else {
+    readings.latest_unsaturated
+  }
+
+  source is some(reading) and reading.quality is not :black
 }
 
 // Returns none if the camera's pictures say nothing about this filter yet.
