@@ -1,12 +1,35 @@
-// twilight SETUP
+// twilight SETUP [--speed N]
 import cli
 import io
-import ./setup
+import ./control { Outcome }
+import ./devices { Devices }
+import ./interlock { Interlock }
+import ./report
+import ./setup { Setup }
+import ./simulator { SensorBank, Sensors, Simulator }
+import ./sky_clock { SkyClock, Speed }
+
+// Nothing opens a shutter, moves the mount or releases the interlock, except by way of the two
+// functions that are proved to do so in the right order.
+claim never uses Devices.expose except [control.expose_if_allowed]
+claim never uses Interlock.close except [control.expose_if_allowed]
+claim never uses Devices.move_mount except [control.move_if_allowed]
+claim never uses Interlock.end_move except [control.move_if_allowed]
 
 // Takes calibration pictures with several simulated cameras as the sky darkens.
-data Options { setup: cli.File }
+data Options {
+  setup: cli.File,
+  speed: Speed = 100,  // run the evening N times faster than real time
+}
 
 Options is cli.Cli { setup as "SETUP" }
+
+fn simulate_evening(given: Setup, options: Options) -> Outcome {
+  clock = SkyClock.start(options.speed)
+  with Sensors = SensorBank(given), Devices = Simulator { setup: given, clock } {
+    control.run(given, clock)
+  }
+}
 
 fn main() -> u8 {
   options = cli.read<Options>("twilight") catch e { return cli.report(e) }
@@ -14,6 +37,10 @@ fn main() -> u8 {
     return io.report(2, "twilight: {e}")
   }
 
-  Console.print(given.cameras.size.with_noun("camera", "cameras"))
+  outcome = simulate_evening(given, options)
+  io.write_stdout(report.results(outcome.evening)) catch e {
+    return io.report(3, "twilight: the results were lost: {e}")
+  }
+
   0
 }

@@ -20,3 +20,23 @@ test "a setup that's missing or wrong is refused" with scenarios {
       == CommandResult { exit_code: 2, stderr: "twilight: \"brightness\": is needed\n" }
   })
 }
+
+test "a wrong option is refused" with scenarios {
+  with_tool(() => {
+    result = run_command(each("", "setup.json --speed 0", "setup.json --fast"))
+    expect result.exit_code == 2 and result.stdout == ""
+  })
+}
+
+test "in the example, only the narrow camera has pictures left for dawn" with scenarios {
+  with_tool(() => {
+    result = run_command("setup.json --speed 10")
+    (evening, some(dawn)) = result.stdout.cut_text("\n\n") else panic("there are two sections")
+    expect result.exit_code == 0
+    expect evening.starts_with("Accepted pictures: 47 of 59 wanted")
+    expect ["\nwide ", "\ndeep ", "\nnarrow "].map(name => evening.count(name)) == [20, 12, 15]
+    expect dawn.starts_with("Pictures left for dawn: 12\n")
+    expect dawn.lines()[3..].map(line => line.words().list()[..3].join(" "))
+      == ["narrow OIII 8", "narrow Ha 4"]
+  })
+}

@@ -20,8 +20,14 @@ expect_text() {
 
 example=$(dirname "$0")/../examples/three-cameras.json
 
+# Real timers make each run a little different, so this checks only what holds for all of them.
 expect_exit 0 "$PROGRAM" "$example"
-expect_text out '3 cameras'
+awk '
+  /^Accepted pictures:/ { accepted = $3; listing = 1; next }
+  /^Pictures left for dawn:/ { left = $5; listing = 0 }
+  listing && $3 ~ /^\+/ { listed++; if ($5 < 20000 || $5 > 40000) bad++ }
+  END { exit !(listed > 0 && listed == accepted && accepted + left == 59 && !bad) }
+' out || { echo "the results break a rule: $(cat out)"; exit 1; }
 
 expect_exit 2 "$PROGRAM" missing
 expect_text err 'no such file or folder'

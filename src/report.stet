@@ -1,0 +1,98 @@
+// Words the evening's results for the operator.
+import unicode
+import ./dawn { Remainder }
+import ./evening { Evening }
+
+// Minutes and seconds, rounded toward the earlier second.
+fn clock_time(time: Duration) -> Text {
+  seconds = time.round_down(1s).seconds()
+  sign = if seconds < 0 { "-" } else { "+" }
+  "{sign}{(seconds.abs() / 60).zero_pad(2)}:{(seconds.abs() % 60).zero_pad(2)}"
+}
+
+// Hundredths of a second are exact enough, except for a very short exposure.
+fn exposure_time(exposure: Duration) -> Text {
+  places = if exposure >= 1s { 2 } else if exposure >= 10ms { 4 } else { 6 }
+  "{exposure.float_seconds().to_fixed(places)}s"
+}
+
+fn accepted_pictures(evening: Evening) -> Text {
+  var rows: List<List<Text>> = [["camera", "filter", "start", "exposure", "brightness", "pointing"]]
+  var wanted: i128 = 0, rejected = 0
+  for index, camera in evening.setup.cameras {
+    for filter, tally in evening.tallies[index] {
+      wanted += tally.wanted
+      rejected += tally.rejected
+      for picture in tally.accepted {
+        rows.push([
+          camera.name,
+          camera.filters[filter].name,
+          clock_time(picture.start),
+          exposure_time(picture.exposure),
+          "{picture.brightness}",
+          "{picture.pointing}",
+        ])
+      }
+    }
+  }
+
+  accepted = rows.size - 1
+  heading = "Accepted pictures: {accepted} of {wanted} wanted ({rejected} rejected)\n"
+  if accepted == 0 { return heading }
+  heading
+    + "Times count from sunset.\n"
+    + unicode.format_table(rows, [:left, :left, :right, :right, :right, :right])
+}
+
+// One filter's pictures for dawn.
+type DawnEntry { camera: Str, filter: Str, remainder: Remainder }
+
+fn dawn_timetable(entries: [DawnEntry]) -> Text {
+  scheduled = entries.filter(entry => not entry.remainder.shots.is_empty())
+  if scheduled.is_empty() { return "" }
+
+  var rows: List<List<Text>> = [["camera", "filter", "pictures", "from", "until", "exposure"]]
+  for entry in scheduled.sorted_by(entry => entry.remainder.shots[0].start) {
+    shots = entry.remainder.shots
+    (first, last) = (shots[0], shots[shots.size - 1])
+    var exposures = exposure_time(first.exposure)
+    if last.exposure != first.exposure { exposures.add(" to {exposure_time(last.exposure)}") }
+    rows.push([
+      entry.camera,
+      entry.filter,
+      "{shots.size}",
+      clock_time(first.start),
+      clock_time(last.end()),
+      exposures,
+    ])
+  }
+
+  "Times count from sunrise.\n" + unicode.format_table(rows, [:left, :left, :right, :right, :right])
+}
+
+fn DawnEntry.shortfall(self) -> Text {
+  if @remainder.unscheduled() == 0 { return "" }
+  reason = if @remainder.has_forecast { "dawn is too short" } else { "its light wasn't measured" }
+  "No time is set for {@remainder.unscheduled()} of {@camera} {@filter}: {reason}.\n"
+}
+
+fn dawn_plan(evening: Evening) -> Text {
+  var entries = List<DawnEntry>(), missing: i128 = 0
+  for index, remainders in dawn.plan(evening) {
+    camera = evening.setup.cameras[index]
+    for filter, remainder in remainders {
+      missing += remainder.missing
+      entries.push(DawnEntry {
+        camera: camera.name,
+        filter: camera.filters[filter].name,
+        remainder,
+      })
+    }
+  }
+
+  "Pictures left for dawn: {missing}\n"
+    + dawn_timetable(entries)
+    + entries.map(entry => entry.shortfall()).join("")
+}
+
+pub fn results(evening: Evening) -> Text { "{accepted_pictures(evening)}\n{dawn_plan(evening)}" }
