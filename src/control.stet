@@ -3,6 +3,7 @@ import tasks
 import ./devices { Devices }
 import ./evening { Evening, Step }
 import ./interlock { Interlock, Turns, mount_stopped, shutter_closed }
+import ./progress { Progress }
 import ./setup { Setup }
 import ./sky_clock { SkyClock }
 import ./tally { Picture }
@@ -51,7 +52,9 @@ fn move_if_allowed() {
   claim before Interlock.end_move { last Devices.move_mount returned :done }
 
   if not Interlock.try_start_move() { return }
+  Progress.note(:mount_moving)
   if Devices.move_mount() is not :done { fail Stopped {} }
+  Progress.note(:mount_stopped)
   Interlock.end_move()
 }
 
@@ -65,12 +68,16 @@ fn run_camera(camera: Size, clock: SkyClock) {
     }
 
     match step.action {
-      :wait_until(time) => if not clock.sleep(time - clock.now()) { fail Stopped {} }
+      :wait_until(time) => {
+        Progress.note(:camera(camera, step.filter, :waiting_until(time)))
+        if not clock.sleep(time - clock.now()) { fail Stopped {} }
+      }
       :expose(exposure) | :test_sky(exposure) =>
         take_picture_or_wait(edit wheel, step, exposure, clock)
     }
   }
 
+  Progress.note(:camera_finished(camera))
   Interlock.retire()
 }
 
@@ -78,7 +85,7 @@ fn run_camera(camera: Size, clock: SkyClock) {
 fn take_picture_or_wait(edit wheel: Wheel, step: Step, exposure: Duration, clock: SkyClock) {
   camera = wheel.camera
   start = clock.now()
-  pointing = expose_if_allowed(camera, exposure) else {
+  pointing = expose_if_allowed(camera, step.filter, exposure) else {
     if not mount_stopped.wait_until(() => Interlock.may_open(camera)) { fail Stopped {} }
     return
   }
@@ -90,13 +97,15 @@ fn take_picture_or_wait(edit wheel: Wheel, step: Step, exposure: Duration, clock
     () => wheel.turn_to(next_filter),
     () => {
       :measured(brightness) = Devices.read_out(camera) else fail Stopped {}
-      _ = Tonight.record(camera, step.filter, Picture { start, exposure, pointing, brightness })
+      picture = Picture { start, exposure, pointing, brightness }
+      verdict = Tonight.record(camera, step.filter, picture)
+      Progress.note(:camera(camera, step.filter, :judged(brightness, verdict)))
     },
   )
 }
 
 // Returns the pointing at which the picture was taken, or none if it isn't this camera's turn.
-fn expose_if_allowed(camera: Size, exposure: Duration) -> Int? {
+fn expose_if_allowed(camera: Size, filter: Size, exposure: Duration) -> Int? {
   // The interlock holds the mount from before the exposure until the camera says that it has ended.
   claim before Devices.expose(exposed, _) {
     exposed == camera
@@ -107,7 +116,9 @@ fn expose_if_allowed(camera: Size, exposure: Duration) -> Int? {
   claim before Interlock.close(closed) { closed == camera and last Devices.expose returned :done }
 
   pointing = try Interlock.try_open(camera)
+  Progress.note(:camera(camera, filter, :exposing(exposure)))
   if Devices.expose(camera, exposure) is not :done { fail Stopped {} }
+  Progress.note(:camera(camera, filter, :reading_out))
   Interlock.close(camera)
   pointing
 }
@@ -117,6 +128,7 @@ type Wheel { camera: Size, filter: Size? = none }
 
 fn Wheel.turn_to(edit self, filter: Size) {
   if @filter == filter { return }
+  Progress.note(:camera(@camera, filter, :turning))
   if Devices.change_filter(@camera, filter) is not :done { fail Stopped {} }
   @filter = filter
 }

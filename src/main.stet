@@ -1,9 +1,10 @@
-// twilight SETUP [--speed N]
+// twilight SETUP [--speed N] [--quiet]
 import cli
 import io
 import ./control { Outcome }
 import ./devices { Devices }
 import ./interlock { Interlock }
+import ./progress { Commentary, Progress }
 import ./report
 import ./setup { Setup }
 import ./simulator { SensorBank, Sensors, Simulator }
@@ -20,14 +21,16 @@ claim never uses Interlock.end_move except [control.move_if_allowed]
 data Options {
   setup: cli.File,
   speed: Speed = 100,  // run the evening N times faster than real time
+  quiet: Bool,         // print only the results
 }
 
-Options is cli.Cli { setup as "SETUP" }
+Options is cli.Cli { setup as "SETUP", quiet as "-q --quiet" }
 
 fn simulate_evening(given: Setup, options: Options) -> Outcome {
   clock = SkyClock.start(options.speed)
   with Sensors = SensorBank(given), Devices = Simulator { setup: given, clock } {
-    control.run(given, clock)
+    if options.quiet { return control.run(given, clock) }
+    with Progress = Commentary { setup: given, clock } { control.run(given, clock) }
   }
 }
 

@@ -40,3 +40,12 @@ test "in the example, only the narrow camera has pictures left for dawn" with sc
       == ["narrow OIII 8", "narrow Ha 4"]
   })
 }
+
+test "progress goes to standard error, unless it's turned off" with scenarios {
+  with_tool(() => {
+    commentary = run_command("setup.json --speed 10").stderr
+    expect commentary.count(", accepted\n") == 47 and commentary.count(": finished\n") == 3
+    expect commentary.contains("+00:06 deep U: shutter open for 2.00s\n")
+    expect run_command("setup.json --quiet").stderr == ""
+  })
+}

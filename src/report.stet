@@ -4,14 +4,14 @@ import ./dawn { Remainder }
 import ./evening { Evening }
 
 // Minutes and seconds, rounded toward the earlier second.
-fn clock_time(time: Duration) -> Text {
+pub fn clock_time(time: Duration) -> Text {
   seconds = time.round_down(1s).seconds()
   sign = if seconds < 0 { "-" } else { "+" }
   "{sign}{(seconds.abs() / 60).zero_pad(2)}:{(seconds.abs() % 60).zero_pad(2)}"
 }
 
 // Hundredths of a second are exact enough, except for a very short exposure.
-fn exposure_time(exposure: Duration) -> Text {
+pub fn exposure_time(exposure: Duration) -> Text {
   places = if exposure >= 1s { 2 } else if exposure >= 10ms { 4 } else { 6 }
   "{exposure.float_seconds().to_fixed(places)}s"
 }

@@ -29,6 +29,15 @@ awk '
   END { exit !(listed > 0 && listed == accepted && accepted + left == 59 && !bad) }
 ' out || { echo "the results break a rule: $(cat out)"; exit 1; }
 
+awk '
+  /shutter open/ { open++; if (open > 1) together = 1 }
+  /shutter closed/ { open-- }
+  /mount: moving/ { moving = 1; moves++ }
+  /mount: stopped/ { moving = 0 }
+  moving && open { bad++ }
+  END { exit !(moves > 0 && together && !open && !moving && !bad) }
+' err || { echo "the shutters and the mount didn't take turns: $(cat err)"; exit 1; }
+
 expect_exit 2 "$PROGRAM" missing
 expect_text err 'no such file or folder'
 
