@@ -84,8 +84,7 @@ fn run_camera(camera: Size, clock: SkyClock) {
 // If it isn't this camera's turn, this waits until it is, and takes no picture.
 fn take_picture_or_wait(edit wheel: Wheel, step: Step, exposure: Duration, clock: SkyClock) {
   camera = wheel.camera
-  start = clock.now()
-  pointing = expose_if_allowed(camera, step.filter, exposure) else {
+  (start, pointing) = expose_if_allowed(camera, step.filter, exposure) else {
     if not mount_stopped.wait_until(() => Interlock.may_open(camera)) { fail Stopped {} }
     return
   }
@@ -104,8 +103,8 @@ fn take_picture_or_wait(edit wheel: Wheel, step: Step, exposure: Duration, clock
   )
 }
 
-// Returns the pointing at which the picture was taken, or none if it isn't this camera's turn.
-fn expose_if_allowed(camera: Size, filter: Size, exposure: Duration) -> Int? {
+// Returns the picture's start time and pointing, or none if it isn't this camera's turn.
+fn expose_if_allowed(camera: Size, filter: Size, exposure: Duration) -> (Duration, Int)? {
   // The interlock holds the mount from before the exposure until the camera says that it has ended.
   claim before Devices.expose(exposed, _) {
     exposed == camera
@@ -113,14 +112,16 @@ fn expose_if_allowed(camera: Size, filter: Size, exposure: Duration) -> Int? {
       and not Interlock.close called
   }
 
-  claim before Interlock.close(closed) { closed == camera and last Devices.expose returned :done }
+  claim before Interlock.close(closed) {
+    closed == camera and last Devices.expose returned :done(_)
+  }
 
   pointing = try Interlock.try_open(camera)
   Progress.note(:camera(camera, filter, :exposing(exposure)))
-  if Devices.expose(camera, exposure) is not :done { fail Stopped {} }
+  :done(start) = Devices.expose(camera, exposure) else fail Stopped {}
   Progress.note(:camera(camera, filter, :reading_out))
   Interlock.close(camera)
-  pointing
+  (start, pointing)
 }
 
 // A camera's filter wheel, whose position is unknown until it has been turned.

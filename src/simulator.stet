@@ -77,8 +77,9 @@ pub Simulator is Devices {
   }
 
   fn expose(self, camera: Size, exposure: Duration) -> Devices.expose {
-    Sensors.collect(camera, @clock.now(), exposure)
-    if @clock.sleep(exposure) { :done } else { :canceled }
+    start = @clock.now()
+    Sensors.collect(camera, start, exposure)
+    if @clock.sleep(exposure) { :done(start) } else { :canceled }
   }
 
   fn read_out(self, camera: Size) -> Devices.read_out {

@@ -4,7 +4,7 @@ import ./samples
 const plain = samples.setup_of([samples.camera("a", [1.0, 0.5])])
 
 fn photograph(exposure: Duration) -> Counts {
-  expect Devices.expose(0, exposure) is :done
+  expect Devices.expose(0, exposure) is :done(_)
   :measured(brightness) = Devices.read_out(0) else panic("nothing interrupts the readout")
   brightness
 }

@@ -78,9 +78,9 @@ pub Witness is Devices {
   fn expose(self, camera: Size, exposure: Duration) -> Devices.expose {
     Seen.begin(:exposing(camera))
     Seen.exposed(camera, @clock.now(), exposure)
-    :done = Devices.expose(camera, exposure) else return :canceled
+    :done(start) = Devices.expose(camera, exposure) else return :canceled
     Seen.end(:exposing(camera))
-    :done
+    :done(start)
   }
 
   fn read_out(self, camera: Size) -> Devices.read_out {
