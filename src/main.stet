@@ -1,6 +1,7 @@
 // twilight SETUP [--speed N] [--quiet]
 import cli
 import io
+import sockets
 import ./control { Outcome }
 import ./devices { Devices }
 import ./interlock { Interlock }
@@ -34,16 +35,23 @@ fn simulate_evening(given: Setup, options: Options) -> Outcome {
   }
 }
 
+fn print_results(outcome: Outcome) -> u8 {
+  io.write_stdout(report.results(outcome.evening)) catch e {
+    return io.report(3, "twilight: the results were lost: {e}")
+  }
+
+  if outcome.was_stopped { io.report(1, "twilight: the evening was cut short") } else { 0 }
+}
+
 fn main() -> u8 {
   options = cli.read<Options>("twilight") catch e { return cli.report(e) }
   given = setup.parse(io.read(options.setup.path())) catch e {
     return io.report(2, "twilight: {e}")
   }
 
-  outcome = simulate_evening(given, options)
-  io.write_stdout(report.results(outcome.evening)) catch e {
-    return io.report(3, "twilight: the results were lost: {e}")
-  }
-
-  0
+  (outcome, received) =
+    sockets.until_signal([:int, :term, :hup], 5s, () => simulate_evening(given, options))
+  exit_code = print_results(outcome)
+  if received is some(signal) { Signals.exit_with_signal(signal) }
+  exit_code
 }

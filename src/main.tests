@@ -1,5 +1,5 @@
 // These tests run the real main on a simulated machine.
-import server/scenarios { CommandResult, run_command }
+import server/scenarios { CommandResult, run_command, start_command, wait }
 
 const example: Str = embed "../examples/three-cameras.json"
 
@@ -47,5 +47,25 @@ test "progress goes to standard error, unless it's turned off" with scenarios {
     expect commentary.count(", accepted\n") == 47 and commentary.count(": finished\n") == 3
     expect commentary.contains("+00:06 deep U: shutter open for 2.00s\n")
     expect run_command("setup.json --quiet").stderr == ""
+  })
+}
+
+test "after Ctrl-C, the pictures so far are listed and the rest are left for dawn" with scenarios {
+  with_tool(() => {
+    process = start_command("setup.json --speed 1 --quiet")
+    wait(45s)
+    process.signal(:int)
+    expect process.wait_for_exit(1s) == 130
+    expect process.stdout().starts_with("Accepted pictures: 3 of 59 wanted (2 rejected)\n")
+    expect process.stdout().contains("Pictures left for dawn: 56\n")
+    expect process.stderr() == "twilight: the evening was cut short\n"
+  })
+}
+
+test "results that can't be written have their own exit code" with scenarios {
+  with_tool(() => {
+    process = start_command("setup.json --quiet")
+    process.close_output()
+    expect process.wait_for_exit(1m) == 3
   })
 }
