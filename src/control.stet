@@ -61,7 +61,7 @@ fn move_if_allowed() {
 // Decides afresh after every wait, so that a shutter never opens on a choice that has gone stale.
 fn run_camera(camera: Size, clock: SkyClock) {
   var wheel = Wheel { camera }
-  while Tonight.next_step(camera, clock.now(), none) is some(step) {
+  while Tonight.next_step(camera, clock.now(), wheel.filter) is some(step) {
     if wheel.filter != step.filter {
       wheel.turn_to(step.filter)
       continue

@@ -1,6 +1,6 @@
 import sim
 import ./samples { camera, setup_of }
-import ./setup { Simulation }
+import ./setup { Positive, Simulation }
 import ./simulator { SensorBank, Sensors, Simulator }
 import ./witness { Observations, Seen, Witness }
 
@@ -138,4 +138,14 @@ test "an evening that's interrupted stops at once, and keeps its pictures" {
   limit = each(1..60) * 2500ms
   (outcome, _) = tasks.limit_waits(limit, () => witnessed(pair))
   expect outcome.was_stopped and outcome.end == limit
+}
+
+test "among many filters that fade seconds apart, each turn of the wheel yields a picture" {
+  sim.set_max_delay(0ms)
+  crowd = List.filled_by(40, index => Positive(0.05 * 1.01.powi(index)))
+  (outcome, seen) = witnessed(setup_of([camera("a", crowd)]))
+
+  // The last filter is usable until about 3 minutes, and a picture takes 28 s.
+  expect outcome.evening.tallies[0].sum(tally => tally.accepted.size) == 7
+  expect seen.turns.size <= seen.frames.size
 }

@@ -15,6 +15,19 @@ pub type Action =
 // What to do once the filter is in place.
 pub data Step { filter: Size, action: Action }
 
+// What a camera's next step depends on, besides the pictures so far.
+type Situation {
+  now: Duration,
+  loaded: Size?,             // The filter that's in place.
+  changed_by: Duration,      // When any other filter could be in place.
+  in_readout: Size? = none,  // The filter of a picture that isn't judged yet, but should count.
+}
+
+// Without this test, a wheel could chase one fading filter after another, and be late for each.
+fn Situation.can_reach(self, chance: Chance) -> Bool {
+  @loaded == chance.filter or @changed_by <= chance.window.closes
+}
+
 pub type Evening {
   pub readonly setup: Setup,
   pub readonly tallies: List<List<Tally>>,  // By camera, and then by filter.
@@ -47,21 +60,26 @@ fn Evening.chance(self, camera: Size, filter: Size) -> Chance? {
   Chance { filter, light, window: light.window(@setup.brightness, @setup.cameras[camera].exposure) }
 }
 
-// Returns none when the camera has nothing more to do this evening. `in_readout` is the filter of a
-// picture that's still being read out, and is expected to count.
-pub fn Evening.next_step(self, camera: Size, now: Duration, in_readout: Size?) -> Step? {
+// Returns none when the camera has nothing more to do this evening.
+pub fn Evening.next_step(self, camera: Size, now: Duration, loaded: Size?) -> Step? {
+  changed_by = now + @setup.cameras[camera].filter_change
+  @choose_step(camera, Situation { now, loaded, changed_by })
+}
+
+fn Evening.choose_step(self, camera: Size, situation: Situation) -> Step? {
   require camera < @tallies.size, camera < @setup.cameras.size
 
   // While a needed filter is usable, the camera exposes it or one that runs out of light no later.
   claim every filter, tally in @tallies[camera] {
     if tally.missing() > 0
-        and in_readout != filter
+        and situation.in_readout != filter
         and @chance(camera, filter) is some(other)
-        and other.window.opens <= now <= other.window.closes {
+        and other.window.opens <= situation.now <= other.window.closes
+        and (situation.loaded == filter or situation.changed_by <= other.window.closes) {
       result is some(step)
         and step.action is :expose(_)
         and @chance(camera, step.filter) is some(chosen)
-        and chosen.window.opens <= now <= chosen.window.closes <= other.window.closes
+        and chosen.window.opens <= situation.now <= chosen.window.closes <= other.window.closes
     }
   }
 
@@ -70,7 +88,8 @@ pub fn Evening.next_step(self, camera: Size, now: Duration, in_readout: Size?) -
     @setup.cameras[camera].exposure.min <= exposure <= @setup.cameras[camera].exposure.max
   }
 
-  needed = @needed_filters(camera, in_readout)
+  now = situation.now
+  needed = @needed_filters(camera, situation.in_readout)
   chances = needed.filter_map(filter => @chance(camera, filter))
   prove every filter in needed {
     if @chance(camera, filter) is some(other) {
@@ -83,7 +102,8 @@ pub fn Evening.next_step(self, camera: Size, now: Duration, in_readout: Size?) -
   }
 
   limits = @setup.cameras[camera].exposure
-  if most_urgent(chances, now) is some(urgent) {
+  reachable = chances.filter(chance => situation.can_reach(chance))
+  if most_urgent(reachable, now) is some(urgent) {
     exposure = urgent.light.best_exposure(now, @setup.brightness, limits)
     return Step { filter: urgent.filter, action: :expose(exposure) }
   }
@@ -99,8 +119,14 @@ pub fn Evening.next_step(self, camera: Size, now: Duration, in_readout: Size?) -
 // Returns the filter that the camera is likely to want once the picture of `taken` is read out.
 pub fn Evening.filter_after_readout(self, camera: Size, now: Duration, taken: Step) -> Size {
   if taken.action is :test_sky(_) { return taken.filter }
-  next = @next_step(camera, now + @setup.cameras[camera].readout, taken.filter)
-  next?.filter else taken.filter
+  after_readout = Situation {
+    now: now + @setup.cameras[camera].readout,
+    loaded: taken.filter,
+    changed_by: now + @setup.cameras[camera].filter_change,
+    in_readout: taken.filter,
+  }
+
+  @choose_step(camera, after_readout)?.filter else taken.filter
 }
 
 fn Evening.needed_filters(self, camera: Size, in_readout: Size?) -> List<Size> {

@@ -42,8 +42,18 @@ test "the filter that will run out of light first is used until it has its pictu
 test "the next filter is chosen while the last picture of this one is being read out" {
   var evening = new_evening()
   evening.see(1, 0s, 20_000)
-  expect evening.next_step(0, 30s, none)?.filter == 1
-  expect evening.next_step(0, 30s, 1)?.filter == 0
+  expect evening.next_step(0, 30s, 1)?.filter == 1
+  expect evening.filter_after_readout(0, 22s, Step { filter: 1, action: :expose(1s) }) == 0
+  expect evening.filter_after_readout(0, 22s, Step { filter: 1, action: :test_sky(1s) }) == 1
+}
+
+test "the wheel doesn't turn to a filter that would be out of light when it got there" {
+  var evening = new_evening()
+  evening.see(1, 0s, 5000)
+  closes = evening.chance(0, 1)?.window.closes else panic("the filter has been measured")
+  expect evening.next_step(0, closes - 5s, 2)?.filter == 1
+  expect evening.next_step(0, closes - 4s, 2)?.filter == 0
+  expect evening.next_step(0, closes, 1)?.filter == 1
 }
 
 test "each filter is tested before it's given up" {
