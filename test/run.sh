@@ -18,25 +18,40 @@ expect_text() {
   grep -qF -- "$2" "$1" || { echo "expected '$2' in $1, but got: $(cat "$1")"; exit 1; }
 }
 
-example=$(dirname "$0")/../examples/three-cameras.json
+# Runs the setup $1, which asks for $2 pictures. Real timers make each run a little different, so
+# this checks only what holds for all of them.
+expect_rules() {
+  expect_exit 0 "$PROGRAM" "$1"
+  awk -v wanted="$2" '
+    /^Accepted pictures:/ { accepted = $3; listing = 1; next }
+    /^Pictures left for dawn:/ { left = $5; listing = 0 }
+    listing && $3 ~ /^\+/ { listed++; if ($5 < 20000 || $5 > 40000) bad++ }
+    END { exit !(listed > 0 && listed == accepted && accepted + left == wanted && !bad) }
+  ' out || { echo "the results break a rule: $(head -80 out)"; exit 1; }
 
-# Real timers make each run a little different, so this checks only what holds for all of them.
-expect_exit 0 "$PROGRAM" "$example"
-awk '
-  /^Accepted pictures:/ { accepted = $3; listing = 1; next }
-  /^Pictures left for dawn:/ { left = $5; listing = 0 }
-  listing && $3 ~ /^\+/ { listed++; if ($5 < 20000 || $5 > 40000) bad++ }
-  END { exit !(listed > 0 && listed == accepted && accepted + left == 59 && !bad) }
-' out || { echo "the results break a rule: $(cat out)"; exit 1; }
+  awk '
+    /shutter open/ { open++; if (open > 1) together = 1 }
+    /shutter closed/ { open-- }
+    /mount: moving/ { moving = 1; moves++ }
+    /mount: stopped/ { moving = 0 }
+    moving && open { bad++ }
+    END { exit !(moves > 0 && together && !open && !moving && !bad) }
+  ' err || { echo "the shutters and the mount didn't take turns: $(head -80 err)"; exit 1; }
+}
 
-awk '
-  /shutter open/ { open++; if (open > 1) together = 1 }
-  /shutter closed/ { open-- }
-  /mount: moving/ { moving = 1; moves++ }
-  /mount: stopped/ { moving = 0 }
-  moving && open { bad++ }
-  END { exit !(moves > 0 && together && !open && !moving && !bad) }
-' err || { echo "the shutters and the mount didn't take turns: $(cat err)"; exit 1; }
+expect_rules "$(dirname "$0")/../examples/three-cameras.json" 59
+
+cameras=$(for number in $(seq 1000); do
+  printf '{"name": "c%d", "exposure": {"min": 1, "max": 20}, "readout": %d, "filter_change": 4, ' \
+    "$number" $((number % 13))
+  printf '"filters": [{"name": "R", "pictures": 5, "sensitivity": 1}, '
+  printf '{"name": "B", "pictures": 5, "sensitivity": 2}]}\n'
+done | paste -sd, -)
+cat > many.json <<END
+{"brightness": {"min": 20000, "max": 40000}, "mount_move": 3, "cameras": [$cameras],
+ "simulation": {"sky": 30000, "halving_time": 200, "noise": 0.02, "sensitivity_error": 0.2}}
+END
+expect_rules many.json 10000
 
 expect_exit 2 "$PROGRAM" missing
 expect_text err 'no such file or folder'
