@@ -56,8 +56,8 @@ Proved:
   That these add up to a mount that's still during every exposure is tested, with the tasks in many
   orders and with lost and late calls.
 - While a camera has a usable filter that needs pictures, the planner chooses to expose the one
-  that's predicted to run out of light first. The predictions, and that the camera follows the
-  choice, are only tested.
+  that's predicted to run out of light first. The predictions, the time allowed for a filter
+  change, and that the camera follows the choice are only tested.
 - Every exposure that the planner chooses for the evening is within the camera's limits.
 
 Only tested: that readouts overlap filter changes, that a camera takes one picture at a pointing,
