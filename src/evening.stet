@@ -34,8 +34,24 @@ pub type Evening {
   pub readonly forecast: Forecast,
   tests_due: List<Duration>,
 }
+  // Each filter of each camera has a tally, with the range and the count that the setup asks for.
+  claim @tallies.size == @setup.cameras.size
+  claim every camera, tallies in @tallies { tallies.size == @setup.cameras[camera].filters.size }
+  claim every camera, tallies in @tallies {
+    every filter, tally in tallies {
+      tally.allowed == @setup.brightness
+        and tally.wanted == @setup.cameras[camera].filters[filter].pictures
+    }
+  }
+
+  claim every method { identical(@setup, old @setup) }
 
 pub fn Evening.new(setup: Setup) -> Evening {
+  claim identical(result.setup, setup)
+  claim every tallies in result.tallies {
+    every tally in tallies { tally.accepted.is_empty() and tally.rejected == 0 }
+  }
+
   Evening {
     setup,
     tallies: setup.cameras.map(
@@ -46,9 +62,38 @@ pub fn Evening.new(setup: Setup) -> Evening {
   }
 }
 
-pub fn Evening.snapshot(self) -> Evening { self }
+pub fn Evening.snapshot(self) -> Evening {
+  claim identical(result, self)
+
+  self
+}
 
 pub fn Evening.record(edit self, camera: Size, filter: Size, picture: Picture) -> Verdict {
+  require camera < @tallies.size, filter < @tallies[camera].size
+
+  // The picture counts exactly if it's in the setup's range, and then for its own camera and
+  // filter.
+  claim (result is :accepted)
+    == (@setup.brightness.min <= picture.brightness <= @setup.brightness.max)
+
+  spec before = (old @tallies)[camera][filter]
+  claim if result is :accepted {
+    @tallies[camera][filter].accepted == before.accepted + [picture]
+      and @tallies[camera][filter].rejected == before.rejected
+  } else {
+    @tallies[camera][filter].accepted == before.accepted
+      and @tallies[camera][filter].rejected == before.rejected + 1
+  }
+
+  // No other tally changes.
+  claim every other_camera, tallies in @tallies {
+    every other_filter, tally in tallies {
+      if other_camera != camera or other_filter != filter {
+        tally == (old @tallies)[other_camera][other_filter]
+      }
+    }
+  }
+
   @forecast.observe(camera, filter, picture)
   @tests_due[camera] = picture.start + test_interval
   @tallies[camera][filter].record(picture)

@@ -41,6 +41,7 @@ pub fn Tally.record(edit self, picture: Picture) -> Verdict {
   // A good picture is never thrown away, and none that was accepted earlier is lost.
   claim (result is :accepted) == (@allowed.min <= picture.brightness <= @allowed.max)
   claim @accepted == if result is :accepted { old @accepted + [picture] } else { old @accepted }
+  claim @rejected == old @rejected + if result is :accepted { 0 } else { 1 }
   claim @allowed == old @allowed and @wanted == old @wanted
 
   verdict = judge(picture.brightness, @allowed)
