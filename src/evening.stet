@@ -101,12 +101,62 @@ pub fn Evening.record(edit self, camera: Size, filter: Size, picture: Picture) -
 
 // Returns none if there's no forecast for the filter yet.
 fn Evening.chance(self, camera: Size, filter: Size) -> Chance? {
+  // The claims on priority rest on this function, so it says whose light and limits it goes by.
+  claim if @forecast.light(camera, filter) is some(light) {
+    result is some(chance)
+      and chance.filter == filter
+      and identical(chance.light, light)
+      and chance.window == light.window(@setup.brightness, @setup.cameras[camera].exposure)
+  } else {
+    result is none
+  }
+
   light = try @forecast.light(camera, filter)
   Chance { filter, light, window: light.window(@setup.brightness, @setup.cameras[camera].exposure) }
 }
 
 // Returns none when the camera has nothing more to do this evening.
 pub fn Evening.next_step(self, camera: Size, now: Duration, loaded: Size?) -> Step? {
+  require camera < @tallies.size
+
+  spec equipment = @setup.cameras[camera]
+
+  // While a needed filter is usable, the camera exposes it or one that runs out of light no later.
+  claim every filter, tally in @tallies[camera] {
+    if tally.missing() > 0
+        and @chance(camera, filter) is some(other)
+        and other.window.opens <= now <= other.window.closes
+        and (loaded == filter or now + equipment.filter_change <= other.window.closes) {
+      result is some(step)
+        and step.action is :expose(_)
+        and @chance(camera, step.filter) is some(chosen)
+        and chosen.window.closes <= other.window.closes
+    }
+  }
+
+  // What it exposes is usable too, and doesn't run out of light while the wheel turns.
+  claim if result is some(step) and step.action is :expose(exposure) {
+    @chance(camera, step.filter) is some(chosen)
+      and chosen.window.opens <= now <= chosen.window.closes
+      and (loaded == step.filter or now + equipment.filter_change <= chosen.window.closes)
+      and exposure == chosen.light.best_exposure(now, @setup.brightness, equipment.exposure)
+  }
+
+  // No light is spent on a filter that has its pictures.
+  claim if result is some(step) { @tallies[camera][step.filter].missing() > 0 }
+  claim if result is some(step) and step.action is :expose(exposure) | :test_sky(exposure) {
+    equipment.exposure.min <= exposure <= equipment.exposure.max
+  }
+
+  // A camera never quits on a filter that may still have light, or on the word of an estimate.
+  claim every filter, tally in @tallies[camera] {
+    if result is none and tally.missing() > 0 {
+      @forecast.is_measured(camera, filter)
+        and @chance(camera, filter) is some(lost)
+        and lost.window.closes < now
+    }
+  }
+
   changed_by = now + @setup.cameras[camera].filter_change
   @choose_step(camera, Situation { now, loaded, changed_by })
 }

@@ -69,3 +69,10 @@ test "each filter is tested before it's given up" {
 test "a camera that needs no pictures does nothing" {
   expect Evening(samples.setup_of([samples.camera("a", [1.0], 0)])).next_step(0, 0s, none) is none
 }
+
+test "of two filters that run out of light together, the one listed first goes first" {
+  var evening = Evening(samples.setup_of([samples.camera("a", [4.0, 1.0, 1.0])]))
+  evening.see(0, 0s, 20_000)
+  expect evening.chance(0, 1)?.window == evening.chance(0, 2)?.window
+  expect evening.next_step(0, 9s, each(0, 1, 2))?.filter == 1
+}
