@@ -17,6 +17,8 @@ pub data Outcome { evening: Evening, end: Duration, was_stopped: Bool }
 
 // Takes pictures until every filter has enough of them or has run out of light.
 pub fn run(setup: Setup, clock: SkyClock) -> Outcome {
+  claim before Evening.new(given) { identical(given, setup) }
+
   with Tonight = Evening(setup), Interlock = Turns(setup.cameras.size) {
     was_stopped = {
       _ = tasks.all(
@@ -58,10 +60,49 @@ fn move_if_allowed() {
   Interlock.end_move()
 }
 
+// Whether the latest turn of the camera's wheel was to this filter, and was confirmed.
+spec fn wheel_is_at(camera: Size, filter: Size?) -> Bool {
+  if filter is some(expected) {
+    last Devices.change_filter(camera, turned_to) returned :done and turned_to == expected
+  } else {
+    Devices.change_filter never called
+  }
+}
+
 // Decides afresh after every wait, so that a shutter never opens on a choice that has gone stale.
 fn run_camera(camera: Size, clock: SkyClock) {
+  // Each exposure is the one that the planner has just chosen, through the filter that it chose.
+  claim before Devices.expose(exposed, exposure) {
+    exposed == camera
+      and last Tonight.next_step(camera, _, loaded) returned some(step)
+      and step.action is :expose(chosen) | :test_sky(chosen)
+      and exposure == chosen
+      and loaded == step.filter
+      and wheel_is_at(camera, step.filter)
+  }
+
+  // The planner is told the truth about the wheel, and no other camera's wheel is turned.
+  claim before Tonight.next_step(asking, _, loaded) {
+    asking == camera and wheel_is_at(camera, loaded)
+  }
+
+  claim before Devices.change_filter(turned, _) { turned == camera }
+
+  // A picture is credited to the filter that it was chosen for.
+  claim before Tonight.record(recorded, filter, _) {
+    recorded == camera
+      and last Tonight.next_step(camera, _, _) returned some(step)
+      and filter == step.filter
+  }
+
+  // The camera works until the planner has nothing more for it.
+  claim before Interlock.retire { last Tonight.next_step(camera, _, _) returned none }
+  claim if succeeds { Interlock.retire.calls.size == 1 }
+
   var wheel = Wheel { camera }
   while Tonight.next_step(camera, clock.now(), wheel.filter) is some(step) {
+    invariant wheel.camera == camera and wheel_is_at(camera, wheel.filter)
+
     if wheel.filter != step.filter {
       wheel.turn_to(step.filter)
       continue
@@ -83,6 +124,31 @@ fn run_camera(camera: Size, clock: SkyClock) {
 
 // If it isn't this camera's turn, this waits until it is, and takes no picture.
 fn take_picture_or_wait(edit wheel: Wheel, step: Step, exposure: Duration, clock: SkyClock) {
+  // A choice gets one try, since it would be stale after a wait for the mount.
+  claim before Devices.expose {
+    Interlock.try_open.calls.size == 1 and not Devices.expose called
+  }
+
+  // What's recorded is what the camera and the interlock said about this picture.
+  claim before Tonight.record(recorded, _, picture) {
+    last Interlock.try_open(recorded) returned some(pointing)
+      and last Devices.expose(recorded, exposed_for) returned :done(start)
+      and last Devices.read_out(recorded) returned :measured(brightness)
+      and picture == Picture { start, exposure: exposed_for, pointing, brightness }
+  }
+
+  // The sensor is read, and the wheel is turned, only once the exposure has ended.
+  claim before Devices.read_out(read) { last Devices.expose(read, _) returned :done(_) }
+  claim before Devices.change_filter(turned, _) { last Devices.expose(turned, _) returned :done(_) }
+
+  // Every picture that's read out is recorded once, even if the evening is being stopped.
+  claim after Devices.read_out returned :measured(_) { Tonight.record called }
+  claim if succeeds {
+    after Devices.expose returned :done(_) { Tonight.record called }
+  }
+
+  claim Tonight.record.calls.size <= 1
+
   camera = wheel.camera
   (start, pointing) = expose_if_allowed(camera, step.filter, exposure) else {
     if not mount_stopped.wait_until(() => Interlock.may_open(camera)) { fail Stopped {} }
