@@ -28,6 +28,11 @@ pub type Turns {
   // The mount never moves while any shutter is open.
   claim if @is_moving { @open.size == 0 }
 
+  // A camera's turn stays used until a move has ended, and only that gives a new pointing.
+  claim every method except [end_move] {
+    @pointing == old @pointing and every camera in old @exposed_here { @exposed_here.has(camera) }
+  }
+
 pub fn Turns.new(cameras: Size) -> Turns { Turns { working_cameras: cameras } }
 
 fn Turns.may_open(self, camera: Size) -> Bool { not @is_moving and not @exposed_here.has(camera) }
@@ -35,7 +40,10 @@ fn Turns.may_open(self, camera: Size) -> Bool { not @is_moving and not @exposed_
 // Returns the number of the pointing, or none if the shutter has to stay closed.
 fn Turns.try_open(edit self, camera: Size) -> Int? {
   claim (result is none) == (old @is_moving or (old @exposed_here).has(camera))
-  claim if result is not none { @open.has(camera) and @exposed_here.has(camera) }
+  claim if result is some(pointing) {
+    pointing == @pointing and @open.has(camera) and @exposed_here.has(camera)
+  }
+
   claim @is_moving == old @is_moving and every other in old @open { @open.has(other) }
 
   if not @may_open(camera) { return none }
@@ -45,6 +53,8 @@ fn Turns.try_open(edit self, camera: Size) -> Int? {
 }
 
 fn Turns.close(edit self, camera: Size) {
+  require @open.has(camera)
+
   claim @is_moving == old @is_moving
   claim every other in old @open { @open.has(other) == (other != camera) }
 
@@ -55,6 +65,7 @@ fn Turns.close(edit self, camera: Size) {
 // Notes that one camera has finished for the evening.
 fn Turns.retire(edit self) {
   claim @is_moving == old @is_moving and @open == old @open
+  claim @working_cameras == old @working_cameras - 1
 
   @working_cameras -= 1
   shutter_closed.wake_all()
@@ -67,6 +78,8 @@ fn Turns.may_move(self) -> Bool {
 }
 
 fn Turns.try_start_move(edit self) -> Bool {
+  // The mount moves as soon as a picture has been taken and every shutter is closed.
+  claim result == (not old @is_moving and old @open.size == 0 and old @exposed_here.size > 0)
   claim @is_moving == (result or old @is_moving) and @open == old @open
 
   if not @may_move() { return false }
@@ -75,6 +88,10 @@ fn Turns.try_start_move(edit self) -> Bool {
 }
 
 fn Turns.end_move(edit self) {
+  require @is_moving
+
+  // Every camera gets a turn at a pointing that none has had before.
+  claim not @is_moving and @pointing == old @pointing + 1 and @exposed_here.size == 0
   claim @open == old @open
 
   @is_moving = false

@@ -31,3 +31,15 @@ test "the evening is over when the last camera retires" {
   turns.retire()
   expect turns.is_over()
 }
+
+test "a camera gets its next turn only after a move, at a new pointing" {
+  var turns = Turns(2)
+  for pointing in 1..=3 {
+    expect turns.try_open(0) == pointing
+    turns.close(0)
+    expect turns.try_open(0) is none
+    expect turns.try_start_move()
+    expect turns.try_open(0) is none and not turns.try_start_move()
+    turns.end_move()
+  }
+}
