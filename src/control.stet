@@ -53,6 +53,10 @@ fn move_if_allowed() {
 
   claim before Interlock.end_move { last Devices.move_mount returned :done }
 
+  // With these, the calls can only come in the order that interleaving.stet supposes.
+  claim Interlock.try_start_move.calls.size <= 1
+  claim Devices.move_mount.calls.size <= 1 and Interlock.end_move.calls.size <= 1
+
   if not Interlock.try_start_move() { return }
   Progress.note(:mount_moving)
   if Devices.move_mount() is not :done { fail Stopped {} }
@@ -181,6 +185,10 @@ fn expose_if_allowed(camera: Size, filter: Size, exposure: Duration) -> (Duratio
   claim before Interlock.close(closed) {
     closed == camera and last Devices.expose returned :done(_)
   }
+
+  // With these, the calls can only come in the order that interleaving.stet supposes.
+  claim Interlock.try_open.calls.size <= 1
+  claim Devices.expose.calls.size <= 1 and Interlock.close.calls.size <= 1
 
   pointing = try Interlock.try_open(camera)
   Progress.note(:camera(camera, filter, :exposing(exposure)))

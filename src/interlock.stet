@@ -1,6 +1,8 @@
 // Has the cameras and the mount take turns. Each camera may take one picture at a pointing, and the
 // mount moves on as soon as a picture has been taken and every shutter is closed. So neither can
 // keep the other waiting for ever.
+part interleaving
+
 import tasks
 
 // The mount waits for the first of these, and the cameras for the second.
@@ -18,7 +20,7 @@ pub shared port Interlock = Turns {
   end_move,
 }
 
-pub type Turns {
+pub unique type Turns {
   open: Set<Size> = Set(),          // The cameras whose shutters may be open.
   exposed_here: Set<Size> = Set(),  // The cameras that have had their turn at this pointing.
   working_cameras: Size,
@@ -31,6 +33,11 @@ pub type Turns {
   // A camera's turn stays used until a move has ended, and only that gives a new pointing.
   claim every method except [end_move] {
     @pointing == old @pointing and every camera in old @exposed_here { @exposed_here.has(camera) }
+  }
+
+  // Only the methods that the model in interleaving.stet calls can take or release a hold.
+  claim every method except [try_open, close, try_start_move, end_move] {
+    @is_moving == old @is_moving and @open == old @open
   }
 
 pub fn Turns.new(cameras: Size) -> Turns { Turns { working_cameras: cameras } }

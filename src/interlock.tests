@@ -43,3 +43,29 @@ test "a camera gets its next turn only after a move, at a new pointing" {
     turns.end_move()
   }
 }
+
+// A model whose jobs never started would keep its claims too.
+test "in the model of the tasks, exposures overlap, and a move follows once they've ended" {
+  var observatory = Observatory(2)
+  observatory.ask_to_expose(0)
+  observatory.ask_to_expose(1)
+  for job in [0, 1] { observatory.advance(job) }
+  expect observatory.jobs.map(job => job.stage) == [:under_way, :under_way]
+
+  for job in [1, 1, 0, 0] {
+    observatory.ask_to_move()
+    expect observatory.jobs.size == 2
+    observatory.advance(job)
+  }
+
+  observatory.ask_to_move()
+  for _ in 0..3 {
+    observatory.ask_to_expose(0)
+    expect observatory.jobs.size == 3
+    observatory.advance(2)
+  }
+
+  observatory.ask_to_expose(0)
+  observatory.advance(3)
+  expect observatory.jobs[3] == Job { work: :picture(0, 2), stage: :under_way, moves_before: 1 }
+}
