@@ -28,6 +28,22 @@ fn Situation.can_reach(self, chance: Chance) -> Bool {
   @loaded == chance.filter or @changed_by <= chance.window.closes
 }
 
+fn Situation.most_urgent(self, chances: [Chance]) -> Chance? {
+  claim if result is some(chosen) {
+    chosen.window.contains(@now)
+      and @can_reach(chosen)
+      and any chance in chances { identical(chance, chosen) }
+  }
+
+  claim every other in chances {
+    if other.window.contains(@now) and @can_reach(other) {
+      result is some(chosen) and chosen.window.closes <= other.window.closes
+    }
+  }
+
+  most_urgent(chances.filter(chance => @can_reach(chance)), @now)
+}
+
 pub type Evening {
   pub readonly setup: Setup,
   pub readonly tallies: List<List<Tally>>,  // By camera, and then by filter.
@@ -115,6 +131,23 @@ fn Evening.chance(self, camera: Size, filter: Size) -> Chance? {
   Chance { filter, light, window: light.window(@setup.brightness, @setup.cameras[camera].exposure) }
 }
 
+// Leaves out the filters that have no forecast yet.
+fn Evening.chances(self, camera: Size, filters: [Size]) -> List<Chance> {
+  claim every filter in filters {
+    if @chance(camera, filter) is some(expected) {
+      any chance in result { chance.filter == filter and chance.window == expected.window }
+    }
+  }
+
+  claim every chance in result {
+    filters.has(chance.filter)
+      and @chance(camera, chance.filter) is some(expected)
+      and identical(chance, expected)
+  }
+
+  filters.filter_map(filter => @chance(camera, filter))
+}
+
 // Returns none when the camera has nothing more to do this evening.
 pub fn Evening.next_step(self, camera: Size, now: Duration, loaded: Size?) -> Step? {
   require camera < @tallies.size
@@ -178,27 +211,33 @@ fn Evening.choose_step(self, camera: Size, situation: Situation) -> Step? {
     }
   }
 
+  claim if result is some(step) and step.action is :expose(exposure) {
+    @chance(camera, step.filter) is some(chosen)
+      and chosen.window.contains(situation.now)
+      and situation.can_reach(chosen)
+      and exposure == chosen.light.best_exposure(
+        situation.now,
+        @setup.brightness,
+        @setup.cameras[camera].exposure,
+      )
+  }
+
   claim if result is some(step) { @tallies[camera][step.filter].missing() > 0 }
   claim if result is some(step) and step.action is :expose(exposure) | :test_sky(exposure) {
     @setup.cameras[camera].exposure.min <= exposure <= @setup.cameras[camera].exposure.max
   }
 
-  now = situation.now
-  needed = @needed_filters(camera, situation.in_readout)
-  chances = needed.filter_map(filter => @chance(camera, filter))
-  prove every filter in needed {
-    if @chance(camera, filter) is some(other) {
-      any chance in chances { chance.window == other.window }
+  claim every filter, tally in @tallies[camera] {
+    if result is none and tally.missing() > 0 and situation.in_readout != filter {
+      @is_dark(camera, filter, situation.now)
     }
   }
 
-  prove every chance in chances {
-    @chance(camera, chance.filter) is some(same) and same.window == chance.window
-  }
-
+  now = situation.now
+  needed = @needed_filters(camera, situation.in_readout)
+  chances = @chances(camera, needed)
   limits = @setup.cameras[camera].exposure
-  reachable = chances.filter(chance => situation.can_reach(chance))
-  if most_urgent(reachable, now) is some(urgent) {
+  if situation.most_urgent(chances) is some(urgent) {
     exposure = urgent.light.best_exposure(now, @setup.brightness, limits)
     return Step { filter: urgent.filter, action: :expose(exposure) }
   }
@@ -245,6 +284,9 @@ fn Evening.needed_filters(self, camera: Size, in_readout: Size?) -> List<Size> {
 // The least sensitive filter is the first to become usable, and the last to saturate.
 fn Evening.filter_to_watch(self, camera: Size, needed: [Size], now: Duration) -> Size? {
   claim if result is some(filter) { needed.has(filter) }
+  claim every filter in needed {
+    if result is none { @is_dark(camera, filter, now) }
+  }
 
   needed
     .filter(filter => not @is_dark(camera, filter, now))

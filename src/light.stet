@@ -55,12 +55,17 @@ pub fn Light.best_exposure(
 ) -> Duration {
   claim limits.min <= result <= limits.max
 
-  target = (F64(allowed.min + allowed.max) / 2.0).ln()
+  aim = F64(allowed.min + allowed.max) / 2.0
+  target = aim.ln()
   var low: Duration = limits.min, high: Duration = limits.max
   while low < high {
     middle = low + (high - low) / 2
     if @log_counts(start, middle) < target { low = middle + 1us } else { high = middle }
   }
 
-  low
+  // For the shortest exposures, one microsecond too many is enough to miss the range.
+  if low == limits.min { return low }
+  shortfall = aim - @log_counts(start, low - 1us).exp()
+  excess = @log_counts(start, low).exp() - aim
+  if shortfall < excess { low - 1us } else { low }
 }

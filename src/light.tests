@@ -44,3 +44,11 @@ test "the longest exposure that a setup allows doesn't overflow at dawn" {
   window = dusk.mirrored().window(allowed, ExposureRange { min: 1us, max: 24h })
   expect -25h < window.opens < -24h
 }
+
+test "an exposure of a few microseconds is rounded to the nearer one" {
+  brief = ExposureRange { min: 1us, max: 1s }
+  (counts_per_microsecond, expected) =
+    each((29_000.0, 1us), (21_000.0, 1us), (19_000.0, 2us), (13_000.0, 2us), (11_000.0, 3us))
+  glare = Light { ..dusk, log_rate: (counts_per_microsecond * 1e6).ln() }
+  expect glare.best_exposure(glare.time, allowed, brief) == expected
+}
