@@ -53,6 +53,15 @@ test "no time is made up from black or saturated pictures" {
   }
 }
 
+test "no time is made up for a filter that saturated when its estimate said it wouldn't" {
+  var evening = Evening(setup_of([camera("a", [1.0, 1.1])]))
+  evening.see(0, 0s, 25_000)
+  _ = evening.record(0, 1, Picture { start: 10s, exposure: 1s, pointing: 2, brightness: 65_535 })
+  remainders = plan(evening)[0]
+  expect remainders.map(remainder => remainder.has_forecast) == [true, false]
+  expect remainders.map(remainder => remainder.unscheduled()) == [0, 3]
+}
+
 test "any plan accounts for the missing pictures, and the devices could follow it" (
   sample: samples.SetupSample,
 ) {

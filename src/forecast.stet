@@ -68,11 +68,11 @@ type CameraReadings {
   latest_unsaturated: Reading? = none,
 }
 
-// Estimates a filter's light from another's, by their stated sensitivities.
-fn CameraReadings.estimate(self, filter: Size, slope: F64) -> Light? {
+// Estimates a filter's reading from another's, by their stated sensitivities.
+fn CameraReadings.estimate(self, filter: Size) -> Reading? {
   other = try @latest_unsaturated
   gain = @camera.filters[filter].sensitivity.ln() - @camera.filters[other.filter].sensitivity.ln()
-  Light { time: other.time, log_rate: other.log_rate + gain, slope }
+  Reading { ..other, filter, log_rate: other.log_rate + gain }
 }
 
 pub type Forecast { cameras: List<CameraReadings>, recent: RecentFades }
@@ -111,31 +111,28 @@ pub fn Forecast.is_measured(self, camera: Size, filter: Size) -> Bool {
   @cameras[camera].latest[filter] is some(reading) and reading.quality is not :saturated
 }
 
+// Returns the reading that the filter's light is predicted from, which may be an estimate.
+fn Forecast.basis(self, camera: Size, filter: Size) -> Reading? {
+  readings = @cameras[camera]
+  own = readings.latest[filter] else return readings.estimate(filter)
+
+  // A saturated picture doesn't show how much brighter the light may be.
+  if own.quality is :saturated
+      and readings.estimate(filter) is some(estimate)
+      and estimate.light(@recent.slope()).log_rate_at(own.time) > own.log_rate {
+    return estimate
+  }
+
+  own
+}
+
 // Whether the filter's light rests on a picture that's neither black nor saturated. Otherwise it's
 // only a bound, which will do for choosing the next try but not for planning ahead.
 pub fn Forecast.is_reliable(self, camera: Size, filter: Size) -> Bool {
-  readings = @cameras[camera]
-  source = if @is_measured(camera, filter) {
-    readings.latest[filter]
-  } else {
-    readings.latest_unsaturated
-  }
-
-  source is some(reading) and reading.quality is not :black
+  @basis(camera, filter)?.quality is some(:faint | :precise)
 }
 
 // Returns none if the camera's pictures say nothing about this filter yet.
 pub fn Forecast.light(self, camera: Size, filter: Size) -> Light? {
-  readings = @cameras[camera]
-  slope = @recent.slope()
-  own = readings.latest[filter] else return readings.estimate(filter, slope)
-
-  // A saturated picture doesn't show how much brighter the light may be.
-  if own.quality is :saturated
-      and readings.estimate(filter, slope) is some(estimate)
-      and estimate.log_rate_at(own.time) > own.log_rate {
-    return estimate
-  }
-
-  own.light(slope)
+  @basis(camera, filter)?.light(@recent.slope())
 }

@@ -63,9 +63,9 @@ test "a saturated picture gives way to a brighter estimate" {
   expect forecast.rate(0, 1, 0s) == 65_535 and not forecast.is_measured(0, 1)
   expect forecast.light(0, 0) is none
   forecast.observe(0, 0, seen(0s, 10_000))
-  expect forecast.rate(0, 1, 0s) == 65_535
+  expect forecast.rate(0, 1, 0s) == 65_535 and not forecast.is_reliable(0, 1)
   forecast.observe(0, 0, seen(0s, 50_000))
-  expect forecast.rate(0, 1, 0s) == 200_000
+  expect forecast.rate(0, 1, 0s) == 200_000 and forecast.is_reliable(0, 1)
 }
 
 test "a sky that seems to brighten is still predicted to fade" {
