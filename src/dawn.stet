@@ -16,6 +16,7 @@ pub type Remainder {
   pub readonly shots: List<Shot> = [],
 }
   claim @shots.size <= @missing
+  claim if not @has_forecast { @shots.is_empty() }
 
 pub fn Remainder.unscheduled(self) -> Size {
   claim result + @shots.size == @missing
@@ -24,7 +25,7 @@ pub fn Remainder.unscheduled(self) -> Size {
 }
 
 fn Remainder.schedule(edit self, shot: Shot) {
-  require @unscheduled() > 0
+  require @unscheduled() > 0, @has_forecast
 
   @shots.push(shot)
 }
@@ -36,8 +37,34 @@ type CameraPlan {
   chances: List<Chance> = [],
   previous: (Size, Shot)? = none,  // The filter and the time of the latest shot.
 }
+  claim every remainder in @remainders {
+    every shot in remainder.shots {
+      @camera.exposure.min <= shot.exposure <= @camera.exposure.max
+    }
+  }
+
+  claim every chance in @chances { chance.filter < @remainders.size }
+
+  // No filter that could still be given a time is left out of the choice.
+  claim every filter, remainder in @remainders {
+    if remainder.has_forecast and remainder.unscheduled() > 0 {
+      any chance in @chances { chance.filter == filter }
+    }
+  }
+
+// Whether this is a plan for that camera, and for just the pictures that the evening didn't get.
+spec fn CameraPlan.is_for(self, evening: Evening, camera: Size) -> Bool {
+  camera < evening.tallies.size
+    and @camera.exposure == evening.setup.cameras[camera].exposure
+    and @remainders.size == evening.tallies[camera].size
+    and every filter, remainder in @remainders {
+      remainder.missing == evening.tallies[camera][filter].missing()
+    }
+}
 
 fn CameraPlan.new(evening: Evening, camera: Size) -> CameraPlan {
+  claim result.is_for(evening, camera)
+
   var made = CameraPlan { camera: evening.setup.cameras[camera] }
   for filter, tally in evening.tallies[camera] {
     has_forecast = evening.forecast.is_reliable(camera, filter)
@@ -64,6 +91,23 @@ fn CameraPlan.ready_time(self, now: Duration) -> Duration? {
 
 // Schedules a picture if a filter is usable, and returns when the shutter is closed.
 fn CameraPlan.shoot(edit self, now: Duration, allowed: BrightnessRange) -> Duration {
+  // While a filter is usable, the shot goes to it or to one whose chance ends no later.
+  claim every other in old @chances {
+    if other.window.opens <= now <= other.window.closes {
+      any chosen in old @chances {
+        chosen.window.opens <= now <= chosen.window.closes <= other.window.closes
+          and @remainders[chosen.filter].shots.size
+            == (old @remainders)[chosen.filter].shots.size + 1
+          and @remainders[chosen.filter].shots.last()?.start == now
+      }
+    }
+  }
+
+  claim identical(@camera, old @camera) and @remainders.size == old @remainders.size
+  claim every filter, remainder in @remainders {
+    remainder.missing == (old @remainders)[filter].missing
+  }
+
   urgent = most_urgent(@chances, now) else return now
   shot = Shot { start: now, exposure: urgent.light.best_exposure(now, allowed, @camera.exposure) }
   @remainders[urgent.filter].schedule(shot)
@@ -78,9 +122,33 @@ fn CameraPlan.shoot(edit self, now: Duration, allowed: BrightnessRange) -> Durat
 // Returns the remainders by camera, and then by filter. The plan goes in rounds: the cameras that
 // have a usable filter open their shutters together, and the mount moves once the last has closed.
 pub fn plan(evening: Evening) -> List<List<Remainder>> {
+  claim result.size == evening.setup.cameras.size
+  claim every camera, remainders in result {
+    remainders.size == evening.setup.cameras[camera].filters.size
+  }
+
+  // Every picture that was asked for is either accepted or left for dawn, and never both.
+  claim every camera, remainders in result {
+    every filter, remainder in remainders {
+      evening.tallies[camera][filter].accepted.size + remainder.missing
+        == evening.setup.cameras[camera].filters[filter].pictures
+    }
+  }
+
+  // No camera is asked for an exposure that it can't take.
+  claim every camera, remainders in result {
+    limits = evening.setup.cameras[camera].exposure
+    every remainder in remainders {
+      every shot in remainder.shots { limits.min <= shot.exposure <= limits.max }
+    }
+  }
+
   var cameras = List.filled_by(evening.tallies.size, camera => CameraPlan(evening, camera))
   var time = cameras.flat_map(camera => camera.chances.map(chance => chance.window.opens)).min()
   while time is some(now) {
+    invariant cameras.size == evening.tallies.size
+    invariant every index, camera in cameras { camera.is_for(evening, index) }
+
     ready = cameras.filter_map(camera => camera.ready_time(now)).max()
     if ready is none {
       time = cameras.filter_map(camera => next_to_open(camera.chances, now)?.window.opens).min()
