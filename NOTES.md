@@ -6,6 +6,11 @@
   one camera's long exposures slow the others down.
 - **Is priority decided for each camera, or across them?** Here each camera has its own filter
   wheel, and chooses among its own filters. No camera is kept idle for another's urgent filter.
+- **How well must the dawn plan predict brightness?** It goes by the latest rate of fading, but the
+  simulated sky fades ever faster. So a picture that's planned many minutes from where its filter
+  was last measured comes out darker than predicted. With a range of 20,000 to 40,000 and a halving
+  time of 200 seconds, some would be as dark as 13,000, and at 10 minutes, 7,000. After Ctrl-C it
+  can be worse. If the plan is to be followed without metering, it needs the evening's whole curve.
 
 ## Rules that must always hold
 1. A picture counts only if its measured brightness is within the allowed range.

@@ -1,6 +1,11 @@
+import tasks
+import ./control
+import ./devices { Devices }
+import ./light { Light }
 import ./samples { camera, setup_of }
-import ./setup { Counts, Setup }
-import ./simulator { sky_light }
+import ./setup { Counts, Setup, Simulation }
+import ./simulator { SensorBank, Sensors, Simulator, sky_light }
+import ./sky_clock { SkyClock }
 import ./tally { Picture }
 
 fn Evening.see(edit self, index: Size, start: Duration, brightness: Counts) {
@@ -19,6 +24,14 @@ fn watched(setup: Setup) -> Evening {
   }
 
   evening
+}
+
+// An evening that's really run, until it ends or is interrupted at `limit`.
+fn observed(setup: Setup, limit: Duration) -> Evening {
+  clock = SkyClock.start(1)
+  with Sensors = SensorBank(setup), Devices = Simulator { setup, clock } {
+    tasks.limit_waits(limit, () => control.run(setup, clock)).evening
+  }
 }
 
 test "dawn begins with the most sensitive filter, and its pictures would be in range" {
@@ -62,11 +75,9 @@ test "no time is made up for a filter that saturated when its estimate said it w
   expect remainders.map(remainder => remainder.unscheduled()) == [0, 3]
 }
 
-test "any plan accounts for the missing pictures, and the devices could follow it" (
-  sample: samples.SetupSample,
-) {
-  setup = sample.setup()
-  evening = watched(setup)
+// The plan accounts for the missing pictures, and the devices could follow it.
+fn expect_workable(evening: Evening) {
+  setup = evening.setup
   var timetable = List<(Int, Int, Shot)>()
   for index, remainders in plan(evening) {
     for filter, remainder in remainders {
@@ -88,6 +99,137 @@ test "any plan accounts for the missing pictures, and the devices could follow i
       if index == earlier_index {
         expect gap >= used.readout and (filter == earlier_filter or gap >= used.filter_change)
       }
+    }
+  }
+}
+
+// The brightness of a picture at dawn, worked out from the evening's forecast without light.stet.
+fn mirrored_counts(dusk: Light, start: Duration, exposure: Duration) -> F64 {
+  rates = [start, start + exposure].map(
+    time => (dusk.log_rate + dusk.slope * (-time - dusk.time).float_seconds()).exp()
+  )
+  (rates[1] - rates[0]) / -dusk.slope
+}
+
+fn Evening.dusk(self, index: Size, filter: Size) -> Light {
+  @forecast.light(index, filter) else panic("a filter with a forecast has a light")
+}
+
+// Each picture is predicted to count, to within the microsecond that exposures are rounded to.
+fn expect_in_range(evening: Evening) {
+  allowed = evening.setup.brightness
+  for index, remainders in plan(evening) {
+    for filter, remainder in remainders {
+      for shot in remainder.shots {
+        dusk = evening.dusk(index, filter)
+        expect mirrored_counts(dusk, shot.start, shot.exposure + 1us).round() >= F64(allowed.min)
+        expect mirrored_counts(dusk, shot.start, shot.exposure - 1us).round() <= F64(allowed.max)
+      }
+    }
+  }
+}
+
+// No picture is planned while a brighter filter, which dawn will saturate sooner, could take one.
+fn expect_brightest_first(evening: Evening) {
+  allowed = evening.setup.brightness
+  spare = F64(allowed.max - allowed.min) / 10.0 + 0.5
+  for index, remainders in plan(evening) {
+    limits = evening.setup.cameras[index].exposure
+    for filter, remainder in remainders {
+      for shot in remainder.shots {
+        chosen = mirrored_counts(evening.dusk(index, filter), shot.start, limits.min)
+        for other, rival in remainders {
+          taken = rival.shots.count(earlier => earlier.start < shot.start)
+          if not rival.has_forecast or taken == rival.missing { continue }
+          shortest = mirrored_counts(evening.dusk(index, other), shot.start, limits.min)
+          longest = mirrored_counts(evening.dusk(index, other), shot.start, limits.max)
+          if shortest < F64(allowed.max) - spare and longest > F64(allowed.min) + spare {
+            expect chosen.round() + 1.0 >= shortest
+          }
+        }
+      }
+    }
+  }
+}
+
+// Dawn is only called too short for a filter if a device was still busy when its chance ended.
+fn expect_no_idling(evening: Evening) {
+  setup = evening.setup
+  planned = plan(evening)
+  var busy = List<(Duration, Duration)>()
+  for index, used in setup.cameras {
+    recovery = max(setup.mount_move, max(used.readout, used.filter_change))
+    for remainder in planned[index] {
+      for shot in remainder.shots { busy.push((shot.start, shot.end() + recovery)) }
+    }
+  }
+
+  for index, remainders in planned {
+    for filter, remainder in remainders {
+      expect remainder.has_forecast == evening.forecast.is_reliable(index, filter)
+      if not remainder.has_forecast or remainder.unscheduled() == 0 { continue }
+      limits = setup.cameras[index].exposure
+      closes = evening.dusk(index, filter).mirrored().window(setup.brightness, limits).closes
+      expect busy.any(((from, until)) => from <= closes <= until)
+    }
+  }
+}
+
+fn expect_good_plan(evening: Evening) {
+  expect_workable(evening)
+  expect_in_range(evening)
+  expect_brightest_first(evening)
+  expect_no_idling(evening)
+}
+
+test "any plan keeps the rules, when only one filter of each camera was watched" (
+  sample: samples.SetupSample,
+) {
+  expect_good_plan(watched(sample.setup()))
+}
+
+test "any plan keeps the rules, after a whole evening or an interrupted one" (
+  sample: samples.SetupSample,
+  limit: samples.Level,
+) {
+  expect_good_plan(observed(sample.setup(), [24h, 20s, 2m, 8m][limit]))
+}
+
+// One camera's sensor under a sky that fades at a steady rate, as the plan supposes. The
+// simulator's sky fades ever faster, and can put a planned picture out of range (see NOTES.md).
+shared type SteadySky { simulation: Simulation, filter: Size = 0, charge: F64 = 0.0 }
+
+// The stated sensitivities are all 1, so the plan has to go by the pictures.
+const true_sensitivities = [1.0, 2.5, 0.4]
+
+fn steady_counts(simulation: Simulation, filter: Size, start: Duration, exposure: Duration) -> F64 {
+  halving = simulation.halving_time.float_seconds()
+  left = [start, start + exposure].map(time => 0.5.pow(time.float_seconds() / halving))
+  true_sensitivities[filter] * simulation.sky * (left[0] - left[1]) * halving / 2.0.ln()
+}
+
+SteadySky is Sensors {
+  fn set_filter(edit self, _camera: Size, filter: Size) { @filter = filter }
+
+  fn collect(edit self, _camera: Size, start: Duration, exposure: Duration) {
+    @charge = steady_counts(@simulation, @filter, start, exposure)
+  }
+
+  fn measure(edit self, _camera: Size) -> Counts { @charge.round().to_int_clamped(0, 65_535) }
+}
+
+test "if the sky really fades at a steady rate, every picture at dawn is in range" {
+  simulation = Simulation { sky: each(9000.0, 200_000.0), halving_time: each(90s, 200s, 10m) }
+  setup = Setup { ..setup_of([camera("a", [1.0, 1.0, 1.0], 500)]), simulation }
+  clock = SkyClock.start(1)
+  evening = with Sensors = SteadySky { simulation }, Devices = Simulator { setup, clock } {
+    control.run(setup, clock).evening
+  }
+
+  for filter, remainder in plan(evening)[0] {
+    expect not remainder.shots.is_empty()
+    for shot in remainder.shots {
+      expect 20_000.0 <= steady_counts(simulation, filter, -shot.end(), shot.exposure) <= 40_000.0
     }
   }
 }
