@@ -1,10 +1,9 @@
-import tasks
 import ./control
 import ./devices { Devices }
 import ./light { Light }
 import ./samples { camera, setup_of }
 import ./setup { Counts, Setup, Simulation }
-import ./simulator { SensorBank, Sensors, Simulator, sky_light }
+import ./simulator { Sensors, Simulator, sky_light }
 import ./sky_clock { SkyClock }
 import ./tally { Picture }
 
@@ -24,14 +23,6 @@ fn watched(setup: Setup) -> Evening {
   }
 
   evening
-}
-
-// An evening that's really run, until it ends or is interrupted at `limit`.
-fn observed(setup: Setup, limit: Duration) -> Evening {
-  clock = SkyClock.start(1)
-  with Sensors = SensorBank(setup), Devices = Simulator { setup, clock } {
-    tasks.limit_waits(limit, () => control.run(setup, clock)).evening
-  }
 }
 
 test "dawn begins with the most sensitive filter, and its pictures would be in range" {
@@ -192,7 +183,7 @@ test "any plan keeps the rules, after a whole evening or an interrupted one" (
   sample: samples.SetupSample,
   limit: samples.Level,
 ) {
-  expect_good_plan(observed(sample.setup(), [24h, 20s, 2m, 8m][limit]))
+  expect_good_plan(sample.evening(limit))
 }
 
 // One camera's sensor under a sky that fades at a steady rate, as the plan supposes. The

@@ -42,3 +42,42 @@ test "there are no empty tables" {
   expect results(Evening(setup_of([camera("a", [1.0], 0)])))
     == "Accepted pictures: 0 of 0 wanted (0 rejected)\n\nPictures left for dawn: 0\n"
 }
+
+fn number(word: Str) -> Int { word.to_int() else panic("{word} isn't a number") }
+
+test "for any evening, the printed results account for each filter's pictures once" (
+  sample: samples.SetupSample,
+  limit: samples.Level,
+) {
+  evening = sample.evening(limit)
+  printed = results(evening)
+  (dusk, some(morning)) = printed.cut_text("\n\n") else panic("there are two sections")
+  var all_accepted = 0, all_wanted = 0
+  for index, used in evening.setup.cameras {
+    for position, filter in used.filters {
+      var listed = List<(Int, Int)>(), left = 0
+      for line in dusk.lines() {
+        if line.words().list() is [camera_name, filter_name, _, _, brightness, pointing]
+            and camera_name == used.name
+            and filter_name == filter.name {
+          listed.push((number(brightness), number(pointing)))
+        }
+      }
+
+      for line in morning.lines() {
+        words = line.words().list()
+        if words[0] == used.name and words[1] == filter.name { left += number(words[2]) }
+        if line.contains(" of {used.name} {filter.name}: ") { left += number(words[5]) }
+      }
+
+      accepted = evening.tallies[index][position].accepted
+      expect listed == accepted.map(picture => (Int(picture.brightness), picture.pointing))
+      expect listed.size + left == filter.pictures
+      all_accepted += listed.size
+      all_wanted += filter.pictures
+    }
+  }
+
+  expect dusk.starts_with("Accepted pictures: {all_accepted} of {all_wanted} wanted ")
+  expect morning.starts_with("Pictures left for dawn: {all_wanted - all_accepted}\n")
+}

@@ -1,7 +1,13 @@
-// Setups that the tests of several modules share.
+// Setups and evenings that the tests of several modules share.
+import tasks
+import ./control
+import ./devices { Devices }
+import ./evening { Evening }
 import ./setup {
   BrightnessRange, Camera, ExposureRange, Filter, Positive, Cameras, Setup, Simulation,
 }
+import ./simulator { SensorBank, Sensors, Simulator }
+import ./sky_clock { SkyClock }
 
 // A camera whose filters f0, f1 and so on have these sensitivities.
 pub fn camera(name: Str, sensitivities: [Positive], pictures: Size = 3) -> Camera {
@@ -80,5 +86,14 @@ pub fn SetupSample.setup(self) -> Setup {
       sensitivity_error,
       seed: @seed,
     },
+  }
+}
+
+// Runs the evening to its end if `limit` is 0, and otherwise interrupts it.
+pub fn SetupSample.evening(self, limit: Level) -> Evening {
+  setup = @setup()
+  clock = SkyClock.start(1)
+  with Sensors = SensorBank(setup), Devices = Simulator { setup, clock } {
+    tasks.limit_waits([forever, 20s, 2m, 8m][limit], () => control.run(setup, clock)).evening
   }
 }
