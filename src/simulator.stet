@@ -77,6 +77,9 @@ pub Simulator is Devices {
   }
 
   fn expose(self, camera: Size, exposure: Duration) -> Devices.expose {
+    // The interlock goes by these answers, so none is given before the work's time has passed.
+    claim if result is :done(_) { SkyClock.sleep(_, exposure) returned true }
+
     start = @clock.now()
     Sensors.collect(camera, start, exposure)
     if @clock.sleep(exposure) { :done(start) } else { :canceled }
@@ -88,6 +91,8 @@ pub Simulator is Devices {
   }
 
   fn move_mount(self) -> Devices.move_mount {
+    claim if result is :done { SkyClock.sleep(_, @setup.mount_move) returned true }
+
     if @clock.sleep(@setup.mount_move) { :done } else { :canceled }
   }
 }

@@ -1,4 +1,5 @@
 import sim
+import tasks
 import ./samples
 
 const plain = samples.setup_of([samples.camera("a", [1.0, 0.5])])
@@ -43,4 +44,23 @@ test "the seed decides the errors" {
   )
   expect first_picture(rough, 1) == first_picture(rough, 1)
   expect first_picture(rough, 1) != first_picture(rough, 2)
+}
+
+test "a device that's interrupted doesn't say that it's done" {
+  simulator = Simulator { setup: plain, clock: SkyClock.start(1) }
+  with Sensors = SensorBank(plain) {
+    expect tasks.limit_waits(1s, () => simulator.expose(0, 2s)) is :canceled
+    expect tasks.limit_waits(1s, () => simulator.move_mount()) is :canceled
+    expect tasks.limit_waits(1s, () => simulator.change_filter(0, 1)) is :canceled
+    expect tasks.limit_waits(1s, () => simulator.read_out(0)) is :canceled
+  }
+}
+
+test "a shutter is never closed early, however fast the clock runs" {
+  sim.set_max_delay(0ms)
+  clock = SkyClock.start(each(1, 7, 1000))
+  exposure = each(1us, 999us, 1.0005s)
+  with Sensors = SensorBank(plain), Devices = Simulator { setup: plain, clock } {
+    expect Devices.expose(0, exposure) is :done(start) and clock.now() >= start + exposure
+  }
 }
