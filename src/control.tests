@@ -1,6 +1,6 @@
 import sim
 import ./samples { camera, setup_of }
-import ./setup { Positive, Simulation }
+import ./setup { Camera, ExposureRange, Positive, Simulation }
 import ./simulator { SensorBank, Sensors, Simulator }
 import ./witness { Observations, Seen, Witness }
 
@@ -148,4 +148,13 @@ test "among many filters that fade seconds apart, each turn of the wheel yields 
   // The last filter is usable until about 3 minutes, and a picture takes 28 s.
   expect outcome.evening.tallies[0].sum(tally => tally.accepted.size) == 7
   expect seen.turns.size <= seen.frames.size
+}
+
+test "a camera that has waited for the mount chooses its exposure afresh" {
+  // The slow camera's picture holds the mount while the sky loses half its light.
+  slow = Camera { ..camera("slow", [0.007], 1), exposure: ExposureRange { min: 200s, max: 200s } }
+  (_, seen) = witnessed(setup_of([camera("quick", [0.5], 4), slow]))
+  frames = seen.frames.filter(frame => frame.camera == 0)
+  expect frames.size == 5 and frames[1].start - frames[0].start > 200s
+  expect frames[1..].all(frame => frame.brightness is some(27_000..=33_000))
 }

@@ -49,6 +49,12 @@ test "pictures that don't fit before the sky is too bright are left unscheduled"
   expect remainder.shots.first()?.exposure == 20s and remainder.shots.last()?.exposure == 1s
 }
 
+test "pictures through one filter don't wait for a filter change" {
+  slow_wheel = Camera { ..camera("a", [1.0]), filter_change: 1m }
+  shots = plan(watched(setup_of([slow_wheel])))[0][0].shots
+  expect shots.size == 3 and shots[1].start == shots[0].end() + slow_wheel.readout
+}
+
 test "no time is made up from black or saturated pictures" {
   var evening = Evening(setup_of([camera("a", [1.0, 2.0]), camera("b", [1.0])]))
   evening.see(0, 0s, each(0, 65_535))

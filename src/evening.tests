@@ -1,5 +1,5 @@
 import ./samples
-import ./setup { Counts }
+import ./setup { Camera, Counts }
 
 // The least sensitive filter is in the middle, so that neither order of the list is right by luck.
 fn new_evening() -> Evening {
@@ -75,4 +75,27 @@ test "of two filters that run out of light together, the one listed first goes f
   evening.see(0, 0s, 20_000)
   expect evening.chance(0, 1)?.window == evening.chance(0, 2)?.window
   expect evening.next_step(0, 9s, each(0, 1, 2))?.filter == 1
+}
+
+test "during a readout, the wheel isn't sent to a filter that it would reach too late" {
+  slow_wheel = Camera { ..samples.camera("a", [2.0, 1.0, 4.0]), filter_change: 30s }
+  var evening = Evening(samples.setup_of([slow_wheel]))
+  evening.see(1, 0s, 5000)
+  closes = evening.chance(0, 1)?.window.closes else panic("the filter has been measured")
+  expect evening.filter_after_readout(0, closes - 30s, Step { filter: 2, action: :expose(1s) }) == 1
+  expect evening.filter_after_readout(0, closes - 29s, Step { filter: 2, action: :expose(1s) }) == 0
+
+  // The filter that's in place only has to last until the readout has ended.
+  expect evening.filter_after_readout(0, closes - 8s, Step { filter: 1, action: :expose(1s) }) == 1
+  expect evening.filter_after_readout(0, closes - 7s, Step { filter: 1, action: :expose(1s) }) == 0
+}
+
+test "each camera tests the sky a minute after its own latest picture" {
+  var evening = Evening(samples.setup_of([samples.camera("a", [1.0]), samples.camera("b", [1.0])]))
+  for camera, start in [0s, 20s] {
+    _ = evening.record(camera, 0, Picture { start, exposure: 1s, pointing: 1, brightness: 65_535 })
+  }
+
+  expect evening.next_step(0, 30s, 0)?.action == :wait_until(60s)
+  expect evening.next_step(1, 30s, 0)?.action == :wait_until(80s)
 }

@@ -74,3 +74,18 @@ test "a sky that seems to brighten is still predicted to fade" {
   forecast.observe(0, 0, seen(1m, 2000))
   expect forecast.rate(0, 0, 61m) == 1000
 }
+
+test "the fading isn't measured between a good picture and a saturated or nearly black one" {
+  var forecast = new_forecast()
+  poor: Counts = each(0, 19, 65_535)
+  pictures = each([poor, 1000], [1000, poor])
+  for minute, brightness in pictures { forecast.observe(0, 0, seen(minute * 1m, brightness)) }
+  expect forecast.recent.slope() == new_forecast().recent.slope()
+}
+
+test "a faint picture is enough to plan by, for the other filters too" {
+  var forecast = new_forecast()
+  forecast.observe(0, 0, seen(0s, 5))
+  expect forecast.rate(0, 1, 0s) == 20
+  expect forecast.is_reliable(0, 0) and forecast.is_reliable(0, 1)
+}

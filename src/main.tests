@@ -1,5 +1,8 @@
 // These tests run the real main on a simulated machine.
+import system { FakeLog, FakeStdout }
+import unix
 import server/scenarios { CommandResult, run_command, start_command, wait }
+import ./evening { Evening }
 
 const example: Str = embed "../examples/three-cameras.json"
 
@@ -50,12 +53,14 @@ test "progress goes to standard error, unless it's turned off" with scenarios {
   })
 }
 
-test "after Ctrl-C, the pictures so far are listed and the rest are left for dawn" with scenarios {
+test "after a signal, the pictures so far are listed and the rest are left for dawn"
+    with scenarios {
   with_tool(() => {
+    (signal, exit_code) = each((unix.SignalKind.int, 130), (:term, 143), (:hup, 129))
     process = start_command("setup.json --speed 1 --quiet")
     wait(45s)
-    process.signal(:int)
-    expect process.wait_for_exit(1s) == 130
+    process.signal(signal)
+    expect process.wait_for_exit(1s) == exit_code
     expect process.stdout().starts_with("Accepted pictures: 3 of 59 wanted (2 rejected)\n")
     expect process.stdout().contains("Pictures left for dawn: 56\n")
     expect process.stderr() == "twilight: the evening was cut short\n"
@@ -68,4 +73,11 @@ test "results that can't be written have their own exit code" with scenarios {
     process.close_output()
     expect process.wait_for_exit(1m) == 3
   })
+}
+
+test "if a device didn't answer, the results are still printed, with exit code 1"
+    with Stdout = FakeStdout.new(), Log = FakeLog.new() {
+  outcome = Outcome { evening: Evening(setup.parse(example)), end: 0s, was_stopped: true }
+  expect print_results(outcome) == 1
+  expect Stdout.out.starts_with("Accepted pictures: 0 of 59 wanted")
 }
