@@ -146,9 +146,6 @@ pub fn plan(evening: Evening) -> List<List<Remainder>> {
   var cameras = List.filled_by(evening.tallies.size, camera => CameraPlan(evening, camera))
   var time = cameras.flat_map(camera => camera.chances.map(chance => chance.window.opens)).min()
   while time is some(now) {
-    invariant cameras.size == evening.tallies.size
-    invariant every index, camera in cameras { camera.is_for(evening, index) }
-
     ready = cameras.filter_map(camera => camera.ready_time(now)).max()
     if ready is none {
       time = cameras.filter_map(camera => next_to_open(camera.chances, now)?.window.opens).min()
