@@ -24,7 +24,8 @@ type Job {
 spec fn Job.has_started(self) -> Bool { @stage is not :allowed }
 spec fn Job.has_hold(self) -> Bool { @stage is not :released }
 
-type Observatory { turns: Turns, jobs: List<Job> = [], moves: Int = 0 }
+// This is `pub` only so that a build doesn't report it as unused.
+pub type Observatory { turns: Turns, jobs: List<Job> = [], moves: Int = 0 }
   // The mount never moves while any shutter is open.
   claim every mount in @jobs {
     every shutter in @jobs {
@@ -79,19 +80,19 @@ type Observatory { turns: Turns, jobs: List<Job> = [], moves: Int = 0 }
     }
   }
 
-fn Observatory.new(cameras: Size) -> Observatory { Observatory { turns: Turns(cameras) } }
+pub fn Observatory.new(cameras: Size) -> Observatory { Observatory { turns: Turns(cameras) } }
 
-fn Observatory.ask_to_expose(edit self, camera: Size) {
+pub fn Observatory.ask_to_expose(edit self, camera: Size) {
   pointing = @turns.try_open(camera) else return
   @jobs.push(Job { work: :picture(camera, pointing) })
 }
 
-fn Observatory.ask_to_move(edit self) {
+pub fn Observatory.ask_to_move(edit self) {
   if @turns.try_start_move() { @jobs.push(Job { work: :move }) }
 }
 
 // Has one job take its next step.
-fn Observatory.advance(edit self, index: Size) {
+pub fn Observatory.advance(edit self, index: Size) {
   // No job releases a hold that the interlock doesn't have, which would stop the program.
   claim before Turns.close(turns, camera) { turns.open.has(camera) }
   claim before Turns.end_move(turns) { turns.is_moving }
