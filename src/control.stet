@@ -151,7 +151,7 @@ fn take_picture_or_wait(edit wheel: Wheel, step: Step, exposure: Duration, clock
     after Devices.expose returned :done(_) { Tonight.record called }
   }
 
-  claim Tonight.record.calls.size <= 1
+  claim Devices.read_out.calls.size <= 1 and Tonight.record.calls.size <= 1
 
   camera = wheel.camera
   (start, pointing) = expose_if_allowed(camera, step.filter, exposure) else {

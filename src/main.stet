@@ -18,14 +18,15 @@ claim never uses Interlock.close except [control.expose_if_allowed]
 claim never uses Devices.move_mount except [control.move_if_allowed]
 claim never uses Interlock.end_move except [control.move_if_allowed]
 
-// All the tasks share one interlock, which can't be copied.
-claim before interlock.Turns.new { not interlock.Turns.new called }
-
 // Likewise, pictures are only taken and recorded where that's proved to follow the planner.
 claim never uses control.expose_if_allowed except [control.take_picture_or_wait]
+claim never uses Devices.read_out except [control.take_picture_or_wait]
 claim never uses control.Tonight.record except [control.take_picture_or_wait]
 claim never uses control.take_picture_or_wait except [control.run_camera]
 claim never uses Devices.change_filter except [control.run_camera]
+
+// All the tasks share one interlock, which can't be copied.
+claim before interlock.Turns.new { not interlock.Turns.new called }
 
 // Takes calibration pictures with several simulated cameras as the sky darkens.
 data Options {
