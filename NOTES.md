@@ -23,17 +23,19 @@
 
 ## Other rules
 - Both ends of the brightness range count.
-- An exposure aims at the middle of the range, as far as the camera's limits allow.
-- A filter is usable while an exposure is predicted to land in the range with a tenth of the range to
-  spare at each end. It isn't usable if its light would run out before the wheel got there.
+- An exposure aims at the middle of the range, as far as the camera's limits allow. It's rounded to
+  the nearer microsecond, so one of a few microseconds can miss a narrow range.
+- A filter is usable while an exposure is predicted to land in the range with a tenth of the range
+  to spare at each end. It isn't usable if its light would run out before the wheel got there.
 - Of two filters that run out of light together, the one listed first goes first.
-- With no filter usable, a camera takes its shortest exposure through the least sensitive filter that
-  it still needs, at once and then each minute. Such a test counts if it's in range, and is otherwise
-  one of the rejected pictures.
+- With no filter usable, a camera takes its shortest exposure through the least sensitive filter
+  that it still needs, at once and then each minute. Such a test counts if it's in range, and is
+  otherwise one of the rejected pictures.
 - A filter is only given up for the evening after a picture of its own that isn't saturated.
 - The evening ends when every filter has its pictures or has been given up.
 - After Ctrl-C, a picture that hasn't been read out doesn't count.
 - Dawn is planned as the evening in reverse, at the latest rate of fading. If none was measured, the
   light is taken to halve in about 200 seconds. The plan may run past sunrise.
 - Pictures that don't fit into dawn are listed without a time. So are those of a filter whose light
-  is unknown, because the pictures were black or saturated or there were none.
+  is unknown, because the pictures were black or saturated or there were none. An estimate from
+  another filter will do, unless a saturated picture has shown that it's too low.

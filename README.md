@@ -47,19 +47,48 @@ It's JSON, like [the example](examples/three-cameras.json). Times are in seconds
 
 ## What's proved, and what's tested
 
-Proved:
-- A picture counts exactly if its measured brightness is within its filter's allowed range, and no
-  filter gets more pictures than it wants. That the range and the brightness are the ones from the
-  setup and the camera is only tested.
-- The interlock never lets the mount and a shutter go ahead together. A move or an exposure starts
-  only once the interlock has let it, and keeps its hold until the device says that it has ended.
-  That these add up to a mount that's still during every exposure is tested, with the tasks in many
-  orders and with lost and late calls.
-- While a camera has a usable filter that needs pictures, the planner chooses to expose the one
-  that's predicted to run out of light first. The predictions, the time allowed for a filter
-  change, and that the camera follows the choice are only tested.
-- Every exposure that the planner chooses for the evening is within the camera's limits.
+Each proof is about one function or one type, so each item says where it stops. The numbers are
+those of the rules in [NOTES.md](NOTES.md).
 
-Only tested: that readouts overlap filter changes, that a camera takes one picture at a pointing,
-that the evening ends, that the devices could follow the dawn plan, and that the printed results
-account for every picture. The setup's limits are checked as it's read.
+Proved:
+- **Brightness (1).** A picture counts exactly if the brightness that its camera reported is within
+  the setup's range. Each picture that's read out is recorded once, for the camera and the filter
+  that took it, and no filter gets more pictures than the setup asks for.
+- **A still mount (2).** The interlock never lets the mount and a shutter go ahead together. A move
+  or an exposure starts only once the one interlock has let it, and keeps its hold until the device
+  says that it has ended. For any number of tasks that keep to those steps, in any order, and
+  whichever of them stalls or fails, the mount is still during every exposure. That last proof is of
+  [a model of the tasks](src/interleaving.stet) around the real interlock, because the prover can't
+  follow real tasks. That the model's steps are the program's was checked by reading, and the real
+  tasks are tested in many orders, with lost and late calls.
+- **Priority (3).** While a camera has a usable filter that needs pictures, the planner chooses to
+  expose the one that's predicted to run out of light first. Each exposure is the one that the
+  planner last chose for that camera, with the wheel confirmed to be at the chosen filter. Unless
+  the evening is cut short, a camera only finishes when each filter has its pictures, or is
+  predicted to be out of light. In a round of the dawn plan, a camera that has usable filters gives
+  a shot to the one whose chance ends first. The predictions, the order of a tie, and that the
+  planner is asked at the right time are only tested.
+- **Nothing lost (4).** For each filter, the accepted pictures and those left for dawn add up to the
+  number in the setup. Handing them to the report, and printing them, are only tested.
+- **Exposure limits (5).** Every exposure that the planner chooses, for the evening or for dawn, is
+  within that camera's limits, and a camera is asked for no other.
+- **One picture at a pointing (6).** A camera's turn stays used until a move has ended, and each
+  move gives a new pointing. In the same model as for rule 2, the mount finishes a move between any
+  two pictures of one camera, and a picture's pointing is where the mount was. The dawn plan's moves
+  are only tested.
+
+These proofs take the devices at their word. A simulated exposure or move is proved to say that it's
+done only after a wait for its whole time has succeeded, and the rest of the simulator is only
+tested.
+
+Only tested:
+- The forecast, that an exposure aims at the middle of the range, that readouts overlap filter
+  changes and moves, and that the evening ends.
+- The dawn plan's times, on generated evenings: the devices could follow it, its pictures are
+  predicted to be in range, and no filter is left short while the devices stand idle. Its pictures
+  really are in range in tests with a sky that fades steadily. Under the simulator's own sky, some
+  wouldn't be (see the open questions in NOTES.md).
+- The options, the exit codes and the printed results.
+
+Checked at run time: the setup's limits as it's read, and that the interlock is only released from a
+hold that it gave.
