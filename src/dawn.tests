@@ -2,7 +2,7 @@ import ./control
 import ./devices { Devices }
 import ./light { Light }
 import ./samples { camera, setup_of }
-import ./setup { Counts, Setup, Simulation }
+import ./setup { Counts, ExposureRange, Setup, Simulation }
 import ./simulator { Sensors, Simulator, sky_light }
 import ./sky_clock { SkyClock }
 import ./tally { Picture }
@@ -228,5 +228,23 @@ test "if the sky really fades at a steady rate, every picture at dawn is in rang
     for shot in remainder.shots {
       expect 20_000.0 <= steady_counts(simulation, filter, -shot.end(), shot.exposure) <= 40_000.0
     }
+  }
+}
+
+test "after a very long exposure, the pictures at dawn are still in range" {
+  patient = Camera { ..camera("a", [0.003]), exposure: ExposureRange { min: 1s, max: 1h } }
+  setup = setup_of([patient])
+  var evening = Evening(setup)
+  for (start, exposure) in [(5s, 1s), (14s, 1h)] {
+    counts = 0.003 * steady_counts(setup.simulation, 0, start, exposure)
+    brightness = counts.round().to_int_clamped(0, 65_535)
+    _ = evening.record(0, 0, Picture { start, exposure, pointing: 1, brightness })
+  }
+
+  shots = plan(evening)[0][0].shots
+  expect shots.size == 2
+  for shot in shots {
+    counts = 0.003 * steady_counts(setup.simulation, 0, -shot.end(), shot.exposure)
+    expect 20_000.0 <= counts <= 40_000.0
   }
 }
