@@ -1,7 +1,7 @@
 import ./control
 import ./devices { Devices }
 import ./light { Light }
-import ./samples { camera, setup_of }
+import ./samples { camera, setup_of, steady_light }
 import ./setup { Counts, ExposureRange, Setup, Simulation }
 import ./simulator { Sensors, Simulator, sky_light }
 import ./sky_clock { SkyClock }
@@ -200,9 +200,7 @@ shared type SteadySky { simulation: Simulation, filter: Size = 0, charge: F64 = 
 const true_sensitivities = [1.0, 2.5, 0.4]
 
 fn steady_counts(simulation: Simulation, filter: Size, start: Duration, exposure: Duration) -> F64 {
-  halving = simulation.halving_time.float_seconds()
-  left = [start, start + exposure].map(time => 0.5.pow(time.float_seconds() / halving))
-  true_sensitivities[filter] * simulation.sky * (left[0] - left[1]) * halving / 2.0.ln()
+  true_sensitivities[filter] * steady_light(simulation, start, exposure)
 }
 
 SteadySky is Sensors {
@@ -236,7 +234,7 @@ test "after a very long exposure, the pictures at dawn are still in range" {
   setup = setup_of([patient])
   var evening = Evening(setup)
   for (start, exposure) in [(5s, 1s), (14s, 1h)] {
-    counts = 0.003 * steady_counts(setup.simulation, 0, start, exposure)
+    counts = 0.003 * steady_light(setup.simulation, start, exposure)
     brightness = counts.round().to_int_clamped(0, 65_535)
     _ = evening.record(0, 0, Picture { start, exposure, pointing: 1, brightness })
   }
@@ -244,7 +242,7 @@ test "after a very long exposure, the pictures at dawn are still in range" {
   shots = plan(evening)[0][0].shots
   expect shots.size == 2
   for shot in shots {
-    counts = 0.003 * steady_counts(setup.simulation, 0, -shot.end(), shot.exposure)
+    counts = 0.003 * steady_light(setup.simulation, -shot.end(), shot.exposure)
     expect 20_000.0 <= counts <= 40_000.0
   }
 }

@@ -1,5 +1,5 @@
 import ./samples
-import ./setup { Counts }
+import ./setup { Counts, Simulation }
 
 fn new_forecast() -> Forecast {
   Forecast([samples.camera("a", [1.0, 4.0]), samples.camera("b", [1.0])])
@@ -88,4 +88,33 @@ test "a faint picture is enough to plan by, for the other filters too" {
   forecast.observe(0, 0, seen(0s, 5))
   expect forecast.rate(0, 1, 0s) == 20
   expect forecast.is_reliable(0, 0) and forecast.is_reliable(0, 1)
+}
+
+type Length = Int where 1 <= it <= 3600
+type Halving = Int where 100 <= it <= 1800
+
+test "two pictures of a steady sky give its light and its fading, however long their exposures" (
+  first: Length,
+  second: Length,
+  halving: Halving,
+) {
+  sky = Simulation { sky: 1.0, halving_time: halving * 1s }
+
+  // They're far enough apart for the typical fade to be forgotten.
+  shots = [(0s, first * 1s), (first * 1s + memory, second * 1s)]
+  light = shots.map(((start, exposure)) => samples.steady_light(sky, start, exposure))
+  gain = 60_000.0 / max(light[0], light[1])
+  if gain * min(light[0], light[1]) < 200.0 { return }  // Rounding would blur the answer.
+
+  var forecast = new_forecast()
+  for index, (start, exposure) in shots {
+    brightness = (gain * light[index]).round().to_int_clamped(0, 65_535)
+    forecast.observe(0, 0, Picture { start, exposure, pointing: 1, brightness })
+  }
+
+  predicted = forecast.light(0, 0) else panic("the filter has been measured")
+  for (start, _) in shots {
+    truth = gain * 0.5.pow(start.float_seconds() / F64(halving))
+    expect (predicted.log_rate_at(start).exp() / truth).is_near(1.0, 0.01)
+  }
 }

@@ -33,6 +33,13 @@ pub fn setup_of(cameras: Cameras) -> Setup {
   }
 }
 
+// The counts through a filter with a sensitivity of 1, if the sky were to fade at a steady rate.
+pub fn steady_light(simulation: Simulation, start: Duration, exposure: Duration) -> F64 {
+  halving = simulation.halving_time.float_seconds()
+  left = [start, start + exposure].map(time => 0.5.pow(time.float_seconds() / halving))
+  simulation.sky * (left[0] - left[1]) * halving / 2.0.ln()
+}
+
 // Generated setups are made of these levels, which keep an evening short and reach the odd cases:
 // devices that take no time, a fixed exposure, equal filters, and a range that's one count wide.
 pub type Level = Int where 0 <= it <= 3
