@@ -17,9 +17,26 @@ const gentlest_slope = 0.5.ln() / 3600.0
 // Below this brightness, rounding to whole counts hides the fading.
 const least_precise_counts = 20
 
+// Enough for an exposure that lasts long after the light has gone.
+const settling_rounds = 20
+
 // The change in the logarithm of the light between two pictures through the same filter. That
 // doesn't depend on how well the filter's sensitivity was stated.
 type Fade { span: Duration, change: F64 }
+
+fn Fade.slope(self) -> F64 { min(@change / @span.float_seconds(), gentlest_slope) }
+
+// The time that a long exposure stands for depends on the slope that's being measured, so the two
+// are worked out in turn until they settle.
+fn Fade.between(earlier: Reading, later: Reading) -> Fade {
+  var fade = typical_fade
+  for _ in 0..settling_rounds {
+    span = later.light(fade.slope()).time - earlier.light(fade.slope()).time
+    fade = Fade { span, change: later.log_rate - earlier.log_rate }
+  }
+
+  fade
+}
 
 type RecentFades { fades: Deque<Fade> = Deque(), span: Duration = 0s, change: F64 = 0.0 }
 
@@ -34,21 +51,27 @@ fn RecentFades.add(edit self, fade: Fade) {
   }
 }
 
-fn RecentFades.slope(self) -> F64 { min(@change / @span.float_seconds(), gentlest_slope) }
+fn RecentFades.slope(self) -> F64 { Fade { span: @span, change: @change }.slope() }
 
 type Quality = black | faint | precise | saturated
 
 // What one picture says about the light on its sensor.
-type Reading { filter: Size, time: Duration, log_rate: F64, quality: Quality }
+type Reading {
+  filter: Size,
+  start: Duration,
+  exposure: Duration,
+  log_rate: F64,  // The mean over the exposure.
+  quality: Quality,
+}
 
 fn Reading.new(camera: Camera, filter: Size, picture: Picture) -> Reading {
-  time = picture.start + picture.exposure / 2
+  (start, exposure) = (picture.start, picture.exposure)
   if picture.brightness == saturation {
     // Guessing that the sensor filled early finds a good exposure in fewer tries. The guess stops
     // at the shortest exposure, so that it never has the camera wait for no reason.
-    filled_in = max(picture.exposure / 4, camera.exposure.min)
+    filled_in = max(exposure / 4, camera.exposure.min)
     log_rate = (F64(saturation) / filled_in.float_seconds()).ln()
-    return Reading { filter, time, log_rate, quality: :saturated }
+    return Reading { filter, start, exposure, log_rate, quality: :saturated }
   }
 
   (counts, quality) = match picture.brightness {
@@ -57,10 +80,10 @@ fn Reading.new(camera: Camera, filter: Size, picture: Picture) -> Reading {
     else => (F64(picture.brightness), Quality.precise)
   }
 
-  Reading { filter, time, log_rate: (counts / picture.exposure.float_seconds()).ln(), quality }
+  Reading { filter, start, exposure, log_rate: (counts / exposure.float_seconds()).ln(), quality }
 }
 
-fn Reading.light(self, slope: F64) -> Light { Light { time: @time, log_rate: @log_rate, slope } }
+fn Reading.light(self, slope: F64) -> Light { Light.from_mean(@log_rate, @start, @exposure, slope) }
 
 type CameraReadings {
   camera: Camera,
@@ -96,10 +119,7 @@ pub fn Forecast.observe(edit self, camera: Size, filter: Size, picture: Picture)
   if readings.latest[filter] is some(earlier)
       and earlier.quality is :precise
       and reading.quality is :precise {
-    @recent.add(Fade {
-      span: reading.time - earlier.time,
-      change: reading.log_rate - earlier.log_rate,
-    })
+    @recent.add(Fade.between(earlier, reading))
   }
 
   readings.latest[filter] = reading
@@ -117,9 +137,10 @@ fn Forecast.basis(self, camera: Size, filter: Size) -> Reading? {
   own = readings.latest[filter] else return readings.estimate(filter)
 
   // A saturated picture doesn't show how much brighter the light may be.
+  slope = @recent.slope()
   if own.quality is :saturated
       and readings.estimate(filter) is some(estimate)
-      and estimate.light(@recent.slope()).log_rate_at(own.time) > own.log_rate {
+      and estimate.light(slope).log_rate_at(own.light(slope).time) > own.log_rate {
     return estimate
   }
 

@@ -60,10 +60,10 @@ test "saturated and nearly black pictures don't measure the fading" {
 test "a saturated picture gives way to a brighter estimate" {
   var forecast = new_forecast()
   forecast.observe(0, 1, seen(0s, 65_535, each(1s, 2s, 4s)))
-  expect forecast.rate(0, 1, 0s) == 65_535 and not forecast.is_measured(0, 1)
+  expect forecast.light(0, 1)?.log_rate == 65_535.0.ln() and not forecast.is_measured(0, 1)
   expect forecast.light(0, 0) is none
   forecast.observe(0, 0, seen(0s, 10_000))
-  expect forecast.rate(0, 1, 0s) == 65_535 and not forecast.is_reliable(0, 1)
+  expect forecast.light(0, 1)?.log_rate == 65_535.0.ln() and not forecast.is_reliable(0, 1)
   forecast.observe(0, 0, seen(0s, 50_000))
   expect forecast.rate(0, 1, 0s) == 200_000 and forecast.is_reliable(0, 1)
 }

@@ -13,6 +13,14 @@ pub data Light {
   slope: F64,     // The change in `log_rate` each second. It's negative at dusk, and never zero.
 }
 
+// The light whose mean over an exposure is `log_rate`. Its `time` is when it passes through that
+// mean, which for a long exposure at dusk is well before the middle.
+pub fn Light.from_mean(log_rate: F64, start: Duration, exposure: Duration, slope: F64) -> Light {
+  unit = Light { time: start, log_rate: 0.0, slope }
+  log_mean = unit.log_counts(start, exposure) - exposure.float_seconds().ln()
+  Light { time: start + unit.time_to_change(log_mean), log_rate, slope }
+}
+
 // The times at which a filter is usable: an exposure that the camera can take is then predicted to
 // land in the brightness range, clear of the margins.
 pub data Window { opens: Duration, closes: Duration }
@@ -26,6 +34,11 @@ pub fn Light.log_rate_at(self, time: Duration) -> F64 {
   @log_rate + @slope * (time - @time).float_seconds()
 }
 
+// How long the light takes to change by this much, as a logarithm.
+fn Light.time_to_change(self, change: F64) -> Duration {
+  Duration.from_float_seconds(change / @slope) else panic("the light never stands still")
+}
+
 // The brightness of a picture, allowing for the change in the light while the shutter is open.
 fn Light.log_counts(self, start: Duration, exposure: Duration) -> F64 {
   change = @slope * exposure.float_seconds()
@@ -35,8 +48,7 @@ fn Light.log_counts(self, start: Duration, exposure: Duration) -> F64 {
 
 // The time at which an exposure has to start for the picture to have this brightness.
 fn Light.start_for(self, counts: F64, exposure: Duration) -> Duration {
-  seconds = (counts.ln() - @log_counts(@time, exposure)) / @slope
-  @time + (Duration.from_float_seconds(seconds) else panic("the light never stands still"))
+  @time + @time_to_change(counts.ln() - @log_counts(@time, exposure))
 }
 
 pub fn Light.window(self, allowed: BrightnessRange, limits: ExposureRange) -> Window {
