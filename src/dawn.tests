@@ -2,7 +2,7 @@ import ./control
 import ./devices { Devices }
 import ./light { Light }
 import ./samples { camera, setup_of, steady_light }
-import ./setup { Counts, ExposureRange, Setup, Simulation }
+import ./setup { Counts, ExposureRange, Positive, Setup, Simulation }
 import ./simulator { Sensors, Simulator, sky_light }
 import ./sky_clock { SkyClock }
 import ./tally { Picture }
@@ -231,18 +231,50 @@ test "if the sky really fades at a steady rate, every picture at dawn is in rang
 
 test "after a very long exposure, the pictures at dawn are still in range" {
   patient = Camera { ..camera("a", [0.003]), exposure: ExposureRange { min: 1s, max: 1h } }
-  setup = setup_of([patient])
-  var evening = Evening(setup)
-  for (start, exposure) in [(5s, 1s), (14s, 1h)] {
-    counts = 0.003 * steady_light(setup.simulation, start, exposure)
-    brightness = counts.round().to_int_clamped(0, 65_535)
-    _ = evening.record(0, 0, Picture { start, exposure, pointing: 1, brightness })
-  }
+  var evening = Evening(setup_of([patient]))
+  evening.photograph(0, 5s, 1s)
+  evening.photograph(0, 14s, 1h)
+  expect plan(evening)[0][0].shots.size == 2
+  expect_really_in_range(evening)
+}
 
-  shots = plan(evening)[0][0].shots
-  expect shots.size == 2
-  for shot in shots {
-    counts = 0.003 * steady_light(setup.simulation, -shot.end(), shot.exposure)
-    expect 20_000.0 <= counts <= 40_000.0
+// A camera whose tests of the sky last a millisecond, so that a dim filter gets a count or none.
+fn quick_setup(sensitivities: [Positive]) -> Setup {
+  setup_of([
+    Camera { ..camera("a", sensitivities), exposure: ExposureRange { min: 1ms, max: 20s } },
+  ])
+}
+
+// Records what the first camera would see of a steady sky, if its stated sensitivities were true.
+fn Evening.photograph(edit self, filter: Size, start: Duration, exposure: Duration) {
+  brightness = @true_counts(filter, start, exposure).round().to_int_clamped(0, 65_535)
+  _ = @record(0, filter, Picture { start, exposure, pointing: 1, brightness })
+}
+
+fn Evening.true_counts(self, filter: Size, start: Duration, exposure: Duration) -> F64 {
+  sensitivity = @setup.cameras[0].filters[filter].sensitivity
+  sensitivity * steady_light(@setup.simulation, start, exposure)
+}
+
+fn expect_really_in_range(evening: Evening) {
+  for filter, remainder in plan(evening)[0] {
+    for shot in remainder.shots {
+      expect 20_000.0 <= evening.true_counts(filter, -shot.end(), shot.exposure) <= 40_000.0
+    }
   }
+}
+
+test "a picture of one count doesn't put dawn's pictures out of range" {
+  var evening = Evening(quick_setup([0.018, 1.0]))
+  evening.photograph(0, 5s, 1ms)
+  evening.photograph(1, 18s, 1s)
+  expect plan(evening)[0][0].shots.size == 3
+  expect_really_in_range(evening)
+}
+
+test "a picture of one count doesn't end the evening for a filter that's still usable" {
+  var evening = Evening(quick_setup([0.049]))
+  evening.photograph(0, 5s, 1ms)
+  expect evening.true_counts(0, 13s, 20s) > 27_000.0
+  expect evening.next_step(0, 13s, 0)?.action == :expose(20s)
 }
