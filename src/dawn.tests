@@ -278,3 +278,43 @@ test "a picture of one count doesn't end the evening for a filter that's still u
   expect evening.true_counts(0, 13s, 20s) > 27_000.0
   expect evening.next_step(0, 13s, 0)?.action == :expose(20s)
 }
+
+// One filter, and the picture that was taken through it, if any. They range from black to
+// saturated.
+data Glimpse { dimness: u8, exposure: samples.Level, start: u8 }
+type Glimpses = List<Glimpse> where 1 <= it.size <= 4
+
+// One picture for each filter can't measure the fading, so this sky fades at the typical rate.
+const typical_halving = 198.042s
+
+fn glimpsed(glimpses: Glimpses) -> Evening {
+  sensitivities = glimpses.map(glimpse => Positive(0.5.pow(F64(glimpse.dimness) / 20.0)))
+  simulation = Simulation { sky: 30_000.0, halving_time: typical_halving }
+  var evening = Evening(Setup { ..quick_setup(sensitivities), simulation })
+  for filter, glimpse in glimpses {
+    if [some(1ms), 30ms, 20s, none][glimpse.exposure] is some(exposure) {
+      evening.photograph(filter, Int(glimpse.start) * 1s, exposure)
+    }
+  }
+
+  evening
+}
+
+test "whatever pictures a plan rests on, its own pictures really are in range" (
+  glimpses: Glimpses,
+) {
+  expect_really_in_range(glimpsed(glimpses))
+}
+
+test "whatever its pictures, a camera doesn't finish while a filter really is usable" (
+  glimpses: Glimpses,
+) {
+  evening = glimpsed(glimpses)
+  for filter in 0..glimpses.size {
+    for now in 0..180 {
+      // A filter is usable down to 22,000, and a faint picture may be out by a twentieth.
+      if evening.true_counts(filter, now * 10s, 20s) < 23_200.0 { break }
+      expect evening.next_step(0, now * 10s, filter) is not none
+    }
+  }
+}
