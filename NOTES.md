@@ -31,11 +31,13 @@
 - With no filter usable, a camera takes its shortest exposure through the least sensitive filter
   that it still needs, at once and then each minute. Such a test counts if it's in range, and is
   otherwise one of the rejected pictures.
-- A filter is only given up for the evening after a picture of its own that isn't saturated.
+- A filter is only given up for the evening after a picture of its own that isn't saturated. One of
+  under 10 counts is taken to show the most light that it could.
 - The evening ends when every filter has its pictures or has been given up.
 - After Ctrl-C, a picture that hasn't been read out doesn't count.
 - Dawn is planned as the evening in reverse, at the latest rate of fading. If none was measured, the
   light is taken to halve in about 200 seconds. The plan may run past sunrise.
 - Pictures that don't fit into dawn are listed without a time. So are those of a filter whose light
-  is unknown, because the pictures were black or saturated or there were none. An estimate from
-  another filter will do, unless a saturated picture has shown that it's too low.
+  is unknown, because the pictures were saturated or had under 10 counts, or there were none. An
+  estimate from another filter will do, unless a saturated picture has shown that it's too low. If
+  the filter's own picture had 1 to 9 counts, the estimate is held to what that allows.

@@ -67,11 +67,9 @@ fn CameraPlan.new(evening: Evening, camera: Size) -> CameraPlan {
 
   var made = CameraPlan { camera: evening.setup.cameras[camera] }
   for filter, tally in evening.tallies[camera] {
-    has_forecast = evening.forecast.is_reliable(camera, filter)
-    made.remainders.push(Remainder { missing: tally.missing(), has_forecast })
-    if tally.missing() > 0
-        and has_forecast
-        and evening.forecast.light(camera, filter) is some(dusk) {
+    forecast = evening.forecast.reliable_light(camera, filter)
+    made.remainders.push(Remainder { missing: tally.missing(), has_forecast: forecast is not none })
+    if tally.missing() > 0 and forecast is some(dusk) {
       light = dusk.mirrored()
       window = light.window(evening.setup.brightness, made.camera.exposure)
       made.chances.push(Chance { filter, light, window })

@@ -109,7 +109,7 @@ fn mirrored_counts(dusk: Light, start: Duration, exposure: Duration) -> F64 {
 }
 
 fn Evening.dusk(self, index: Size, filter: Size) -> Light {
-  @forecast.light(index, filter) else panic("a filter with a forecast has a light")
+  @forecast.reliable_light(index, filter) else panic("a filter with a forecast has a light")
 }
 
 // Each picture is predicted to count, to within the microsecond that exposures are rounded to.
@@ -163,7 +163,7 @@ fn expect_no_idling(evening: Evening) {
 
   for index, remainders in planned {
     for filter, remainder in remainders {
-      expect remainder.has_forecast == evening.forecast.is_reliable(index, filter)
+      expect remainder.has_forecast == (evening.forecast.reliable_light(index, filter) is not none)
       if not remainder.has_forecast or remainder.unscheduled() == 0 { continue }
       limits = setup.cameras[index].exposure
       closes = evening.dusk(index, filter).mirrored().window(setup.brightness, limits).closes

@@ -17,6 +17,9 @@ const gentlest_slope = 0.5.ln() / 3600.0
 // Below this brightness, rounding to whole counts hides the fading.
 const least_precise_counts = 20
 
+// Below this one, it can put the light out by more than a twentieth, which is too much to plan by.
+const least_reliable_counts = 10
+
 // Enough for an exposure that lasts long after the light has gone.
 const settling_rounds = 20
 
@@ -53,7 +56,14 @@ fn RecentFades.add(edit self, fade: Fade) {
 
 fn RecentFades.slope(self) -> F64 { Fade { span: @span, change: @change }.slope() }
 
-type Quality = black | faint | precise | saturated
+type Quality =
+  | black
+  | dim(spread: F64)  // The light's logarithm may be lower than the reading's by this much.
+  | faint
+  | precise
+  | saturated
+
+fn Quality.is_reliable(self) -> Bool { self is :faint | :precise }
 
 // What one picture says about the light on its sensor.
 type Reading {
@@ -74,10 +84,15 @@ fn Reading.new(camera: Camera, filter: Size, picture: Picture) -> Reading {
     return Reading { filter, start, exposure, log_rate, quality: :saturated }
   }
 
+  // A black or a dim picture stands for the most light that would be rounded to its brightness, so
+  // that no filter is given up too soon.
+  shown = F64(picture.brightness)
   (counts, quality) = match picture.brightness {
-    0 => (0.5, Quality.black)  // Any more light would have been rounded up.
-    faint if faint < least_precise_counts => (F64(faint), Quality.faint)
-    else => (F64(picture.brightness), Quality.precise)
+    0 => (0.5, Quality.black)
+    dim if dim < least_reliable_counts =>
+      (shown + 0.5, Quality.dim(((shown + 0.5) / (shown - 0.5)).ln()))
+    faint if faint < least_precise_counts => (shown, Quality.faint)
+    else => (shown, Quality.precise)
   }
 
   Reading { filter, start, exposure, log_rate: (counts / exposure.float_seconds()).ln(), quality }
@@ -87,13 +102,20 @@ fn Reading.light(self, slope: F64) -> Light { Light.from_mean(@log_rate, @start,
 
 type CameraReadings {
   camera: Camera,
-  latest: List<Reading?>,  // One for each filter.
-  latest_unsaturated: Reading? = none,
+  latest: List<Reading?>,      // One for each filter.
+  reference: Reading? = none,  // The latest that's reliable, or else that isn't saturated.
+}
+
+fn CameraReadings.add(edit self, reading: Reading) {
+  @latest[reading.filter] = reading
+  if reading.quality is :saturated { return }
+  has_reliable = @reference is some(held) and held.quality.is_reliable()
+  if reading.quality.is_reliable() or not has_reliable { @reference = reading }
 }
 
 // Estimates a filter's reading from another's, by their stated sensitivities.
 fn CameraReadings.estimate(self, filter: Size) -> Reading? {
-  other = try @latest_unsaturated
+  other = try @reference
   gain = @camera.filters[filter].sensitivity.ln() - @camera.filters[other.filter].sensitivity.ln()
   Reading { ..other, filter, log_rate: other.log_rate + gain }
 }
@@ -122,8 +144,7 @@ pub fn Forecast.observe(edit self, camera: Size, filter: Size, picture: Picture)
     @recent.add(Fade.between(earlier, reading))
   }
 
-  readings.latest[filter] = reading
-  if reading.quality is not :saturated { readings.latest_unsaturated = reading }
+  readings.add(reading)
 }
 
 // Whether the filter's light comes from a picture of its own, and isn't an estimate.
@@ -147,13 +168,22 @@ fn Forecast.basis(self, camera: Size, filter: Size) -> Reading? {
   own
 }
 
-// Whether the filter's light rests on a picture that's neither black nor saturated. Otherwise it's
-// only a bound, which will do for choosing the next try but not for planning ahead.
-pub fn Forecast.is_reliable(self, camera: Size, filter: Size) -> Bool {
-  @basis(camera, filter)?.quality is some(:faint | :precise)
-}
-
-// Returns none if the camera's pictures say nothing about this filter yet.
+// Returns none if the camera's pictures say nothing about this filter yet. It may be only a bound,
+// which will do for choosing the next try but not for planning ahead.
 pub fn Forecast.light(self, camera: Size, filter: Size) -> Light? {
   @basis(camera, filter)?.light(@recent.slope())
+}
+
+// Returns the filter's light if it's known well enough to plan by.
+pub fn Forecast.reliable_light(self, camera: Size, filter: Size) -> Light? {
+  basis = try @basis(camera, filter)
+  light = basis.light(@recent.slope())
+  if basis.quality.is_reliable() { return light }
+
+  // A poor picture leaves the light open, and another filter's may settle it.
+  estimate = try @cameras[camera].estimate(filter)
+  if not estimate.quality.is_reliable() { return none }
+  estimated = estimate.light(light.slope).log_rate_at(light.time)
+  :dim(spread) = basis.quality else return none
+  Light { ..light, log_rate: estimated.clamp(light.log_rate - spread, light.log_rate) }
 }

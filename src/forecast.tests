@@ -14,6 +14,10 @@ fn Forecast.rate(self, camera: Size, filter: Size, time: Duration) -> Int? {
   (try @light(camera, filter)).log_rate_at(time).exp().round().to_int()
 }
 
+fn Forecast.is_reliable(self, camera: Size, filter: Size) -> Bool {
+  @reliable_light(camera, filter) is not none
+}
+
 test "a camera has no forecast before its first picture" {
   var forecast = new_forecast()
   forecast.observe(1, 0, seen(0s, 1000))
@@ -85,9 +89,24 @@ test "the fading isn't measured between a good picture and a saturated or nearly
 
 test "a faint picture is enough to plan by, for the other filters too" {
   var forecast = new_forecast()
-  forecast.observe(0, 0, seen(0s, 5))
-  expect forecast.rate(0, 1, 0s) == 20
+  forecast.observe(0, 0, seen(0s, 10))
+  expect forecast.rate(0, 1, 0s) == 40
   expect forecast.is_reliable(0, 0) and forecast.is_reliable(0, 1)
+}
+
+test "a dim picture isn't enough to plan by" {
+  var forecast = new_forecast()
+  forecast.observe(0, 0, seen(0s, each(1, 5, 9)))
+  expect not forecast.is_reliable(0, 0) and not forecast.is_reliable(0, 1)
+}
+
+test "an estimate is held to what a dim picture allows" {
+  (other, planned) = each((1000, 1500.0), (1600, 1600.0), (9000, 2500.0))
+  var forecast = Forecast([samples.camera("a", [1.0, 1.0])])
+  forecast.observe(0, 1, seen(0s, other))
+  forecast.observe(0, 0, seen(0s, 2, 1ms))
+  expect forecast.reliable_light(0, 0)?.log_rate.exp().round() == planned
+  expect forecast.rate(0, 0, 0s) == 2500
 }
 
 type Length = Int where 1 <= it <= 3600
