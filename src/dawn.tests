@@ -279,6 +279,14 @@ test "a picture of one count doesn't end the evening for a filter that's still u
   expect evening.next_step(0, 13s, 0)?.action == :expose(20s)
 }
 
+test "a filter whose picture was black is planned from another filter's" {
+  var evening = Evening(quick_setup([0.01, 1.0]))
+  evening.photograph(0, 5s, 1ms)
+  evening.photograph(1, 18s, 1s)
+  expect plan(evening)[0][0].shots.size == 3
+  expect_really_in_range(evening)
+}
+
 // One filter, and the picture that was taken through it, if any. They range from black to
 // saturated.
 data Glimpse { dimness: u8, exposure: samples.Level, start: u8 }
