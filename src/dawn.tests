@@ -287,6 +287,14 @@ test "a filter whose picture was black is planned from another filter's" {
   expect_really_in_range(evening)
 }
 
+test "a filter whose picture was saturated, as another filter's foretold, is planned from that" {
+  var evening = Evening(quick_setup([0.2, 1.0]))
+  evening.photograph(1, 5s, 1s)
+  evening.photograph(0, 18s, 20s)
+  expect plan(evening)[0][0].shots.size == 3
+  expect_really_in_range(evening)
+}
+
 // One filter, and the picture that was taken through it, if any. They range from black to
 // saturated.
 data Glimpse { dimness: u8, exposure: samples.Level, start: u8 }
@@ -312,6 +320,15 @@ test "whatever pictures a plan rests on, its own pictures really are in range" (
   glimpses: Glimpses,
 ) {
   expect_really_in_range(glimpsed(glimpses))
+}
+
+test "if the stated sensitivities are true, one good picture gives each filter its light" (
+  glimpses: Glimpses,
+) {
+  var evening = glimpsed([Glimpse { dimness: 0, exposure: 3, start: 0 }] + glimpses)
+  evening.photograph(0, 5m, 3s)
+  expect plan(evening)[0].all(remainder => remainder.has_forecast)
+  expect_really_in_range(evening)
 }
 
 test "whatever its pictures, a camera doesn't finish while a filter really is usable" (
