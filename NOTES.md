@@ -39,5 +39,6 @@
   light is taken to halve in about 200 seconds. The plan may run past sunrise.
 - Pictures that don't fit into dawn are listed without a time. So are those of a filter whose light
   is unknown, because the pictures were saturated or had under 10 counts, or there were none. An
-  estimate from another filter will do, unless a saturated picture has shown that it's too low. If
-  the filter's own picture had 1 to 9 counts, the estimate is held to what that allows.
+  estimate from another filter of the same camera will do, unless a saturated picture has shown that
+  it's too low, or a black one that it's too high. If the filter's own picture had 1 to 9 counts,
+  the estimate is held to what that allows.

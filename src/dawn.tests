@@ -72,6 +72,13 @@ test "no time is made up for a filter that saturated when its estimate said it w
   expect remainders.map(remainder => remainder.unscheduled()) == [0, 3]
 }
 
+test "no time is made up for a filter that was black when its estimate said it wouldn't be" {
+  var evening = Evening(setup_of([camera("a", [1.0, 0.9])]))
+  evening.see(0, 0s, 25_000)
+  _ = evening.record(0, 1, Picture { start: 10s, exposure: 1s, pointing: 2, brightness: 0 })
+  expect plan(evening)[0].map(remainder => remainder.has_forecast) == [true, false]
+}
+
 // The plan accounts for the missing pictures, and the devices could follow it.
 fn expect_workable(evening: Evening) {
   setup = evening.setup
@@ -303,7 +310,7 @@ type Glimpses = List<Glimpse> where 1 <= it.size <= 4
 // One picture for each filter can't measure the fading, so this sky fades at the typical rate.
 const typical_halving = 198.042s
 
-fn glimpsed(glimpses: Glimpses) -> Evening {
+fn glimpsed(glimpses: [Glimpse]) -> Evening {
   sensitivities = glimpses.map(glimpse => Positive(0.5.pow(F64(glimpse.dimness) / 20.0)))
   simulation = Simulation { sky: 30_000.0, halving_time: typical_halving }
   var evening = Evening(Setup { ..quick_setup(sensitivities), simulation })

@@ -100,6 +100,20 @@ fn Reading.new(camera: Camera, filter: Size, picture: Picture) -> Reading {
 
 fn Reading.light(self, slope: F64) -> Light { Light.from_mean(@log_rate, @start, @exposure, slope) }
 
+// Corrects an estimate from another filter by what this picture shows. Returns none if the picture
+// shows that it's wrong, but not by how much.
+fn Reading.correct(self, estimate: Light) -> Light? {
+  own = @light(estimate.slope)
+  estimated = estimate.log_rate_at(own.time)
+  match @quality {
+    :faint | :precise => own
+    :dim(spread) => Light { ..own, log_rate: estimated.clamp(@log_rate - spread, @log_rate) }
+    :black if estimated <= @log_rate => estimate
+    :saturated if estimated.exp() * @exposure.float_seconds() >= F64(saturation) => estimate
+    :black | :saturated => none
+  }
+}
+
 type CameraReadings {
   camera: Camera,
   latest: List<Reading?>,      // One for each filter.
@@ -152,38 +166,30 @@ pub fn Forecast.is_measured(self, camera: Size, filter: Size) -> Bool {
   @cameras[camera].latest[filter] is some(reading) and reading.quality is not :saturated
 }
 
-// Returns the reading that the filter's light is predicted from, which may be an estimate.
-fn Forecast.basis(self, camera: Size, filter: Size) -> Reading? {
+// Returns none if the camera's pictures say nothing about this filter yet. The light may be only a
+// bound, which will do for choosing the next try but not for planning ahead.
+pub fn Forecast.light(self, camera: Size, filter: Size) -> Light? {
   readings = @cameras[camera]
-  own = readings.latest[filter] else return readings.estimate(filter)
+  slope = @recent.slope()
+  reading = readings.latest[filter] else return readings.estimate(filter)?.light(slope)
+  own = reading.light(slope)
 
   // A saturated picture doesn't show how much brighter the light may be.
-  slope = @recent.slope()
-  if own.quality is :saturated
-      and readings.estimate(filter) is some(estimate)
-      and estimate.light(slope).log_rate_at(own.light(slope).time) > own.log_rate {
+  if reading.quality is :saturated
+      and readings.estimate(filter)?.light(slope) is some(estimate)
+      and estimate.log_rate_at(own.time) > own.log_rate {
     return estimate
   }
 
   own
 }
 
-// Returns none if the camera's pictures say nothing about this filter yet. It may be only a bound,
-// which will do for choosing the next try but not for planning ahead.
-pub fn Forecast.light(self, camera: Size, filter: Size) -> Light? {
-  @basis(camera, filter)?.light(@recent.slope())
-}
-
 // Returns the filter's light if it's known well enough to plan by.
 pub fn Forecast.reliable_light(self, camera: Size, filter: Size) -> Light? {
-  basis = try @basis(camera, filter)
-  light = basis.light(@recent.slope())
-  if basis.quality.is_reliable() { return light }
-
-  // A poor picture leaves the light open, and another filter's may settle it.
-  estimate = try @cameras[camera].estimate(filter)
+  readings = @cameras[camera]
+  estimate = try readings.estimate(filter)
   if not estimate.quality.is_reliable() { return none }
-  estimated = estimate.light(light.slope).log_rate_at(light.time)
-  :dim(spread) = basis.quality else return none
-  Light { ..light, log_rate: estimated.clamp(light.log_rate - spread, light.log_rate) }
+  estimated = estimate.light(@recent.slope())
+  own = readings.latest[filter] else return estimated
+  own.correct(estimated)
 }

@@ -63,11 +63,15 @@ test "saturated and nearly black pictures don't measure the fading" {
 
 test "a saturated picture gives way to a brighter estimate" {
   var forecast = new_forecast()
-  forecast.observe(0, 1, seen(0s, 65_535, each(1s, 2s, 4s)))
+  exposure = each(1s, 2s, 4s)
+  forecast.observe(0, 1, seen(0s, 65_535, exposure))
   expect forecast.light(0, 1)?.log_rate == 65_535.0.ln() and not forecast.is_measured(0, 1)
   expect forecast.light(0, 0) is none
   forecast.observe(0, 0, seen(0s, 10_000))
-  expect forecast.light(0, 1)?.log_rate == 65_535.0.ln() and not forecast.is_reliable(0, 1)
+  expect forecast.light(0, 1)?.log_rate == 65_535.0.ln()
+
+  // The estimate is 40,000 counts a second, which only the shortest picture rules out.
+  expect forecast.is_reliable(0, 1) == (exposure > 1s)
   forecast.observe(0, 0, seen(0s, 50_000))
   expect forecast.rate(0, 1, 0s) == 200_000 and forecast.is_reliable(0, 1)
 }
