@@ -55,6 +55,12 @@ test "pictures through one filter don't wait for a filter change" {
   expect shots.size == 3 and shots[1].start == shots[0].end() + slow_wheel.readout
 }
 
+test "a camera doesn't wait for another's slow readout" {
+  quick = Camera { ..camera("quick", [1.0], 30), readout: 2s }
+  slow = Camera { ..camera("slow", [1.0], 30), readout: 1m }
+  expect plan(watched(setup_of([quick, slow])))[0][0].unscheduled() == 0
+}
+
 test "no time is made up from black or saturated pictures" {
   var evening = Evening(setup_of([camera("a", [1.0, 2.0]), camera("b", [1.0])]))
   evening.see(0, 0s, each(0, 65_535))
