@@ -1,6 +1,6 @@
 import ./control
 import ./devices { Devices }
-import ./light { Light }
+import ./light { Light, Window }
 import ./samples { camera, setup_of, steady_light }
 import ./setup { Counts, ExposureRange, Positive, Setup, Simulation }
 import ./simulator { Sensors, Simulator, sky_light }
@@ -162,25 +162,54 @@ fn expect_brightest_first(evening: Evening) {
   }
 }
 
-// Dawn is only called too short for a filter if a device was still busy when its chance ended.
-fn expect_no_idling(evening: Evening) {
-  setup = evening.setup
-  planned = plan(evening)
-  var busy = List<(Duration, Duration)>()
-  for index, used in setup.cameras {
-    recovery = max(setup.mount_move, max(used.readout, used.filter_change))
-    for remainder in planned[index] {
-      for shot in remainder.shots { busy.push((shot.start, shot.end() + recovery)) }
+// When the mount has to be still: from the first shutter's opening to the last one's closing.
+fn pointings(planned: [List<Remainder>]) -> List<Window> {
+  shots = planned.flat_map(remainders => remainders.flat_map(remainder => remainder.shots))
+  var found = List<Window>()
+  for shot in shots.sorted_by(shot => shot.start) {
+    if edit found.last() is some(latest) and shot.start < latest.closes {
+      latest.closes = max(latest.closes, shot.end())
+    } else {
+      found.push(Window { opens: shot.start, closes: shot.end() })
     }
   }
 
+  found
+}
+
+// While a filter is usable and needs pictures, its camera only waits for its own readout and wheel,
+// or for the mount to reach a pointing that the camera hasn't had.
+fn expect_no_idling(evening: Evening) {
+  setup = evening.setup
+  planned = plan(evening)
+  stops = pointings(planned)
   for index, remainders in planned {
+    used = setup.cameras[index]
+    shots = remainders.flat_map(remainder => remainder.shots)
     for filter, remainder in remainders {
       expect remainder.has_forecast == (evening.forecast.reliable_light(index, filter) is not none)
-      if not remainder.has_forecast or remainder.unscheduled() == 0 { continue }
-      limits = setup.cameras[index].exposure
-      closes = evening.dusk(index, filter).mirrored().window(setup.brightness, limits).closes
-      expect busy.any(((from, until)) => from <= closes <= until)
+      if not remainder.has_forecast or remainder.missing == 0 { continue }
+
+      var busy = List<(Duration, Duration)>()
+      for shot in shots {
+        change = if remainder.shots.has(shot) { 0s } else { used.filter_change }
+        busy.push((shot.start, shot.end() + max(used.readout, change)))
+      }
+
+      for stop in stops {
+        from = shots.first_where(shot => stop.opens <= shot.start < stop.closes)?.start
+        busy.push((from else stop.closes, stop.closes + setup.mount_move))
+      }
+
+      window = evening.dusk(index, filter).mirrored().window(setup.brightness, used.exposure)
+      var free = window.opens
+      for (from, until) in busy.sorted() {
+        if from <= free { free = max(free, until) }
+      }
+
+      last_start = remainder.shots.last()?.start else window.opens
+      needed_until = if remainder.unscheduled() > 0 { window.closes } else { last_start }
+      expect free > needed_until
     }
   }
 }
