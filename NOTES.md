@@ -37,6 +37,8 @@
 - After Ctrl-C, a picture that hasn't been read out doesn't count.
 - Dawn is planned as the evening in reverse, at the latest rate of fading. If none was measured, the
   light is taken to halve in about 200 seconds. The plan may run past sunrise.
+- At dawn, as in the evening, a camera opens its shutter as soon as it's ready, and the mount moves
+  as soon as all the shutters are closed. No camera waits for another's readout or wheel.
 - Pictures that don't fit into dawn are listed without a time. So are those of a filter whose light
   is unknown, because the pictures were saturated or had under 10 counts, or there were none. An
   estimate from another filter of the same camera will do, unless a saturated picture has shown that

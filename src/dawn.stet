@@ -87,6 +87,16 @@ fn CameraPlan.ready_time(self, now: Duration) -> Duration? {
   max(now, shot.end() + max(@camera.readout, change))
 }
 
+// The first time from `now` on at which the camera is ready for a usable filter.
+fn CameraPlan.next_start(self, now: Duration) -> Duration? {
+  var time = now
+  loop {
+    ready = @ready_time(time) else try next_to_open(@chances, time)?.window.opens
+    if ready == time { return time }
+    time = ready
+  }
+}
+
 // Schedules a picture if a filter is usable, and returns when the shutter is closed.
 fn CameraPlan.shoot(edit self, now: Duration, allowed: BrightnessRange) -> Duration {
   // While a filter is usable, the shot goes to it or to one whose chance ends no later.
@@ -117,8 +127,25 @@ fn CameraPlan.shoot(edit self, now: Duration, allowed: BrightnessRange) -> Durat
   shot.end()
 }
 
-// Returns the remainders by camera, and then by filter. The plan goes in rounds: the cameras that
-// have a usable filter open their shutters together, and the mount moves once the last has closed.
+// Schedules the pictures at a pointing that the mount reaches at `now`. As in the evening, each
+// camera opens its shutter as soon as it's ready, and the mount leaves as soon as all are closed.
+// Returns when that is, or none if no camera has anything left to take.
+fn plan_pointing(edit cameras: [CameraPlan], now: Duration, allowed: BrightnessRange) -> Duration? {
+  var starts = List<(Duration, Size)>()
+  for index, camera in cameras {
+    if camera.next_start(now) is some(start) { starts.push((start, index)) }
+  }
+
+  var all_closed: Duration? = none
+  for (start, index) in starts.sorted() {
+    if all_closed is some(time) and time <= start { break }
+    all_closed = max(all_closed else start, cameras[index].shoot(start, allowed))
+  }
+
+  all_closed
+}
+
+// Returns the remainders by camera, and then by filter.
 pub fn plan(evening: Evening) -> List<List<Remainder>> {
   claim result.size == evening.setup.cameras.size
   claim every camera, remainders in result {
@@ -142,21 +169,9 @@ pub fn plan(evening: Evening) -> List<List<Remainder>> {
   }
 
   var cameras = List.filled_by(evening.tallies.size, camera => CameraPlan(evening, camera))
-  var time = cameras.flat_map(camera => camera.chances.map(chance => chance.window.opens)).min()
-  while time is some(now) {
-    ready = cameras.filter_map(camera => camera.ready_time(now)).max()
-    if ready is none {
-      time = cameras.filter_map(camera => next_to_open(camera.chances, now)?.window.opens).min()
-    } else if ready != now {
-      time = ready
-    } else {
-      var all_closed = now
-      for edit camera in cameras {
-        all_closed = max(all_closed, camera.shoot(now, evening.setup.brightness))
-      }
-
-      time = all_closed + evening.setup.mount_move
-    }
+  var now = -forever
+  while plan_pointing(edit cameras, now, evening.setup.brightness) is some(all_closed) {
+    now = all_closed + evening.setup.mount_move
   }
 
   cameras.map(camera => camera.remainders)

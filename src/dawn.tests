@@ -85,11 +85,32 @@ test "no time is made up for a filter that was black when its estimate said it w
   expect plan(evening)[0].map(remainder => remainder.has_forecast) == [true, false]
 }
 
+// When the mount has to be still: from the first shutter's opening to the last one's closing.
+fn pointings(planned: [List<Remainder>]) -> List<Window> {
+  shots = planned.flat_map(remainders => remainders.flat_map(remainder => remainder.shots))
+  var found = List<Window>()
+  for shot in shots.sorted_by(shot => shot.start) {
+    if edit found.last() is some(latest) and shot.start < latest.closes {
+      latest.closes = max(latest.closes, shot.end())
+    } else {
+      found.push(Window { opens: shot.start, closes: shot.end() })
+    }
+  }
+
+  found
+}
+
 // The plan accounts for the missing pictures, and the devices could follow it.
 fn expect_workable(evening: Evening) {
   setup = evening.setup
+  planned = plan(evening)
+  stops = pointings(planned)
+  for next in 1..stops.size {
+    expect stops[next].opens - stops[next - 1].closes >= setup.mount_move
+  }
+
   var timetable = List<(Int, Int, Shot)>()
-  for index, remainders in plan(evening) {
+  for index, remainders in planned {
     for filter, remainder in remainders {
       expect evening.tallies[index][filter].accepted.size
           + remainder.shots.size
@@ -104,11 +125,10 @@ fn expect_workable(evening: Evening) {
     used = setup.cameras[index]
     expect used.exposure.min <= shot.exposure <= used.exposure.max
     for (earlier_index, earlier_filter, earlier) in timetable[..position] {
+      if index != earlier_index { continue }
       gap = shot.start - earlier.end()
-      expect shot.start == earlier.start or gap >= setup.mount_move
-      if index == earlier_index {
-        expect gap >= used.readout and (filter == earlier_filter or gap >= used.filter_change)
-      }
+      expect gap >= used.readout and (filter == earlier_filter or gap >= used.filter_change)
+      expect stops.any(stop => earlier.start < stop.opens <= shot.start)
     }
   }
 }
@@ -160,21 +180,6 @@ fn expect_brightest_first(evening: Evening) {
       }
     }
   }
-}
-
-// When the mount has to be still: from the first shutter's opening to the last one's closing.
-fn pointings(planned: [List<Remainder>]) -> List<Window> {
-  shots = planned.flat_map(remainders => remainders.flat_map(remainder => remainder.shots))
-  var found = List<Window>()
-  for shot in shots.sorted_by(shot => shot.start) {
-    if edit found.last() is some(latest) and shot.start < latest.closes {
-      latest.closes = max(latest.closes, shot.end())
-    } else {
-      found.push(Window { opens: shot.start, closes: shot.end() })
-    }
-  }
-
-  found
 }
 
 // While a filter is usable and needs pictures, its camera only waits for its own readout and wheel,
