@@ -53,6 +53,13 @@ cat > many.json <<END
 END
 expect_rules many.json 10000
 
+# If nobody reads the progress, the evening goes on, and a signal still prints the results.
+mkfifo unread
+code=0
+timeout --preserve-status 3 "$PROGRAM" many.json > out 2<> unread || code=$?
+[ "$code" = 143 ] || { echo "expected exit code 143 after a signal, but got $code"; exit 1; }
+grep -q '^Accepted pictures: [1-9]' out || { echo "no pictures are listed: $(head -3 out)"; exit 1; }
+
 expect_exit 2 "$PROGRAM" missing
 expect_text err 'no such file or folder'
 
