@@ -38,6 +38,10 @@ data Options {
 Options is cli.Cli { setup as "SETUP", quiet as "-q --quiet" }
 
 fn simulate_evening(given: Setup, options: Options) -> Outcome {
+  // An ordinary print would stop every task while its reader isn't reading, and the sky won't wait.
+  claim never uses Log
+  claim never uses Stdout
+
   clock = SkyClock.start(options.speed)
   with Sensors = SensorBank(given), Devices = Simulator { setup: given, clock } {
     if options.quiet { return control.run(given, clock) }
