@@ -35,6 +35,8 @@
   under 10 counts is taken to show the most light that it could.
 - The evening ends when every filter has its pictures or has been given up.
 - After Ctrl-C, a picture that hasn't been read out doesn't count.
+- The evening doesn't wait for its progress to be read. The results do, until Ctrl-C, which drops
+  the lines that are left.
 - Dawn is planned as the evening in reverse, at the latest rate of fading. If none was measured, the
   light is taken to halve in about 200 seconds. The plan may run past sunrise.
 - At dawn, as in the evening, a camera opens its shutter as soon as it's ready, and the mount moves

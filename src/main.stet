@@ -2,10 +2,11 @@
 import cli
 import io
 import sockets
+import tasks
 import ./control { Outcome }
 import ./devices { Devices }
 import ./interlock { Interlock }
-import ./progress { Commentary, Progress }
+import ./progress { Backlog, Commentary, Progress }
 import ./report
 import ./setup { Setup }
 import ./simulator { SensorBank, Sensors, Simulator }
@@ -39,13 +40,23 @@ Options is cli.Cli { setup as "SETUP", quiet as "-q --quiet" }
 
 fn simulate_evening(given: Setup, options: Options) -> Outcome {
   // An ordinary print would stop every task while its reader isn't reading, and the sky won't wait.
-  claim never uses Log
+  claim never uses Log except [progress.print_blocking]
   claim never uses Stdout
 
   clock = SkyClock.start(options.speed)
   with Sensors = SensorBank(given), Devices = Simulator { setup: given, clock } {
     if options.quiet { return control.run(given, clock) }
-    with Progress = Commentary { setup: given, clock } { control.run(given, clock) }
+    with Backlog = progress.empty_backlog(), Progress = Commentary { setup: given, clock } {
+      (outcome, _) = tasks.all(
+        () => {
+          ended = control.run(given, clock)
+          progress.end_commentary()
+          ended
+        },
+        () => progress.print_commentary(),
+      )
+      outcome
+    }
   }
 }
 

@@ -1,5 +1,7 @@
 // Tells the operator what's happening while the evening runs.
+import exec
 import io
+import queue
 import ./report { clock_time, exposure_time }
 import ./setup { Counts, Setup }
 import ./sky_clock { SkyClock }
@@ -30,12 +32,36 @@ pub Silence is Progress {
 
 default Progress = Silence {}
 
-// Prints a line on standard error for each event.
+// The lines that haven't been printed yet, so that no camera has to wait for their reader.
+pub shared port Backlog = queue.Queue<Text> { handle }
+
+fn backlog(take request: queue.Request<Text>) -> queue.Response<Text> { Backlog.handle(request) }
+
+pub fn empty_backlog() -> queue.Queue<Text> { queue.Queue<Text>.new(Size.max_items()) }
+
+pub fn end_commentary() { queue.close(backlog) }
+
+// Prints the backlog on standard error until the commentary ends. The evening doesn't depend on it,
+// so a line that can't be written is dropped.
+pub fn print_commentary() {
+  stream = Exec.standard_stream(:error)
+  while queue.pop(backlog) is :ok(line) {
+    match stream {
+      :ok(connection) => _ = Net.write(connection, "{line}\n")
+      :failed(_) => print_blocking(line)
+    }
+  }
+}
+
+// This is the last resort, for a standard error that can't be opened as a stream.
+pub fn print_blocking(line: Str) { io.print_error(line) }
+
+// Adds a line to the backlog for each event.
 pub data Commentary { setup: Setup, clock: SkyClock }
 
 pub Commentary is Progress {
   fn note(self, event: Event) {
-    io.print_error("{clock_time(@clock.now())} {describe(event, @setup)}")
+    _ = queue.try_put(backlog, "{clock_time(@clock.now())} {describe(event, @setup)}")
   }
 }
 
