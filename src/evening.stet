@@ -288,9 +288,12 @@ fn Evening.filter_to_watch(self, camera: Size, needed: [Size], now: Duration) ->
     if result is none { @is_dark(camera, filter, now) }
   }
 
-  needed
-    .filter(filter => not @is_dark(camera, filter, now))
-    .min_by(filter => @setup.cameras[camera].filters[filter].sensitivity)
+  var lit = List<Size>()
+  for filter in needed {
+    if not @is_dark(camera, filter, now) { lit.push(filter) }
+  }
+
+  lit.min_by(filter => @setup.cameras[camera].filters[filter].sensitivity)
 }
 
 // A stated sensitivity may be wrong, so a filter is only given up after a picture of its own.
