@@ -3,14 +3,21 @@
 ## Open questions
 - **Why does the mount move?** The spec doesn't say. Here it takes a small step between pictures, so
   that a star never falls on the same pixels twice. A camera takes one picture at each pointing, so
-  one camera's long exposures slow the others down.
+  one camera's long exposures slow the others down. On drawn evenings, raising every camera's
+  longest exposure from 20 seconds to 10 minutes cost over 40% of the pictures.
+- **Should a filter's last picture be cut short?** When the middle of the range is out of reach, the
+  camera takes its longest exposure, even if the light has gone long before that ends. With a limit
+  of an hour, one evening got 1 of its 13 pictures, and with 10 minutes it got 10. The alternative
+  is to close the shutter once the picture should count, and have it a little darker.
 - **Is priority decided for each camera, or across them?** Here each camera has its own filter
   wheel, and chooses among its own filters. No camera is kept idle for another's urgent filter.
 - **How well must the dawn plan predict brightness?** It goes by the latest rate of fading, but the
-  simulated sky fades ever faster. So a picture that's planned many minutes from where its filter
-  was last measured comes out darker than predicted. With a range of 20,000 to 40,000 and a halving
-  time of 200 seconds, some would be as dark as 13,000, and at 10 minutes, 7,000. After Ctrl-C it
-  can be worse. If the plan is to be followed without metering, it needs the evening's whole curve.
+  simulated sky fades ever faster. On drawn evenings with a halving time of 200 seconds, about 30%
+  of the planned pictures would be too dark, and at 10 minutes about half. Some would be nearly
+  black. After Ctrl-C, or if the fading was never measured, it can be worse, and the plan gives no
+  warning. Going by the evening's whole curve only halves the 30%, since much of dawn is at
+  a brightness that wasn't measured. A plan that needs no metering would take pictures of the sky
+  all evening, or a model of how its fading quickens.
 
 ## Rules that must always hold
 1. A picture counts only if its measured brightness is within the allowed range.

@@ -12,9 +12,9 @@ read out. When the light is gone, it lists the accepted pictures and a plan for 
     tmp/main examples/three-cameras.json --quiet --speed 300
 
 The evening starts at sunset and runs 100 times faster than real time, so the example takes about
-7 seconds. Each wait is rounded up to a real millisecond, so runs differ a little, and a `--speed`
-much above 300 costs pictures. Progress goes to standard error unless you pass `--quiet`, and the
-results go to standard output:
+7 seconds. Real timers are a little late, so runs differ a little, and a `--speed` much above 300
+costs pictures. Progress goes to standard error unless you pass `--quiet`, and the results go to
+standard output:
 
     Accepted pictures: 47 of 59 wanted (14 rejected)
     Times count from sunset.
@@ -29,9 +29,12 @@ results go to standard output:
     narrow  OIII           8  -06:55  -03:26  20.00s to 12.73s
     narrow  Ha             4  -03:16  -02:00  13.20s to 10.20s
 
-Times are minutes and seconds. Ctrl-C ends the evening early, and still prints the results. The exit
-code is 0 even if pictures are left for dawn. It's 1 if a device didn't answer, 2 for a wrong option
-or setup, and 3 if the results couldn't be written.
+Times are minutes and seconds. **Measure the sky at dawn before you follow the plan.** Its times and
+exposures are a forecast, and can be far off (see the open questions in [NOTES.md](NOTES.md)).
+
+Ctrl-C ends the evening early, and still prints the results. The exit code is 0 even if pictures are
+left for dawn. It's 1 if a device didn't answer, 2 for a wrong option or setup, 3 if the results
+couldn't be written, and 130 after Ctrl-C.
 
 ## The setup file
 
@@ -45,6 +48,9 @@ It's JSON, like [the example](examples/three-cameras.json). Times are in seconds
 | `filters` | Each has a `name`, the number of `pictures` wanted, and a rough `sensitivity`: the brightness gained each second from one unit of sky. |
 | `simulation` | What the planner has to find out: the `sky`'s brightness and its `halving_time` at sunset. You may add the `noise` of a measurement and the `sensitivity_error`, both from 0 to 1, and a `seed`. |
 
+Set an exposure's `max` to the longest that you'd spend on one picture. A filter that's running out
+of light uses all of it, while the other filters and cameras wait.
+
 ## What's proved, and what's tested
 
 Each proof is about one function or one type, so each item says where it stops. The numbers are
@@ -53,7 +59,7 @@ those of the rules in [NOTES.md](NOTES.md).
 Proved:
 - **Brightness (1).** A picture counts exactly if the brightness that its camera reported is within
   the setup's range. Each picture that's read out is recorded once, for the camera and the filter
-  that took it, and no filter gets more pictures than the setup asks for.
+  that took it. The planner never chooses a filter that already has its pictures.
 - **A still mount (2).** The interlock never lets the mount and a shutter go ahead together. A move
   or an exposure starts only once the one interlock has let it, and keeps its hold until the device
   says that it has ended. For any number of tasks that keep to those steps, in any order, and
@@ -65,9 +71,9 @@ Proved:
   expose the one that's predicted to run out of light first. Each exposure is the one that the
   planner last chose for that camera, with the wheel confirmed to be at the chosen filter. Unless
   the evening is cut short, a camera only finishes when each filter has its pictures, or is
-  predicted to be out of light. In a round of the dawn plan, a camera that has usable filters gives
-  a shot to the one whose chance ends first. The predictions, the order of a tie, and that the
-  planner is asked at the right time are only tested.
+  predicted to be out of light. When the dawn plan gives a camera a picture, it goes to the usable
+  filter whose chance ends first. The predictions, the order of a tie, and that the planner is asked
+  at the right time are only tested.
 - **Nothing lost (4).** For each filter, the accepted pictures and those left for dawn add up to the
   number in the setup. Handing them to the report, and printing them, are only tested.
 - **Exposure limits (5).** Every exposure that the planner chooses, for the evening or for dawn, is
@@ -85,10 +91,11 @@ Only tested:
 - The forecast, that an exposure aims at the middle of the range, that readouts overlap filter
   changes and moves, and that the evening ends.
 - The dawn plan's times, on generated evenings: the devices could follow it, its pictures are
-  predicted to be in range, and no filter is left short while the devices stand idle. Its pictures
-  really are in range in tests with a sky that fades steadily. Under the simulator's own sky, some
-  wouldn't be (see the open questions in NOTES.md).
-- The options, the exit codes and the printed results.
+  predicted to be in range, and a camera with a usable filter only waits for its own readout and
+  wheel, or for the mount. Its pictures really are in range in tests with no noise, and a sky that
+  fades steadily at a measured or typical rate. Under the simulator's own sky, many wouldn't be.
+- The options, the exit codes and the printed results, and that unread progress doesn't hold up the
+  evening.
 
-Checked at run time: the setup's limits as it's read, and that the interlock is only released from a
-hold that it gave.
+Checked at run time: the setup's limits as it's read, that no picture is recorded for a filter that
+already has enough, and that the interlock is only released from a hold that it gave.
