@@ -1,6 +1,7 @@
 import sim
+import ./dawn
 import ./samples { camera, setup_of }
-import ./setup { Camera, ExposureRange, Positive, Simulation }
+import ./setup { Camera, ExposureRange, Filter, Positive, Simulation }
 import ./simulator { SensorBank, Sensors, Simulator }
 import ./witness { Observations, Seen, Witness }
 
@@ -157,4 +158,24 @@ test "a camera that has waited for the mount chooses its exposure afresh" {
   frames = seen.frames.filter(frame => frame.camera == 0)
   expect frames.size == 5 and frames[1].start - frames[0].start > 200s
   expect frames[1..].all(frame => frame.brightness is some(27_000..=33_000))
+}
+
+test "a filter that would need an hour is left for dawn, and the others get their pictures" {
+  main = Camera {
+    name: "main",
+    exposure: ExposureRange { min: 1s, max: 1h },
+    readout: 6s,
+    filter_change: 4s,
+    filters: [
+      Filter { name: "Ha", pictures: 3, sensitivity: 0.005 },
+      Filter { name: "R", pictures: 5, sensitivity: 0.7 },
+      Filter { name: "L", pictures: 5, sensitivity: 3.0 },
+    ],
+  }
+
+  simulation = Simulation { sky: 20_000.0, halving_time: 200s }
+  evening = witnessed(Setup { ..setup_of([main]), simulation }).0.evening
+  expect evening.tallies[0].map(tally => tally.accepted.size) == [0, 5, 5]
+  shots = dawn.plan(evening)[0][0].shots
+  expect shots.size == 3 and shots.all(shot => shot.exposure <= 100s)
 }
