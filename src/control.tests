@@ -179,3 +179,24 @@ test "a filter that would need an hour is left for dawn, and the others get thei
   shots = dawn.plan(evening)[0][0].shots
   expect shots.size == 3 and shots.all(shot => shot.exposure <= 100s)
 }
+
+type LongestSeconds = Int where 20 <= it <= 86_400
+
+test "however long a camera can expose, a dim filter doesn't cost the bright ones their pictures" (
+  longest: LongestSeconds,
+  dimness: u8,
+  is_same_camera: Bool,
+) {
+  dim = Positive(0.1 * 0.5.pow(F64(dimness) / 30.0))
+  wheels: List<List<Positive>> = if is_same_camera {
+    [[1.0, 3.0, dim]]
+  } else {
+    [[1.0, 3.0], [dim]]
+  }
+
+  exposure = ExposureRange { min: 1s, max: longest * 1s }
+  cameras =
+    List.filled_by(wheels.size, index => Camera { ..camera("c{index}", wheels[index]), exposure })
+  tallies = witnessed(setup_of(cameras)).0.evening.tallies[0]
+  expect tallies[0].missing() == 0 and tallies[1].missing() == 0
+}

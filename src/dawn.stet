@@ -168,6 +168,17 @@ pub fn plan(evening: Evening) -> List<List<Remainder>> {
     }
   }
 
+  // No exposure is longer than the useful limit, unless it's the camera's shortest.
+  claim every camera, remainders in result {
+    every filter, remainder in remainders {
+      every shot in remainder.shots {
+        shot.exposure == evening.setup.cameras[camera].exposure.min
+          or (evening.forecast.reliable_light(camera, filter) is some(dusk)
+            and shot.exposure <= dusk.mirrored().useful_limit())
+      }
+    }
+  }
+
   var cameras = List.filled_by(evening.tallies.size, camera => CameraPlan(evening, camera))
   var now = -forever
   while plan_pointing(edit cameras, now, evening.setup.brightness) is some(all_closed) {

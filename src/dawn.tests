@@ -1,7 +1,7 @@
 import ./control
 import ./devices { Devices }
 import ./light { Light, Window }
-import ./samples { camera, setup_of, steady_light }
+import ./samples { camera, longest_useful, setup_of, steady_light }
 import ./setup { Counts, ExposureRange, Positive, Setup, Simulation }
 import ./simulator { Sensors, Simulator, sky_light }
 import ./sky_clock { SkyClock }
@@ -219,7 +219,19 @@ fn expect_no_idling(evening: Evening) {
   }
 }
 
+fn expect_useful_exposures(evening: Evening) {
+  for index, remainders in plan(evening) {
+    limits = evening.setup.cameras[index].exposure
+    for filter, remainder in remainders {
+      for shot in remainder.shots {
+        expect shot.exposure <= longest_useful(evening.dusk(index, filter), limits)
+      }
+    }
+  }
+}
+
 fn expect_good_plan(evening: Evening) {
+  expect_useful_exposures(evening)
   expect_workable(evening)
   expect_in_range(evening)
   expect_brightest_first(evening)

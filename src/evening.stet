@@ -181,6 +181,12 @@ pub fn Evening.next_step(self, camera: Size, now: Duration, loaded: Size?) -> St
     equipment.exposure.min <= exposure <= equipment.exposure.max
   }
 
+  // No exposure is longer than the useful limit, unless it's the camera's shortest.
+  claim if result is some(step) and step.action is :expose(exposure) | :test_sky(exposure) {
+    exposure == equipment.exposure.min
+      or (@forecast.light(camera, step.filter) is some(light) and exposure <= light.useful_limit())
+  }
+
   // A camera never quits on a filter that may still have light, or on the word of an estimate.
   claim every filter, tally in @tallies[camera] {
     if result is none and tally.missing() > 0 {

@@ -1,3 +1,4 @@
+import ./light { Light }
 import ./samples
 import ./setup { Camera, Counts }
 
@@ -98,4 +99,43 @@ test "each camera tests the sky a minute after its own latest picture" {
 
   expect evening.next_step(0, 30s, 0)?.action == :wait_until(60s)
   expect evening.next_step(1, 30s, 0)?.action == :wait_until(80s)
+}
+
+// The brightness of a picture, worked out from the forecast without light.stet.
+fn predicted_counts(light: Light, start: Duration, exposure: Duration) -> F64 {
+  rate = (light.log_rate + light.slope * (start - light.time).float_seconds()).exp()
+  rate * (light.slope * exposure.float_seconds()).expm1() / light.slope
+}
+
+test "whatever the forecast, a filter is used for as long as a useful exposure will do" (
+  sample: samples.SetupSample,
+  limit: samples.Level,
+) {
+  evening = sample.evening(limit)
+  allowed = evening.setup.brightness
+  spare = F64(allowed.max - allowed.min) / 10.0
+  (darkest, brightest) = (F64(allowed.min) + spare, F64(allowed.max) - spare)
+  for index, camera in evening.setup.cameras {
+    for filter, tally in evening.tallies[index] {
+      light = evening.forecast.light(index, filter) else continue
+      longest = samples.longest_useful(light, camera.exposure)
+      for tick in 0..60 {
+        now = tick * 30s
+        step = evening.next_step(index, now, filter)
+        most = predicted_counts(light, now, longest)
+        least = predicted_counts(light, now, camera.exposure.min)
+        if tally.missing() > 0 and most > darkest + 0.5 and least < brightest - 0.5 {
+          expect step?.action is some(:expose(_))
+        }
+
+        if step?.filter != filter { continue }
+        if step?.action is some(:expose(exposure)) {
+          expect exposure <= longest and most > darkest - 0.5
+        }
+
+        // A filter that's too dim by its own picture is neither waited for nor tested again.
+        if evening.forecast.is_measured(index, filter) { expect most > darkest - 0.5 }
+      }
+    }
+  }
 }

@@ -39,6 +39,10 @@ fn Light.time_to_change(self, change: F64) -> Duration {
   Duration.from_float_seconds(change / @slope) else panic("the light never stands still")
 }
 
+// Half of the time in which the light halves, or at dawn doubles. A longer exposure would use up
+// too much of the twilight for one picture.
+pub fn Light.useful_limit(self) -> Duration { @time_to_change(2.0.ln() / 2.0).abs() }
+
 // The brightness of a picture, allowing for the change in the light while the shutter is open.
 fn Light.log_counts(self, start: Duration, exposure: Duration) -> F64 {
   change = @slope * exposure.float_seconds()

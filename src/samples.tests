@@ -3,6 +3,7 @@ import tasks
 import ./control
 import ./devices { Devices }
 import ./evening { Evening }
+import ./light { Light }
 import ./setup {
   BrightnessRange, Camera, ExposureRange, Filter, Positive, Cameras, Setup, Simulation,
 }
@@ -40,15 +41,24 @@ pub fn steady_light(simulation: Simulation, start: Duration, exposure: Duration)
   simulation.sky * (left[0] - left[1]) * halving / 2.0.ln()
 }
 
+// The longest exposure that the planner may use, worked out without light.stet.
+pub fn longest_useful(light: Light, limits: ExposureRange) -> Duration {
+  halving_time = 2.0.ln() / light.slope.abs()
+  limit = Duration.from_float_seconds(halving_time / 2.0) else panic("the light is changing")
+  if limits.min > limit { limits.min } else { min(limits.max, limit) }
+}
+
 // Generated setups are made of these levels, which keep an evening short and reach the odd cases:
-// devices that take no time, a fixed exposure, equal filters, and a range that's one count wide.
+// devices that take no time, a fixed exposure, one that could outlast the twilight, equal filters,
+// and a range that's one count wide.
 pub type Level = Int where 0 <= it <= 3
+pub type ExposureLevel = Int where 0 <= it <= 5
 pub type Levels = List<Level> where 1 <= it.size <= 4
 
 pub data CameraSample {
   filters: Levels,
   pictures: Level,
-  exposure: Level,
+  exposure: ExposureLevel,
   readout: Level,
   filter_change: Level,
 }
@@ -68,7 +78,7 @@ pub data SetupSample {
 const delays = [0s, 2s, 9s, 50s]
 
 fn CameraSample.camera(self, name: Str) -> Camera {
-  (shortest, longest) = [(1s, 20s), (5s, 5s), (1ms, 2s), (2s, 2m)][@exposure]
+  (shortest, longest) = [(1s, 20s), (5s, 5s), (1ms, 2s), (2s, 2m), (1s, 1h), (2m, 24h)][@exposure]
   sensitivities = @filters.map(level => Positive([1.0, 0.6, 4.0, 0.01][level]))
   Camera {
     ..camera(name, sensitivities, [3, 1, 0, 25][@pictures]),
