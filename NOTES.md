@@ -5,10 +5,6 @@
   that a star never falls on the same pixels twice. A camera takes one picture at each pointing, so
   one camera's long exposures slow the others down. On drawn evenings, raising every camera's
   longest exposure from 20 seconds to 10 minutes cost over 40% of the pictures.
-- **Should a filter's last picture be cut short?** When the middle of the range is out of reach, the
-  camera takes its longest exposure, even if the light has gone long before that ends. With a limit
-  of an hour, one evening got 1 of its 13 pictures, and with 10 minutes it got 10. The alternative
-  is to close the shutter once the picture should count, and have it a little darker.
 - **Is priority decided for each camera, or across them?** Here each camera has its own filter
   wheel, and chooses among its own filters. No camera is kept idle for another's urgent filter.
 - **How well must the dawn plan predict brightness?** It goes by the latest rate of fading, but the
@@ -27,13 +23,18 @@
 4. Every picture that I asked for is either listed as accepted or left for dawn, and never both.
 5. No camera is asked for an exposure that's shorter or longer than it can take.
 6. A camera never takes two pictures at the same pointing.
+7. No exposure, whether taken or planned for dawn, is longer than the useful limit, unless it's that
+   camera's shortest. The useful limit is half of the time in which the light is predicted to halve.
 
 ## Other rules
 - Both ends of the brightness range count.
-- An exposure aims at the middle of the range, as far as the camera's limits allow. It's rounded to
-  the nearer microsecond, so one of a few microseconds can miss a narrow range.
-- A filter is usable while an exposure is predicted to land in the range with a tenth of the range
-  to spare at each end. It isn't usable if its light would run out before the wheel got there.
+- An exposure aims at the middle of the range, as far as rules 5 and 7 allow. It's rounded to the
+  nearer microsecond, so one of a few microseconds can miss a narrow range.
+- A filter is usable while an exposure that those rules allow is predicted to land in the range with
+  a tenth of the range to spare at each end. After that it has run out of light. It isn't usable if
+  its light would run out before the wheel got there.
+- The useful limit goes by the forecast as it stands when the exposure is chosen. The light is taken
+  to halve at least once an hour, so the limit is never over 30 minutes.
 - Of two filters that run out of light together, the one listed first goes first.
 - With no filter usable, a camera takes its shortest exposure through the least sensitive filter
   that it still needs, at once and then each minute. Such a test counts if it's in range, and is

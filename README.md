@@ -48,8 +48,11 @@ It's JSON, like [the example](examples/three-cameras.json). Times are in seconds
 | `filters` | Each has a `name`, the number of `pictures` wanted, and a rough `sensitivity`: the brightness gained each second from one unit of sky. |
 | `simulation` | What the planner has to find out: the `sky`'s brightness and its `halving_time` at sunset. You may add the `noise` of a measurement and the `sensitivity_error`, both from 0 to 1, and a `seed`. |
 
-Set an exposure's `max` to the longest that you'd spend on one picture. A filter that's running out
-of light uses all of it, while the other filters and cameras wait.
+Give each camera's true longest exposure as its `max`. The planner keeps to a **useful limit**,
+which is half of the time in which the light is predicted to halve. That's 99.02 seconds until some
+fading has been measured, and then follows the measurements. A filter that would need more is left
+for dawn, even if nothing else is waiting, and the dawn plan keeps the same limit. A camera whose
+`min` is over the limit uses just its `min`.
 
 ## What's proved, and what's tested
 
@@ -82,6 +85,10 @@ Proved:
   move gives a new pointing. In the same model as for rule 2, the mount finishes a move between any
   two pictures of one camera, and a picture's pointing is where the mount was. The dawn plan's moves
   are only tested.
+- **The useful limit (7).** Every exposure that the planner chooses, for the evening or for dawn, is
+  that camera's shortest, or is within the limit that's worked out from the filter's forecast. That
+  the limit is half of the halving time, that it follows the measured fading, and that it decides
+  when a filter is usable or given up, are only tested.
 
 These proofs take the devices at their word. A simulated exposure or move is proved to say that it's
 done only after a wait for its whole time has succeeded, and the rest of the simulator is only

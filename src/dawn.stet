@@ -2,6 +2,7 @@
 // the evening's rules, though a filter's chance now ends when the sky gets too bright. Times count
 // from sunrise, so most are negative.
 import ./evening { Evening }
+import ./light { Light }
 import ./priority { Chance, most_urgent, next_to_open }
 import ./setup { BrightnessRange, Camera }
 
@@ -12,11 +13,13 @@ pub fn Shot.end(self) -> Duration { @start + @exposure }
 // The pictures that one filter is missing, and those of them that have a time at dawn.
 pub type Remainder {
   pub readonly missing: Size,
-  pub readonly has_forecast: Bool,
+  light: Light?,  // The forecast for dawn, if there's one to plan by.
   pub readonly shots: List<Shot> = [],
 }
   claim @shots.size <= @missing
-  claim if not @has_forecast { @shots.is_empty() }
+  claim if not @has_forecast() { @shots.is_empty() }
+
+pub fn Remainder.has_forecast(self) -> Bool { @light is not none }
 
 pub fn Remainder.unscheduled(self) -> Size {
   claim result + @shots.size == @missing
@@ -25,7 +28,7 @@ pub fn Remainder.unscheduled(self) -> Size {
 }
 
 fn Remainder.schedule(edit self, shot: Shot) {
-  require @unscheduled() > 0, @has_forecast
+  require @unscheduled() > 0, @has_forecast()
 
   @shots.push(shot)
 }
@@ -43,22 +46,34 @@ type CameraPlan {
     }
   }
 
-  claim every chance in @chances { chance.filter < @remainders.size }
+  claim every remainder in @remainders {
+    every shot in remainder.shots {
+      shot.exposure == @camera.exposure.min
+        or (remainder.light is some(light) and shot.exposure <= light.useful_limit())
+    }
+  }
+
+  claim every chance in @chances {
+    chance.filter < @remainders.size
+      and identical(@remainders[chance.filter].light, some(chance.light))
+  }
 
   // No filter that could still be given a time is left out of the choice.
   claim every filter, remainder in @remainders {
-    if remainder.has_forecast and remainder.unscheduled() > 0 {
+    if remainder.has_forecast() and remainder.unscheduled() > 0 {
       any chance in @chances { chance.filter == filter }
     }
   }
 
-// Whether this is a plan for that camera, and for just the pictures that the evening didn't get.
+// Whether this is a plan for that camera, by the evening's forecast, and for just the pictures that
+// the evening didn't get.
 spec fn CameraPlan.is_for(self, evening: Evening, camera: Size) -> Bool {
   camera < evening.tallies.size
     and @camera.exposure == evening.setup.cameras[camera].exposure
     and @remainders.size == evening.tallies[camera].size
     and every filter, remainder in @remainders {
       remainder.missing == evening.tallies[camera][filter].missing()
+        and identical(remainder.light, evening.forecast.reliable_light(camera, filter)?.mirrored())
     }
 }
 
@@ -67,10 +82,9 @@ fn CameraPlan.new(evening: Evening, camera: Size) -> CameraPlan {
 
   var made = CameraPlan { camera: evening.setup.cameras[camera] }
   for filter, tally in evening.tallies[camera] {
-    forecast = evening.forecast.reliable_light(camera, filter)
-    made.remainders.push(Remainder { missing: tally.missing(), has_forecast: forecast is not none })
-    if tally.missing() > 0 and forecast is some(dusk) {
-      light = dusk.mirrored()
+    forecast = evening.forecast.reliable_light(camera, filter)?.mirrored()
+    made.remainders.push(Remainder { missing: tally.missing(), light: forecast })
+    if tally.missing() > 0 and forecast is some(light) {
       window = light.window(evening.setup.brightness, made.camera.exposure)
       made.chances.push(Chance { filter, light, window })
     }
@@ -114,6 +128,7 @@ fn CameraPlan.shoot(edit self, now: Duration, allowed: BrightnessRange) -> Durat
   claim identical(@camera, old @camera) and @remainders.size == old @remainders.size
   claim every filter, remainder in @remainders {
     remainder.missing == (old @remainders)[filter].missing
+      and identical(remainder.light, (old @remainders)[filter].light)
   }
 
   urgent = most_urgent(@chances, now) else return now

@@ -45,7 +45,7 @@ test "dawn begins with the most sensitive filter, and its pictures would be in r
 
 test "pictures that don't fit before the sky is too bright are left unscheduled" {
   remainder = plan(watched(setup_of([camera("a", [1.0], 1000)])))[0][0]
-  expect remainder.has_forecast and 0 < remainder.unscheduled() < 1000
+  expect remainder.has_forecast() and 0 < remainder.unscheduled() < 1000
   expect remainder.shots.first()?.exposure == 20s and remainder.shots.last()?.exposure == 1s
 }
 
@@ -65,7 +65,9 @@ test "no time is made up from black or saturated pictures" {
   var evening = Evening(setup_of([camera("a", [1.0, 2.0]), camera("b", [1.0])]))
   evening.see(0, 0s, each(0, 65_535))
   for remainders in plan(evening) {
-    expect remainders.all(remainder => not remainder.has_forecast and remainder.unscheduled() == 3)
+    expect remainders.all(
+      remainder => not remainder.has_forecast() and remainder.unscheduled() == 3
+    )
   }
 }
 
@@ -74,7 +76,7 @@ test "no time is made up for a filter that saturated when its estimate said it w
   evening.see(0, 0s, 25_000)
   _ = evening.record(0, 1, Picture { start: 10s, exposure: 1s, pointing: 2, brightness: 65_535 })
   remainders = plan(evening)[0]
-  expect remainders.map(remainder => remainder.has_forecast) == [true, false]
+  expect remainders.map(remainder => remainder.has_forecast()) == [true, false]
   expect remainders.map(remainder => remainder.unscheduled()) == [0, 3]
 }
 
@@ -82,7 +84,7 @@ test "no time is made up for a filter that was black when its estimate said it w
   var evening = Evening(setup_of([camera("a", [1.0, 0.9])]))
   evening.see(0, 0s, 25_000)
   _ = evening.record(0, 1, Picture { start: 10s, exposure: 1s, pointing: 2, brightness: 0 })
-  expect plan(evening)[0].map(remainder => remainder.has_forecast) == [true, false]
+  expect plan(evening)[0].map(remainder => remainder.has_forecast()) == [true, false]
 }
 
 // When the mount has to be still: from the first shutter's opening to the last one's closing.
@@ -170,9 +172,10 @@ fn expect_brightest_first(evening: Evening) {
         chosen = mirrored_counts(evening.dusk(index, filter), shot.start, limits.min)
         for other, rival in remainders {
           taken = rival.shots.count(earlier => earlier.start < shot.start)
-          if not rival.has_forecast or taken == rival.missing { continue }
-          shortest = mirrored_counts(evening.dusk(index, other), shot.start, limits.min)
-          longest = mirrored_counts(evening.dusk(index, other), shot.start, limits.max)
+          if not rival.has_forecast() or taken == rival.missing { continue }
+          dusk = evening.dusk(index, other)
+          shortest = mirrored_counts(dusk, shot.start, limits.min)
+          longest = mirrored_counts(dusk, shot.start, longest_useful(dusk, limits))
           if shortest < F64(allowed.max) - spare and longest > F64(allowed.min) + spare {
             expect chosen.round() + 1.0 >= shortest
           }
@@ -192,8 +195,9 @@ fn expect_no_idling(evening: Evening) {
     used = setup.cameras[index]
     shots = remainders.flat_map(remainder => remainder.shots)
     for filter, remainder in remainders {
-      expect remainder.has_forecast == (evening.forecast.reliable_light(index, filter) is not none)
-      if not remainder.has_forecast or remainder.missing == 0 { continue }
+      expect remainder.has_forecast()
+        == (evening.forecast.reliable_light(index, filter) is not none)
+      if not remainder.has_forecast() or remainder.missing == 0 { continue }
 
       var busy = List<(Duration, Duration)>()
       for shot in shots {
@@ -386,7 +390,7 @@ test "if the stated sensitivities are true, one good picture gives each filter i
 ) {
   var evening = glimpsed([Glimpse { dimness: 0, exposure: 3, start: 0 }] + glimpses)
   evening.photograph(0, 5m, 3s)
-  expect plan(evening)[0].all(remainder => remainder.has_forecast)
+  expect plan(evening)[0].all(remainder => remainder.has_forecast())
   expect_really_in_range(evening)
 }
 

@@ -1,6 +1,6 @@
 import ./light { Light }
 import ./samples
-import ./setup { Camera, Counts }
+import ./setup { Camera, Counts, ExposureRange }
 
 // The least sensitive filter is in the middle, so that neither order of the list is right by luck.
 fn new_evening() -> Evening {
@@ -99,6 +99,21 @@ test "each camera tests the sky a minute after its own latest picture" {
 
   expect evening.next_step(0, 30s, 0)?.action == :wait_until(60s)
   expect evening.next_step(1, 30s, 0)?.action == :wait_until(80s)
+}
+
+test "the useful limit follows the fading, as any camera measures it" {
+  exposure = ExposureRange { min: 1s, max: 1h }
+  patient = Camera { ..samples.camera("patient", [1.0]), exposure }
+  var evening = Evening(samples.setup_of([patient, samples.camera("other", [1.0])]))
+  evening.see(0, 0s, 300)
+  expect evening.next_step(0, 0s, 0)?.action == :expose(99.021026s)
+
+  // The light now halves in 10 minutes, and then in 100 seconds.
+  _ = evening.record(1, 0, Picture { start: 0s, exposure: 1s, pointing: 1, brightness: 16_000 })
+  _ = evening.record(1, 0, Picture { start: 10m, exposure: 1s, pointing: 2, brightness: 8000 })
+  expect evening.next_step(0, 16m, 0)?.action == :expose(300s)
+  _ = evening.record(1, 0, Picture { start: 1000s, exposure: 1s, pointing: 3, brightness: 500 })
+  expect evening.next_step(0, 0s, 0) is none
 }
 
 // The brightness of a picture, worked out from the forecast without light.stet.

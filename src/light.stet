@@ -21,7 +21,7 @@ pub fn Light.from_mean(log_rate: F64, start: Duration, exposure: Duration, slope
   Light { time: start + unit.time_to_change(log_mean), log_rate, slope }
 }
 
-// The times at which a filter is usable: an exposure that the camera can take is then predicted to
+// The times at which a filter is usable: an exposure that the planner may use is then predicted to
 // land in the brightness range, clear of the margins.
 pub data Window { opens: Duration, closes: Duration }
 
@@ -43,6 +43,11 @@ fn Light.time_to_change(self, change: F64) -> Duration {
 // too much of the twilight for one picture.
 pub fn Light.useful_limit(self) -> Duration { @time_to_change(2.0.ln() / 2.0).abs() }
 
+// The longest exposure that the planner may use. The camera's shortest outranks the useful limit.
+fn Light.longest_exposure(self, limits: ExposureRange) -> Duration {
+  @useful_limit().clamp(limits.min, limits.max)
+}
+
 // The brightness of a picture, allowing for the change in the light while the shutter is open.
 fn Light.log_counts(self, start: Duration, exposure: Duration) -> F64 {
   change = @slope * exposure.float_seconds()
@@ -58,7 +63,7 @@ fn Light.start_for(self, counts: F64, exposure: Duration) -> Duration {
 pub fn Light.window(self, allowed: BrightnessRange, limits: ExposureRange) -> Window {
   room = F64(allowed.max - allowed.min) * margin
   bright_end = @start_for(F64(allowed.max) - room, limits.min)
-  dark_end = @start_for(F64(allowed.min) + room, limits.max)
+  dark_end = @start_for(F64(allowed.min) + room, @longest_exposure(limits))
   Window { opens: min(bright_end, dark_end), closes: max(bright_end, dark_end) }
 }
 
@@ -70,10 +75,11 @@ pub fn Light.best_exposure(
   limits: ExposureRange,
 ) -> Duration {
   claim limits.min <= result <= limits.max
+  claim result == limits.min or result <= @useful_limit()
 
   aim = F64(allowed.min + allowed.max) / 2.0
   target = aim.ln()
-  var low: Duration = limits.min, high: Duration = limits.max
+  var low: Duration = limits.min, high = @longest_exposure(limits)
   while low < high {
     middle = low + (high - low) / 2
     if @log_counts(start, middle) < target { low = middle + 1us } else { high = middle }

@@ -40,8 +40,25 @@ test "an exposure stops at the camera's limits" {
   expect dusk.best_exposure(each(430s, 1000h), allowed, limits) == 30s
 }
 
+test "the useful limit is half of the halving time, at dusk and at dawn" {
+  expect each(dusk, dusk.mirrored()).useful_limit() == 30s
+}
+
+test "a camera that can expose past the useful limit is planned as one that stops there" {
+  light = each(dusk, dusk.mirrored())
+  patient = ExposureRange { ..limits, max: each(30s + 1us, 24h) }
+  expect light.window(allowed, patient) == light.window(allowed, limits)
+  expect light.best_exposure(light.time * 5, allowed, patient) == 30s
+}
+
+test "a camera whose shortest exposure is past the useful limit uses just the shortest" {
+  slow = ExposureRange { min: 31s, max: 1h }
+  expect dusk.best_exposure(each(0s, 1000h), allowed, slow) == 31s
+  expect collected(dusk.window(allowed, slow).closes, 31s).is_near(22_000.0, 1.0)
+}
+
 test "the longest exposure that a setup allows doesn't overflow at dawn" {
-  window = dusk.mirrored().window(allowed, ExposureRange { min: 1us, max: 24h })
+  window = dusk.mirrored().window(allowed, ExposureRange { min: 24h, max: 24h })
   expect -25h < window.opens < -24h
 }
 

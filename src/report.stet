@@ -72,7 +72,7 @@ fn dawn_timetable(entries: [DawnEntry]) -> Text {
 
 fn DawnEntry.shortfall(self) -> Text {
   if @remainder.unscheduled() == 0 { return "" }
-  reason = if @remainder.has_forecast { "dawn is too short" } else { "its light wasn't measured" }
+  reason = if @remainder.has_forecast() { "dawn is too short" } else { "its light wasn't measured" }
   "No time is set for {@remainder.unscheduled()} of {@camera} {@filter}: {reason}.\n"
 }
 
