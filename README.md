@@ -24,7 +24,7 @@ standard output:
     narrow  SII     +03:22    19.03s       29763        11
 
     Pictures left for dawn: 12
-    Times count from sunrise.
+    Times count from sunrise. They are a forecast, so measure the sky first.
     camera  filter  pictures    from   until  exposure
     narrow  OIII           8  -06:55  -03:26  20.00s to 12.73s
     narrow  Ha             4  -03:16  -02:00  13.20s to 10.20s

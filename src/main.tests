@@ -81,3 +81,110 @@ test "if a device didn't answer, the results are still printed, with exit code 1
   expect print_results(outcome) == 1
   expect Stdout.out.starts_with("Accepted pictures: 0 of 59 wanted")
 }
+
+fn expect_results(speed: Int, source: Str, expected: Str) {
+  scenarios.run(main, autostart: false, files: [("setup.json", source)], () => {
+    expect run_command("setup.json --quiet --speed {speed}")
+      == CommandResult { exit_code: 0, stdout: expected }
+  })
+}
+
+test "until fading is measured, an exposure stops at 99.02 seconds" with scenarios {
+  source = """
+    \{"brightness": \{"min": 1000, "max": 3000}, "mount_move": 0, "cameras": [
+      \{"name": "main", "exposure": \{"min": 1, "max": 3600}, "readout": 1, "filter_change": 0,
+       "filters": [\{"name": "Ha", "pictures": 1, "sensitivity": 1}]}],
+     "simulation": \{"sky": 15.003, "halving_time": 86400}}
+    """
+
+  expect_results(20, source, """
+    Accepted pictures: 1 of 1 wanted (1 rejected)
+    Times count from sunset.
+    camera  filter   start  exposure  brightness  pointing
+    main    Ha      +00:02    99.02s        1485         2
+
+    Pictures left for dawn: 0
+
+    """)
+}
+
+test "a filter that needs more than the useful limit is left for a dawn that keeps it"
+    with scenarios {
+  source = """
+    \{"brightness": \{"min": 2000, "max": 4000}, "mount_move": 3, "cameras": [
+      \{"name": "main", "exposure": \{"min": 1, "max": 3600}, "readout": 1, "filter_change": 0,
+       "filters": [\{"name": "Ha", "pictures": 3, "sensitivity": 1}]}],
+     "simulation": \{"sky": 15, "halving_time": 200}}
+    """
+
+  expect_results(2, source, """
+    Accepted pictures: 0 of 3 wanted (1 rejected)
+
+    Pictures left for dawn: 3
+    Times count from sunrise. They are a forecast, so measure the sky first.
+    camera  filter  pictures    from   until  exposure
+    main    Ha             3  +01:00  +05:31  99.02s to 70.60s
+
+    """)
+}
+
+test "at dawn, each camera goes by the shorter of its longest exposure and the useful limit"
+    with scenarios {
+  source = """
+    \{"brightness": \{"min": 20000, "max": 40000}, "mount_move": 3, "cameras": [
+      \{"name": "main", "exposure": \{"min": 1, "max": 3600}, "readout": 2, "filter_change": 0,
+       "filters": [\{"name": "Ha", "pictures": 2, "sensitivity": 1}]},
+      \{"name": "side", "exposure": \{"min": 1, "max": 20}, "readout": 2, "filter_change": 0,
+       "filters": [\{"name": "OIII", "pictures": 2, "sensitivity": 1}]}],
+     "simulation": \{"sky": 12, "halving_time": 200}}
+    """
+
+  expect_results(2, source, """
+    Accepted pictures: 0 of 4 wanted (2 rejected)
+
+    Pictures left for dawn: 4
+    Times count from sunrise. They are a forecast, so measure the sky first.
+    camera  filter  pictures    from   until  exposure
+    main    Ha             2  +13:02  +16:19  99.02s to 95.16s
+    side    OIII           2  +21:20  +22:03  20.00s
+
+    """)
+}
+
+test "a camera whose shortest exposure is over the useful limit uses just that" with scenarios {
+  source = """
+    \{"brightness": \{"min": 20000, "max": 40000}, "mount_move": 3, "cameras": [
+      \{"name": "main", "exposure": \{"min": 120, "max": 3600}, "readout": 1, "filter_change": 0,
+       "filters": [\{"name": "Ha", "pictures": 2, "sensitivity": 1}]}],
+     "simulation": \{"sky": 99.8, "halving_time": 86400}}
+    """
+
+  expect_results(25, source, """
+    Accepted pictures: 0 of 2 wanted (1 rejected)
+
+    Pictures left for dawn: 2
+    Times count from sunrise. They are a forecast, so measure the sky first.
+    camera  filter  pictures    from   until  exposure
+    main    Ha             2  +00:53  +04:56  120.00s
+
+    """)
+}
+
+test "a longest exposure that's within the useful limit is used in full" with scenarios {
+  source = """
+    \{"brightness": \{"min": 1000, "max": 3000}, "mount_move": 0, "cameras": [
+      \{"name": "main", "exposure": \{"min": 1, "max": 90}, "readout": 1, "filter_change": 0,
+       "filters": [\{"name": "Ha", "pictures": 1, "sensitivity": 1}]}],
+     "simulation": \{"sky": 16, "halving_time": 86400}}
+    """
+
+  expect_results(20, source, """
+    Accepted pictures: 1 of 1 wanted (1 rejected)
+    Times count from sunset.
+    camera  filter   start  exposure  brightness  pointing
+    main    Ha      +00:02    90.00s        1439         2
+
+    Pictures left for dawn: 0
+
+    """)
+}

@@ -67,7 +67,8 @@ fn dawn_timetable(entries: [DawnEntry]) -> Text {
     ])
   }
 
-  "Times count from sunrise.\n" + unicode.format_table(rows, [:left, :left, :right, :right, :right])
+  "Times count from sunrise. They are a forecast, so measure the sky first.\n"
+    + unicode.format_table(rows, [:left, :left, :right, :right, :right])
 }
 
 fn DawnEntry.shortfall(self) -> Text {

@@ -27,7 +27,7 @@ test "the results list what was accepted, and account for all the rest" {
     a       f0      +01:05     2.00s       30000         4
 
     Pictures left for dawn: 103
-    Times count from sunrise.
+    Times count from sunrise. They are a forecast, so measure the sky first.
     camera  filter  pictures    from   until  exposure
     a       f1             2  -20:19  -19:31  20.00s
     a       f0             1  -13:43  -13:23  20.00s
@@ -41,6 +41,16 @@ test "the results list what was accepted, and account for all the rest" {
 test "there are no empty tables" {
   expect results(Evening(setup_of([camera("a", [1.0], 0)])))
     == "Accepted pictures: 0 of 0 wanted (0 rejected)\n\nPictures left for dawn: 0\n"
+}
+
+test "the warning about dawn's times is only printed above a timetable" {
+  expect results(Evening(setup_of([camera("a", [1.0])]))) == """
+    Accepted pictures: 0 of 3 wanted (0 rejected)
+
+    Pictures left for dawn: 3
+    No time is set for 3 of a f0: its light wasn't measured.
+
+    """
 }
 
 fn number(word: Str) -> Int { word.to_int() else panic("{word} isn't a number") }
