@@ -1,19 +1,7 @@
 # Notes
 
 ## Open questions
-- **Why does the mount move?** The spec doesn't say. Here it takes a small step between pictures, so
-  that a star never falls on the same pixels twice. A camera takes one picture at each pointing, so
-  one camera's long exposures slow the others down. On drawn evenings, raising every camera's
-  longest exposure from 20 seconds to 10 minutes cost over 40% of the pictures.
-- **Is priority decided for each camera, or across them?** Here each camera has its own filter
-  wheel, and chooses among its own filters. No camera is kept idle for another's urgent filter.
-- **How well must the dawn plan predict brightness?** It goes by the latest rate of fading, but the
-  simulated sky fades ever faster. On drawn evenings with a halving time of 200 seconds, about 30%
-  of the planned pictures would be too dark, and at 10 minutes about half. Some would be nearly
-  black. After Ctrl-C, or if the fading was never measured, it can be worse, and the plan gives no
-  warning. Going by the evening's whole curve only halves the 30%, since much of dawn is at
-  a brightness that wasn't measured. A plan that needs no metering would take pictures of the sky
-  all evening, or a model of how its fading quickens.
+None.
 
 ## Rules that must always hold
 1. A picture counts only if its measured brightness is within the allowed range.
@@ -28,6 +16,11 @@
 
 ## Other rules
 - Both ends of the brightness range count.
+- The mount takes a small step between pictures, so that a star never falls on the same pixels
+  twice. A camera takes one picture at each pointing, so one camera's long exposures slow the others
+  down.
+- Priority is decided for each camera, among its own filters. No camera is kept idle for another's
+  urgent filter.
 - An exposure aims at the middle of the range, as far as rules 5 and 7 allow. It's rounded to the
   nearer microsecond, so one of a few microseconds can miss a narrow range.
 - A filter is usable while an exposure that those rules allow is predicted to land in the range with
@@ -47,6 +40,8 @@
   the lines that are left.
 - Dawn is planned as the evening in reverse, at the latest rate of fading. If none was measured, the
   light is taken to halve in about 200 seconds. The plan may run past sunrise.
+- The printed dawn plan is a guide. The line above its timetable says that it's a forecast, and
+  README.md has to say how far off it can be.
 - At dawn, as in the evening, a camera opens its shutter as soon as it's ready, and the mount moves
   as soon as all the shutters are closed. No camera waits for another's readout or wheel.
 - Pictures that don't fit into dawn are listed without a time. So are those of a filter whose light

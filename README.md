@@ -30,7 +30,10 @@ standard output:
     narrow  Ha             4  -03:16  -02:00  13.20s to 10.20s
 
 Times are minutes and seconds. **Measure the sky at dawn before you follow the plan.** Its times and
-exposures are a forecast, and can be far off (see the open questions in [NOTES.md](NOTES.md)).
+exposures are a guide, and can be far off. They go by the latest rate of fading, but the simulated
+sky fades ever faster. On drawn evenings with a halving time of 200 seconds, 20% to 30% of the
+planned pictures would be too dark, and at 10 minutes about half. Some would be nearly black. After
+Ctrl-C, or if the fading was never measured, it can be worse.
 
 Ctrl-C ends the evening early, and still prints the results. The exit code is 0 even if pictures are
 left for dawn. It's 1 if a device didn't answer, 2 for a wrong option or setup, 3 if the results

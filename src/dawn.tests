@@ -256,7 +256,7 @@ test "any plan keeps the rules, after a whole evening or an interrupted one" (
 }
 
 // One camera's sensor under a sky that fades at a steady rate, as the plan supposes. The
-// simulator's sky fades ever faster, and can put a planned picture out of range (see NOTES.md).
+// simulator's sky fades ever faster, and can put a planned picture out of range (see README.md).
 shared type SteadySky { simulation: Simulation, filter: Size = 0, charge: F64 = 0.0 }
 
 // The stated sensitivities are all 1, so the plan has to go by the pictures.
