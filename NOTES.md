@@ -4,15 +4,22 @@
 None.
 
 ## Rules that must always hold
+They hold in the evening, at dawn, and across the runs that share a record.
+
 1. A picture counts only if its measured brightness is within the allowed range.
 2. The mount never moves while any shutter is open.
 3. Among a camera's filters that are usable now, the one predicted to run out of light first gets
    priority.
-4. Every picture that I asked for is either listed as accepted or left for dawn, and never both.
+4. Every picture that I asked for is either listed as accepted or left for dawn, and never both. The
+   recorded pictures that count are among the accepted. After a dawn run, the rest are listed as
+   missing.
 5. No camera is asked for an exposure that's shorter or longer than it can take.
 6. A camera never takes two pictures at the same pointing.
 7. No exposure, whether taken or planned for dawn, is longer than the useful limit, unless it's that
-   camera's shortest. The useful limit is half of the time in which the light is predicted to halve.
+   camera's shortest. The useful limit is half of the time in which the light is predicted to halve,
+   or at dawn to double.
+8. A picture in the record is never lost or changed, however a later run ends.
+9. No exposure that would end after sunrise is taken or planned. Its readout may end later.
 
 ## Other rules
 - Both ends of the brightness range count.
@@ -39,13 +46,43 @@ None.
 - The evening doesn't wait for its progress to be read. The results do, until Ctrl-C, which drops
   the lines that are left.
 - Dawn is planned as the evening in reverse, at the latest rate of fading. If none was measured, the
-  light is taken to halve in about 200 seconds. The plan may run past sunrise.
+  light is taken to halve in about 200 seconds. The plan stops at sunrise.
 - The printed dawn plan is a guide. The line above its timetable says that it's a forecast, and
   README.md has to say how far off it can be.
-- At dawn, as in the evening, a camera opens its shutter as soon as it's ready, and the mount moves
-  as soon as all the shutters are closed. No camera waits for another's readout or wheel.
+- In the dawn plan, as in a run, a camera opens its shutter as soon as it's ready, and the mount
+  moves as soon as all the shutters are closed. No camera waits for another's readout or wheel.
 - Pictures that don't fit into dawn are listed without a time. So are those of a filter whose light
   is unknown, because the pictures were saturated or had under 10 counts, or there were none. An
   estimate from another filter of the same camera will do, unless a saturated picture has shown that
   it's too low, or a black one that it's too high. If the filter's own picture had 1 to 9 counts,
   the estimate is held to what that allows.
+
+### A run at dawn
+The evening's rules hold, mirrored, with a forecast that starts afresh and ignores the record.
+- Until measured, the light is taken to double in about 200 seconds. It's always taken to double at
+  least once an hour.
+- A filter runs out of light when the sky gets too bright for it. It's only given up after a picture
+  of its own, and never while its latest picture was too dark.
+- A saturated picture is taken to show the least light that it could. A black one doesn't raise the
+  forecast.
+- With no filter usable, a camera takes its shortest exposure through the most sensitive filter that
+  it still needs and hasn't given up, at once and then each minute.
+- An exposure isn't shortened to end by sunrise. A filter whose picture wouldn't end by then,
+  counting the turn of the wheel, is passed over.
+- A camera finishes when each filter has its pictures or has been given up, when no usable filter's
+  picture would end by sunrise, or when it has no usable filter and its next test wouldn't.
+
+### The record
+- A recorded picture counts if the setup has its camera and filter, and its brightness is within the
+  setup's range, up to the number wanted. The others stay in the file.
+- A run takes only what's still needed. Its pointings begin one past the record's highest, whether
+  or not that picture counts.
+- A run's pictures go after those that were there, in the order in which their exposures began.
+- Pictures are saved as they're accepted, and no camera waits for that.
+- A record is malformed if it's empty, if a field is missing, unknown or of the wrong type, or if a
+  pointing is over 10^18, which leaves room to count on from it.
+- A save that fails is tried again with the next picture, and at the end. The exit code is 3 even if
+  that works, unless there was a signal.
+- If anything else changes, replaces or removes the record during a run, the run leaves it so, and
+  its later saves fail.
+- After Ctrl-C, the last save gets 3 seconds.
