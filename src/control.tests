@@ -176,8 +176,8 @@ test "a filter that would need an hour is left for dawn, and the others get thei
   simulation = Simulation { sky: 20_000.0, halving_time: 200s }
   evening = witnessed(Setup { ..setup_of([main]), simulation }).0.evening
   expect evening.tallies[0].map(tally => tally.accepted.size) == [0, 5, 5]
-  shots = dawn.plan(evening)[0][0].shots
-  expect shots.size == 3 and shots.all(shot => shot.exposure <= 100s)
+  remainder = dawn.plan(evening)[0][0]
+  expect remainder.has_forecast() and remainder.unscheduled() == 3  // It's too dim until sunrise.
 }
 
 type LongestSeconds = Int where 20 <= it <= 86_400

@@ -1,10 +1,11 @@
 // Plans the missing pictures for dawn, which is taken to be the evening in reverse. The plan keeps
 // the evening's rules, though a filter's chance now ends when the sky gets too bright. Times count
-// from sunrise, so most are negative.
+// from sunrise, where the plan stops.
 import ./evening { Evening }
 import ./light { Light }
 import ./priority { Chance, most_urgent, next_to_open }
 import ./setup { BrightnessRange, Camera }
+import ./twilight { sunrise }
 
 pub data Shot { start: Duration, exposure: Duration }
 
@@ -51,6 +52,10 @@ type CameraPlan {
       shot.exposure == @camera.exposure.min
         or (remainder.light is some(light) and shot.exposure <= light.useful_limit())
     }
+  }
+
+  claim every remainder in @remainders {
+    every shot in remainder.shots { shot.start + shot.exposure <= 0s }
   }
 
   claim every chance in @chances {
@@ -111,16 +116,21 @@ fn CameraPlan.next_start(self, now: Duration) -> Duration? {
   }
 }
 
-// Schedules a picture if a filter is usable, and returns when the shutter is closed.
-fn CameraPlan.shoot(edit self, now: Duration, allowed: BrightnessRange) -> Duration {
-  // While a filter is usable, the shot goes to it or to one whose chance ends no later.
+// Schedules a picture, and returns when the shutter is closed. Returns none if no filter is usable,
+// or if the exposure wouldn't end by sunrise. A less urgent filter is dimmer, so nor would its.
+fn CameraPlan.shoot(edit self, now: Duration, allowed: BrightnessRange) -> Duration? {
+  // While a filter is usable, the shot goes to it or to one whose chance ends no later, unless it's
+  // too late for that one.
   claim every other in old @chances {
     if other.window.opens <= now <= other.window.closes {
       any chosen in old @chances {
         chosen.window.opens <= now <= chosen.window.closes <= other.window.closes
-          and @remainders[chosen.filter].shots.size
-            == (old @remainders)[chosen.filter].shots.size + 1
-          and @remainders[chosen.filter].shots.last()?.start == now
+          and if result is none {
+            now + chosen.light.best_exposure(now, allowed, @camera.exposure) > 0s
+          } else {
+            @remainders[chosen.filter].shots.size == (old @remainders)[chosen.filter].shots.size + 1
+              and @remainders[chosen.filter].shots.last()?.start == now
+          }
       }
     }
   }
@@ -131,8 +141,9 @@ fn CameraPlan.shoot(edit self, now: Duration, allowed: BrightnessRange) -> Durat
       and identical(remainder.light, (old @remainders)[filter].light)
   }
 
-  urgent = most_urgent(@chances, now) else return now
+  urgent = try most_urgent(@chances, now)
   shot = Shot { start: now, exposure: urgent.light.best_exposure(now, allowed, @camera.exposure) }
+  if shot.end() > sunrise { return none }
   @remainders[urgent.filter].schedule(shot)
   if @remainders[urgent.filter].unscheduled() == 0 {
     @chances.retain(chance => chance.filter != urgent.filter)
@@ -154,7 +165,8 @@ fn plan_pointing(edit cameras: [CameraPlan], now: Duration, allowed: BrightnessR
   var all_closed: Duration? = none
   for (start, index) in starts.sorted() {
     if all_closed is some(time) and time <= start { break }
-    all_closed = max(all_closed else start, cameras[index].shoot(start, allowed))
+    closed = cameras[index].shoot(start, allowed) else continue
+    all_closed = max(all_closed else closed, closed)
   }
 
   all_closed
@@ -191,6 +203,13 @@ pub fn plan(evening: Evening) -> List<List<Remainder>> {
           or (evening.forecast.reliable_light(camera, filter) is some(dusk)
             and shot.exposure <= dusk.mirrored().useful_limit())
       }
+    }
+  }
+
+  // No shutter is open after sunrise.
+  claim every remainders in result {
+    every remainder in remainders {
+      every shot in remainder.shots { shot.start + shot.exposure <= 0s }
     }
   }
 

@@ -125,7 +125,7 @@ fn expect_workable(evening: Evening) {
   timetable.sort_by(((_, _, shot)) => shot.start)
   for position, (index, filter, shot) in timetable {
     used = setup.cameras[index]
-    expect used.exposure.min <= shot.exposure <= used.exposure.max
+    expect used.exposure.min <= shot.exposure <= used.exposure.max and shot.end() <= 0s
     for (earlier_index, earlier_filter, earlier) in timetable[..position] {
       if index != earlier_index { continue }
       gap = shot.start - earlier.end()
@@ -185,8 +185,8 @@ fn expect_brightest_first(evening: Evening) {
   }
 }
 
-// While a filter is usable and needs pictures, its camera only waits for its own readout and wheel,
-// or for the mount to reach a pointing that the camera hasn't had.
+// While a filter is usable and needs pictures that would end by sunrise, its camera only waits for
+// its own readout and wheel, or for the mount to reach a pointing that the camera hasn't had.
 fn expect_no_idling(evening: Evening) {
   setup = evening.setup
   planned = plan(evening)
@@ -210,7 +210,8 @@ fn expect_no_idling(evening: Evening) {
         busy.push((from else stop.closes, stop.closes + setup.mount_move))
       }
 
-      window = evening.dusk(index, filter).mirrored().window(setup.brightness, used.exposure)
+      light = evening.dusk(index, filter).mirrored()
+      window = light.window(setup.brightness, used.exposure)
       var free = window.opens
       for (from, until) in busy.sorted() {
         if from <= free { free = max(free, until) }
@@ -218,7 +219,8 @@ fn expect_no_idling(evening: Evening) {
 
       last_start = remainder.shots.last()?.start else window.opens
       needed_until = if remainder.unscheduled() > 0 { window.closes } else { last_start }
-      expect free > needed_until
+      is_too_late = free + light.best_exposure(free, setup.brightness, used.exposure) > 0s
+      expect free > needed_until or (remainder.unscheduled() > 0 and is_too_late)
     }
   }
 }
@@ -285,7 +287,8 @@ test "if the sky really fades at a steady rate, every picture at dawn is in rang
   }
 
   for filter, remainder in plan(evening)[0] {
-    expect not remainder.shots.is_empty()
+    // Under the dimmer sky, the most sensitive filter keeps its priority until sunrise.
+    expect remainder.shots.is_empty() == (simulation.sky == 9000.0 and filter != 1)
     for shot in remainder.shots {
       expect 20_000.0 <= steady_counts(simulation, filter, -shot.end(), shot.exposure) <= 40_000.0
     }
@@ -308,10 +311,14 @@ fn quick_setup(sensitivities: [Positive]) -> Setup {
   ])
 }
 
+// These pictures' times, and their sky's, count from this long after sunset. So dawn has time for
+// the dimmest of their filters.
+const late = 2h
+
 // Records what the first camera would see of a steady sky, if its stated sensitivities were true.
 fn Evening.photograph(edit self, filter: Size, start: Duration, exposure: Duration) {
   brightness = @true_counts(filter, start, exposure).round().to_int_clamped(0, 65_535)
-  _ = @record(0, filter, Picture { start, exposure, pointing: 1, brightness })
+  _ = @record(0, filter, Picture { start: late + start, exposure, pointing: 1, brightness })
 }
 
 fn Evening.true_counts(self, filter: Size, start: Duration, exposure: Duration) -> F64 {
@@ -322,7 +329,7 @@ fn Evening.true_counts(self, filter: Size, start: Duration, exposure: Duration) 
 fn expect_really_in_range(evening: Evening) {
   for filter, remainder in plan(evening)[0] {
     for shot in remainder.shots {
-      expect 20_000.0 <= evening.true_counts(filter, -shot.end(), shot.exposure) <= 40_000.0
+      expect 20_000.0 <= evening.true_counts(filter, -shot.end() - late, shot.exposure) <= 40_000.0
     }
   }
 }
@@ -339,7 +346,7 @@ test "a picture of one count doesn't end the evening for a filter that's still u
   var evening = Evening(quick_setup([0.049]))
   evening.photograph(0, 5s, 1ms)
   expect evening.true_counts(0, 13s, 20s) > 27_000.0
-  expect evening.next_step(0, 13s, 0)?.action == :expose(20s)
+  expect evening.next_step(0, late + 13s, 0)?.action == :expose(20s)
 }
 
 test "a filter whose picture was black is planned from another filter's" {
@@ -402,7 +409,7 @@ test "whatever its pictures, a camera doesn't finish while a filter really is us
     for now in 0..180 {
       // A filter is usable down to 22,000, and a faint picture may be out by a twentieth.
       if evening.true_counts(filter, now * 10s, 20s) < 23_200.0 { break }
-      expect evening.next_step(0, now * 10s, filter) is not none
+      expect evening.next_step(0, late + now * 10s, filter) is not none
     }
   }
 }

@@ -108,8 +108,7 @@ test "until fading is measured, an exposure stops at 99.02 seconds" with scenari
     """)
 }
 
-test "a filter that needs more than the useful limit is left for a dawn that keeps it"
-    with scenarios {
+test "a filter that needs more than the useful limit until sunrise gets no time" with scenarios {
   source = """
     \{"brightness": \{"min": 2000, "max": 4000}, "mount_move": 3, "cameras": [
       \{"name": "main", "exposure": \{"min": 1, "max": 3600}, "readout": 1, "filter_change": 0,
@@ -121,15 +120,12 @@ test "a filter that needs more than the useful limit is left for a dawn that kee
     Accepted pictures: 0 of 3 wanted (1 rejected)
 
     Pictures left for dawn: 3
-    Times count from sunrise. They are a forecast, so measure the sky first.
-    camera  filter  pictures    from   until  exposure
-    main    Ha             3  +01:00  +05:31  99.02s to 70.60s
+    No time is set for 3 of main Ha: dawn is too short.
 
     """)
 }
 
-test "at dawn, each camera goes by the shorter of its longest exposure and the useful limit"
-    with scenarios {
+test "no camera gets a time after sunrise, whatever its longest exposure" with scenarios {
   source = """
     \{"brightness": \{"min": 20000, "max": 40000}, "mount_move": 3, "cameras": [
       \{"name": "main", "exposure": \{"min": 1, "max": 3600}, "readout": 2, "filter_change": 0,
@@ -143,10 +139,8 @@ test "at dawn, each camera goes by the shorter of its longest exposure and the u
     Accepted pictures: 0 of 4 wanted (2 rejected)
 
     Pictures left for dawn: 4
-    Times count from sunrise. They are a forecast, so measure the sky first.
-    camera  filter  pictures    from   until  exposure
-    main    Ha             2  +13:02  +16:19  99.02s to 95.16s
-    side    OIII           2  +21:20  +22:03  20.00s
+    No time is set for 2 of main Ha: dawn is too short.
+    No time is set for 2 of side OIII: dawn is too short.
 
     """)
 }
@@ -163,9 +157,7 @@ test "a camera whose shortest exposure is over the useful limit uses just that" 
     Accepted pictures: 0 of 2 wanted (1 rejected)
 
     Pictures left for dawn: 2
-    Times count from sunrise. They are a forecast, so measure the sky first.
-    camera  filter  pictures    from   until  exposure
-    main    Ha             2  +00:53  +04:56  120.00s
+    No time is set for 2 of main Ha: dawn is too short.
 
     """)
 }
@@ -185,6 +177,29 @@ test "a longest exposure that's within the useful limit is used in full" with sc
     main    Ha      +00:02    90.00s        1439         2
 
     Pictures left for dawn: 0
+
+    """)
+}
+
+test "the dawn plan keeps the useful limit, and stops at sunrise" with scenarios {
+  source = """
+    \{"brightness": \{"min": 900, "max": 1912}, "mount_move": 0, "cameras": [
+      \{"name": "main", "exposure": \{"min": 1, "max": 3600}, "readout": 100, "filter_change": 0,
+       "filters": [\{"name": "Ha", "pictures": 2, "sensitivity": 1}]},
+      \{"name": "side", "exposure": \{"min": 1, "max": 3600}, "readout": 100, "filter_change": 0,
+       "filters": [\{"name": "OIII", "pictures": 1, "sensitivity": 0.73}]}],
+     "simulation": \{"sky": 15.003, "halving_time": 86400}}
+    """
+
+  expect_results(20, source, """
+    Accepted pictures: 0 of 3 wanted (2 rejected)
+
+    Pictures left for dawn: 3
+    Times count from sunrise. They are a forecast, so measure the sky first.
+    camera  filter  pictures    from   until  exposure
+    main    Ha             1  -02:45  -01:06  99.02s
+    No time is set for 1 of main Ha: dawn is too short.
+    No time is set for 1 of side OIII: dawn is too short.
 
     """)
 }

@@ -31,8 +31,8 @@ test "the results list what was accepted, and account for all the rest" {
     camera  filter  pictures    from   until  exposure
     a       f1             2  -20:19  -19:31  20.00s
     a       f0             1  -13:43  -13:23  20.00s
-    b       f0            78  -02:45  +14:17  20.00s to 1.00s
-    No time is set for 21 of b f0: dawn is too short.
+    b       f0             6  -02:45  -00:09  20.00s to 16.89s
+    No time is set for 93 of b f0: dawn is too short.
     No time is set for 1 of c f0: its light wasn't measured.
 
     """
