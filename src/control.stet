@@ -4,6 +4,7 @@ import ./devices { Devices }
 import ./evening { Evening, Step }
 import ./interlock { Interlock, Turns, mount_stopped, shutter_closed }
 import ./progress { Progress }
+import ./record { Record, no_record }
 import ./setup { Setup }
 import ./sky_clock { SkyClock }
 import ./tally { Picture }
@@ -16,10 +17,14 @@ type Stopped {}
 pub data Outcome { evening: Evening, end: Duration, was_stopped: Bool }
 
 // Takes pictures until every filter has enough of them or has run out of light.
-pub fn run(setup: Setup, clock: SkyClock) -> Outcome {
-  claim before Evening.new(given) { identical(given, setup) }
+pub fn run(setup: Setup, clock: SkyClock, earlier: Record = no_record) -> Outcome {
+  claim before Evening.new(given, counted) { identical(given, setup) and counted == earlier }
+  claim before Turns.new(_, highest_used) {
+    every entry in earlier.pictures { entry.pointing <= highest_used }
+  }
 
-  with Tonight = Evening(setup), Interlock = Turns(setup.cameras.size) {
+  with Tonight = Evening(setup, earlier),
+      Interlock = Turns(setup.cameras.size, earlier.highest_pointing()) {
     was_stopped = {
       _ = tasks.all(
         () => tasks.each_index(setup.cameras.size, camera => run_camera(camera, clock)),

@@ -1,20 +1,21 @@
 import sim
 import ./dawn
-import ./samples { camera, setup_of }
+import ./samples { camera, entry, setup_of }
 import ./setup { Camera, ExposureRange, Filter, Positive, Simulation }
 import ./simulator { SensorBank, Sensors, Simulator }
 import ./witness { Observations, Seen, Witness }
 
 // Runs an evening in front of a witness, and compares the tallies with what the cameras really
 // took.
-fn witnessed(setup: Setup) -> (Outcome, Observations) {
+fn witnessed(setup: Setup, earlier: Record = no_record) -> (Outcome, Observations) {
   clock = SkyClock.start(1)
   (outcome, seen) = with Seen = Observations {},
       Sensors = SensorBank(setup),
       Devices = Simulator { setup, clock } {
-    with Devices = Witness { clock } { (run(setup, clock), Seen.all()) }
+    with Devices = Witness { clock } { (run(setup, clock, earlier), Seen.all()) }
   }
 
+  first_pointing = (earlier.pictures.map(picture => picture.pointing).max() else 0) + 1
   for index, tallies in outcome.evening.tallies {
     for filter, tally in tallies {
       good = seen.frames.filter(
@@ -25,8 +26,12 @@ fn witnessed(setup: Setup) -> (Outcome, Observations) {
       )
       expect tally.accepted.map(
         picture => (picture.exposure, picture.pointing, some(picture.brightness))
-      ) == good.map(frame => (frame.exposure, frame.moves_before + 1, frame.brightness))
-      expect good.size + tally.missing() == setup.cameras[index].filters[filter].pictures
+      )
+        == good.map(
+          frame => (frame.exposure, first_pointing + frame.moves_before, frame.brightness)
+        )
+      expect tally.from_record + good.size + tally.missing()
+        == setup.cameras[index].filters[filter].pictures
     }
   }
 
@@ -199,4 +204,16 @@ test "however long a camera can expose, a dim filter doesn't cost the bright one
     List.filled_by(wheels.size, index => Camera { ..camera("c{index}", wheels[index]), exposure })
   tallies = witnessed(setup_of(cameras)).0.evening.tallies[0]
   expect tallies[0].missing() == 0 and tallies[1].missing() == 0
+}
+
+test "a run takes only what the record lacks, at pointings past all of the record's" {
+  pictures = [19_999, 20_000, 40_000, 40_001].map(brightness => entry("a", "f0", brightness))
+    + List.filled(4, entry("a", "f1"))
+    + [entry("b", "f1"), entry("b", "f2"), entry("gone", "f0", pointing: 70)]
+  (outcome, seen) = witnessed(pair, Record { pictures })
+  tallies = outcome.evening.tallies
+  expect tallies.map(row => row.map(tally => tally.from_record)) == [[2, 3, 0], [0, 1]]
+  expect tallies.map(row => row.map(tally => tally.accepted.size)) == [[1, 0, 3], [3, 2]]
+  expect not seen.frames.any(frame => frame.camera == 0 and frame.filter == 1)
+  expect tallies[1][1].accepted[0].pointing == 72  // The one at 71 was too dark.
 }

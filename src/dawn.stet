@@ -182,7 +182,8 @@ pub fn plan(evening: Evening) -> List<List<Remainder>> {
   // Every picture that was asked for is either accepted or left for dawn, and never both.
   claim every camera, remainders in result {
     every filter, remainder in remainders {
-      evening.tallies[camera][filter].accepted.size + remainder.missing
+      tally = evening.tallies[camera][filter]
+      tally.from_record + tally.accepted.size + remainder.missing
         == evening.setup.cameras[camera].filters[filter].pictures
     }
   }

@@ -1,6 +1,7 @@
 // What the evening has yielded so far, and what each camera should do next.
 import ./forecast { Forecast }
 import ./priority { Chance, most_urgent, next_to_open }
+import ./record { Record, no_record }
 import ./setup { Setup }
 import ./tally { Picture, Tally, Verdict }
 
@@ -62,16 +63,32 @@ pub type Evening {
 
   claim every method { identical(@setup, old @setup) }
 
-pub fn Evening.new(setup: Setup) -> Evening {
+pub fn Evening.new(setup: Setup, earlier: Record = no_record) -> Evening {
   claim identical(result.setup, setup)
   claim every tallies in result.tallies {
     every tally in tallies { tally.accepted.is_empty() and tally.rejected == 0 }
   }
 
+  // A recorded picture counts for its own camera and filter if it's in range, up to the number
+  // wanted.
+  claim every index, camera in setup.cameras {
+    every position, filter in camera.filters {
+      result.tallies[index][position].from_record
+        == min(earlier.good_pictures(camera.name, filter.name, setup.brightness), filter.pictures)
+    }
+  }
+
+  recorded = earlier.count_good(setup.brightness)
   Evening {
     setup,
     tallies: setup.cameras.map(
-      camera => camera.filters.map(filter => Tally(setup.brightness, filter.pictures))
+      camera => camera.filters.map(
+        filter => Tally(
+          setup.brightness,
+          filter.pictures,
+          recorded.get((camera.name, filter.name)) else 0,
+        )
+      )
     ),
     forecast: Forecast(setup.cameras),
     tests_due: List.filled(setup.cameras.size, 0s),
@@ -93,6 +110,7 @@ pub fn Evening.record(edit self, camera: Size, filter: Size, picture: Picture) -
     == (@setup.brightness.min <= picture.brightness <= @setup.brightness.max)
 
   spec before = (old @tallies)[camera][filter]
+  claim @tallies[camera][filter].from_record == before.from_record
   claim if result is :accepted {
     @tallies[camera][filter].accepted == before.accepted + [picture]
       and @tallies[camera][filter].rejected == before.rejected

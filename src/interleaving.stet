@@ -25,7 +25,12 @@ spec fn Job.has_started(self) -> Bool { @stage is not :allowed }
 spec fn Job.has_hold(self) -> Bool { @stage is not :released }
 
 // This is `pub` only so that a build doesn't report it as unused.
-pub type Observatory { turns: Turns, jobs: List<Job> = [], moves: Int = 0 }
+pub type Observatory {
+  turns: Turns,
+  jobs: List<Job> = [],
+  earlier_moves: Int,  // Earlier runs made a move after each of their pointings.
+  moves: Int,          // This includes those.
+}
   // The mount never moves while any shutter is open.
   claim every mount in @jobs {
     every shutter in @jobs {
@@ -54,6 +59,11 @@ pub type Observatory { turns: Turns, jobs: List<Job> = [], moves: Int = 0 }
     if job.work is :picture(_, pointing) and job.has_started() { pointing == job.moves_before + 1 }
   }
 
+  // No picture has a pointing that an earlier run used.
+  claim every job in @jobs {
+    if job.work is :picture(_, pointing) { pointing > @earlier_moves }
+  }
+
   // The remaining claims are the reasons: the interlock knows of every hold, and no two jobs share
   // a hold or a turn.
   claim every job in @jobs {
@@ -73,6 +83,7 @@ pub type Observatory { turns: Turns, jobs: List<Job> = [], moves: Int = 0 }
     }
   }
 
+  claim @turns.pointing > @earlier_moves
   claim if not @turns.is_moving { @turns.pointing == @moves + 1 }
   claim every job in @jobs {
     if job.work is :move and job.has_hold() {
@@ -80,7 +91,9 @@ pub type Observatory { turns: Turns, jobs: List<Job> = [], moves: Int = 0 }
     }
   }
 
-pub fn Observatory.new(cameras: Size) -> Observatory { Observatory { turns: Turns(cameras) } }
+pub fn Observatory.new(cameras: Size, earlier_moves: Int = 0) -> Observatory {
+  Observatory { turns: Turns(cameras, earlier_moves), earlier_moves, moves: earlier_moves }
+}
 
 pub fn Observatory.ask_to_expose(edit self, camera: Size) {
   pointing = @turns.try_open(camera) else return

@@ -25,7 +25,7 @@ pub unique type Turns {
   exposed_here: Set<Size> = Set(),  // The cameras that have had their turn at this pointing.
   working_cameras: Size,
   is_moving: Bool = false,
-  pointing: Int = 1,
+  pointing: Int,
 }
   // The mount never moves while any shutter is open.
   claim if @is_moving { @open.size == 0 }
@@ -40,7 +40,11 @@ pub unique type Turns {
     @is_moving == old @is_moving and @open == old @open
   }
 
-pub fn Turns.new(cameras: Size) -> Turns { Turns { working_cameras: cameras } }
+pub fn Turns.new(cameras: Size, highest_used: Int = 0) -> Turns {
+  claim result.pointing == highest_used + 1
+
+  Turns { working_cameras: cameras, pointing: highest_used + 1 }
+}
 
 fn Turns.may_open(self, camera: Size) -> Bool { not @is_moving and not @exposed_here.has(camera) }
 

@@ -2,6 +2,7 @@
 import unicode
 import ./dawn { Remainder }
 import ./evening { Evening }
+import ./tally { Tally }
 
 // Minutes and seconds, rounded toward the earlier second.
 pub fn clock_time(time: Duration) -> Text {
@@ -16,12 +17,26 @@ pub fn exposure_time(exposure: Duration) -> Text {
   "{exposure.float_seconds().to_fixed(places)}s"
 }
 
+// A line such as "Already have 2 of wide L." for each filter whose count isn't 0.
+fn filter_counts(evening: Evening, words: Str, count: fn(Tally) -> Size) -> Text {
+  var lines = ""
+  for index, camera in evening.setup.cameras {
+    for filter, tally in evening.tallies[index] {
+      if count(tally) == 0 { continue }
+      lines.add("{words} {count(tally)} of {camera.name} {camera.filters[filter].name}.\n")
+    }
+  }
+
+  lines
+}
+
 fn accepted_pictures(evening: Evening) -> Text {
   var rows: List<List<Text>> = [["camera", "filter", "start", "exposure", "brightness", "pointing"]]
-  var wanted: i128 = 0, rejected = 0
+  var wanted: i128 = 0, accepted = 0, rejected = 0
   for index, camera in evening.setup.cameras {
     for filter, tally in evening.tallies[index] {
       wanted += tally.wanted
+      accepted += tally.from_record + tally.accepted.size
       rejected += tally.rejected
       for picture in tally.accepted {
         rows.push([
@@ -36,9 +51,9 @@ fn accepted_pictures(evening: Evening) -> Text {
     }
   }
 
-  accepted = rows.size - 1
   heading = "Accepted pictures: {accepted} of {wanted} wanted ({rejected} rejected)\n"
-  if accepted == 0 { return heading }
+    + filter_counts(evening, "Already have", tally => tally.from_record)
+  if rows.size == 1 { return heading }
   heading
     + "Times count from sunset.\n"
     + unicode.format_table(rows, [:left, :left, :right, :right, :right, :right])

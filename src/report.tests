@@ -1,4 +1,5 @@
-import ./samples { camera, setup_of }
+import ./record { Record }
+import ./samples { camera, entry, setup_of }
 import ./tally { Picture }
 
 test clock_time {
@@ -49,6 +50,31 @@ test "the warning about dawn's times is only printed above a timetable" {
 
     Pictures left for dawn: 3
     No time is set for 3 of a f0: its light wasn't measured.
+
+    """
+}
+
+test "recorded pictures are counted in the setup's order, and aren't in the table" {
+  earlier = Record { pictures: [entry("b", "f0"), entry("a", "f1"), entry("a", "f1")] }
+  var evening = Evening(setup_of([camera("a", [1.0, 4.0], 2), camera("b", [1.0], 1)]), earlier)
+  expect results(evening) == """
+    Accepted pictures: 3 of 5 wanted (0 rejected)
+    Already have 2 of a f1.
+    Already have 1 of b f0.
+
+    Pictures left for dawn: 2
+    No time is set for 2 of a f0: its light wasn't measured.
+
+    """
+
+  _ = evening.record(0, 0, Picture { start: 65s, exposure: 2s, pointing: 4, brightness: 30_000 })
+  expect accepted_pictures(evening) == """
+    Accepted pictures: 4 of 5 wanted (0 rejected)
+    Already have 2 of a f1.
+    Already have 1 of b f0.
+    Times count from sunset.
+    camera  filter   start  exposure  brightness  pointing
+    a       f0      +01:05     2.00s       30000         4
 
     """
 }

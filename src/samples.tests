@@ -4,6 +4,7 @@ import ./control
 import ./devices { Devices }
 import ./evening { Evening }
 import ./light { Light }
+import ./record { Entry }
 import ./setup {
   BrightnessRange, Camera, ExposureRange, Filter, Positive, Cameras, Setup, Simulation,
 }
@@ -31,6 +32,18 @@ pub fn setup_of(cameras: Cameras) -> Setup {
     mount_move: 3s,
     cameras,
     simulation: Simulation { sky: 30_000.0, halving_time: 200s },
+  }
+}
+
+pub fn entry(camera_name: Str, filter: Str, brightness: Int = 30_000, pointing: Int = 1) -> Entry {
+  Entry {
+    twilight: :dusk,
+    camera: camera_name,
+    filter,
+    start: 0s,
+    exposure: 1s,
+    brightness,
+    pointing,
   }
 }
 

@@ -18,6 +18,7 @@ pub table Verdict | words: Str {
 pub type Tally {
   pub readonly allowed: BrightnessRange,
   pub readonly wanted: Size,
+  pub readonly from_record: Size,  // How many of those wanted were taken by earlier runs.
   pub readonly accepted: List<Picture> = [],
   pub readonly rejected: Int = 0,
 }
@@ -25,14 +26,16 @@ pub type Tally {
   claim every picture in @accepted { @allowed.min <= picture.brightness <= @allowed.max }
   // Nobody is given a black or a saturated picture to calibrate with.
   claim every picture in @accepted { 0 < picture.brightness < 65_535 }
-  claim @accepted.size <= @wanted
+  claim @from_record + @accepted.size <= @wanted
 
-pub fn Tally.new(allowed: BrightnessRange, wanted: Size) -> Tally { Tally { allowed, wanted } }
+pub fn Tally.new(allowed: BrightnessRange, wanted: Size, recorded: Size = 0) -> Tally {
+  Tally { allowed, wanted, from_record: min(recorded, wanted) }
+}
 
 pub fn Tally.missing(self) -> Size {
-  claim result + @accepted.size == @wanted
+  claim result + @from_record + @accepted.size == @wanted
 
-  @wanted - @accepted.size
+  @wanted - @from_record - @accepted.size
 }
 
 pub fn Tally.record(edit self, picture: Picture) -> Verdict {
@@ -42,7 +45,7 @@ pub fn Tally.record(edit self, picture: Picture) -> Verdict {
   claim (result is :accepted) == (@allowed.min <= picture.brightness <= @allowed.max)
   claim @accepted == if result is :accepted { old @accepted + [picture] } else { old @accepted }
   claim @rejected == old @rejected + if result is :accepted { 0 } else { 1 }
-  claim @allowed == old @allowed and @wanted == old @wanted
+  claim @allowed == old @allowed and @wanted == old @wanted and @from_record == old @from_record
 
   verdict = judge(picture.brightness, @allowed)
   if verdict is :accepted { @accepted.push(picture) } else { @rejected += 1 }
