@@ -62,3 +62,48 @@ pub fn Record.count_good(self, allowed: BrightnessRange) -> Map<(Text, Text), Si
 
   counts
 }
+
+pub const empty_file = "\{\"pictures\":[\n]}\n"
+
+// What a record's file should hold. New pictures go into the bytes that were read, so the old ones
+// keep every digit, and needn't be encoded again at each save.
+pub type Contents {
+  pub readonly original: List<u8>,
+  pub readonly record: Record,         // What the original holds.
+  end: Size,                           // Where its last picture ends.
+  added: List<(Duration, Text)> = [],  // Each new picture's start and its JSON, oldest first.
+}
+  claim @end <= @original.size
+  claim every method { @original == old @original and @end == old @end }
+
+pub fn Contents.new(source: [u8]) -> Contents {
+  claim if succeeds {
+    result.original == source and json.means_as_saved(source, result.record)
+  }
+
+  record = parse(source)
+  bracket = source.find_last(']') else panic("a record's only field is a list")
+  Contents { original: source, record, end: source[..bracket].trim_end().size }
+}
+
+// A picture with a long exposure or readout may be accepted after one that was taken later.
+pub fn Contents.add(edit self, entry: Entry) {
+  at = @added.partition_point(((start, _)) => start <= entry.start)
+  @added.insert(at, (entry.start, json.encode(entry)))
+}
+
+pub fn Contents.bytes(self) -> List<u8> {
+  // Every byte that was read is kept, and all that's new is in one place.
+  claim result.size >= @original.size
+    and result[..@end] == @original[..@end]
+    and result[result.size - (@original.size - @end)..] == @original[@end..]
+
+  var bytes = copy @original[..@end]
+  for index, (_, encoded) in @added {
+    bytes.extend(if index == 0 and @record.pictures.is_empty() { "\n" } else { ",\n" })
+    bytes.extend(encoded)
+  }
+
+  bytes.extend(@original[@end..])
+  bytes
+}

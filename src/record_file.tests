@@ -1,0 +1,100 @@
+import json
+import system { FakeDisk }
+import ./samples { entry }
+
+with Fs, Disk, FileInfo, FileControl = FakeDisk.new()
+
+fn saved_filters() -> List<Text> {
+  record.parse(io.read("night.json")).pictures.map(picture => picture.filter)
+}
+
+fn save_one(edit file: RecordFile, filter: Str) {
+  file.add(entry("a", filter))
+  file.save()
+}
+
+fn run_once(filter: Str) {
+  var file = open("night.json")
+  save_one(edit file, filter)
+}
+
+test "a missing record is created, and each run adds to it" {
+  expect open("night.json").contents.record.pictures.is_empty() and saved_filters().is_empty()
+  run_once("R")
+  run_once("G")
+  expect saved_filters() == ["R", "G"] and Fs.files.keys() == ["night.json"]
+}
+
+test "a record is in use until its run ends, by whatever name, and however often it's saved" {
+  file_details.make_symlink("night.json", "link")
+  var file = open(each<Path>("night.json", "link"))
+  for filter in ["R", "G"] {
+    expect open("night.json") fails io.Error { reason: :busy, .. }
+    expect open("link") fails io.Error { reason: :busy, .. }
+    save_one(edit file, filter)
+  }
+
+  _ = open("another.json")
+  _ = take file
+  expect open("link").contents.record.pictures.size == 2 and saved_filters() == ["R", "G"]
+}
+
+test "a malformed record is left as it is" {
+  damaged = each("", `{"pictures":[{"twil`)
+  io.save("night.json", damaged)
+  expect open("night.json") fails json.Error { .. }
+  expect io.read_text("night.json") == damaged
+}
+
+test "a record that can't be read or written is left as it is" {
+  run_once("R")
+  before = io.read("night.json")
+  match each(0..4) {
+    0 => file_details.chmod("night.json", 0o444)
+    1 => file_details.chmod("night.json", 0o200)
+    2 => file_details.chmod(".", 0o555)
+    else => Fs.free_bytes = 0
+  }
+
+  expect open("night.json") fails io.Error { .. }
+  expect Fs.files["night.json"] == before
+}
+
+test "whichever step of a save fails, the run keeps the record, and its next save makes up for it" {
+  var file = open("night.json")
+  save_one(edit file, "R")
+  Fs.failing_changes = [each(0..10)]
+  save_one(edit file, "G") catch _ {}
+  Fs.failing_changes = []
+  expect saved_filters().first() == "R"
+  expect open("night.json") fails io.Error { reason: :busy, .. }
+  save_one(edit file, "B")
+  expect saved_filters() == ["R", "G", "B"]
+}
+
+test "wherever the power fails, the earlier pictures are kept, and so is one that was saved" {
+  run_once("R")
+  Disk.power_loss_after = each(0..20)
+  was_saved = {
+    run_once("G")
+    true
+  } catch _ {
+    false
+  }
+
+  Disk.restart(each(0..10))
+  expect saved_filters() == ["R", "G"] or (saved_filters() == ["R"] and not was_saved)
+}
+
+test "a record that something else has replaced or edited isn't overwritten" {
+  var file = open("night.json")
+  theirs = json.encode(record.Record { pictures: [entry("a", "theirs")] })
+  if each(true, false) {
+    io.save("night.json", theirs)
+  } else {
+    io.open_to_write("night.json").write_at(0, theirs)
+  }
+
+  expect save_one(edit file, "R") fails io.Error { reason: :changed, .. }
+  expect saved_filters() == ["theirs"]
+}
