@@ -85,4 +85,4 @@ The evening's rules hold, mirrored, with a forecast that starts afresh and ignor
   that works, unless there was a signal.
 - If anything else changes, replaces or removes the record during a run, the run leaves it so, and
   its later saves fail.
-- After Ctrl-C, the last save gets 3 seconds.
+- After Ctrl-C, the last saves get 5 seconds.

@@ -1,5 +1,6 @@
 // Runs the evening, with a task for each camera and one for the mount.
 import tasks
+import ./archive { Archive }
 import ./devices { Devices }
 import ./evening { Evening, Step }
 import ./interlock { Interlock, Turns, mount_stopped, shutter_closed }
@@ -156,6 +157,13 @@ fn take_picture_or_wait(edit wheel: Wheel, step: Step, exposure: Duration, clock
     after Devices.expose returned :done(_) { Tonight.record called }
   }
 
+  // The archive gets each accepted picture once, and no other.
+  claim after Tonight.record returned :accepted { Archive.keep called }
+  claim before Archive.keep(kept_camera, kept_filter, kept) {
+    last Tonight.record(kept_camera, kept_filter, kept) returned :accepted
+      and not Archive.keep called
+  }
+
   claim Devices.read_out.calls.size <= 1 and Tonight.record.calls.size <= 1
 
   camera = wheel.camera
@@ -173,6 +181,7 @@ fn take_picture_or_wait(edit wheel: Wheel, step: Step, exposure: Duration, clock
       :measured(brightness) = Devices.read_out(camera) else fail Stopped {}
       picture = Picture { start, exposure, pointing, brightness }
       verdict = Tonight.record(camera, step.filter, picture)
+      if verdict is :accepted { Archive.keep(camera, step.filter, picture) }
       Progress.note(:camera(camera, step.filter, :judged(brightness, verdict)))
     },
   )

@@ -1,12 +1,15 @@
-// twilight SETUP [--speed N] [--quiet]
+// twilight SETUP [--record FILE] [--speed N] [--quiet]
 import cli
 import io
+import json
 import sockets
 import tasks
+import ./archive { Archive, Clerk, Unsaved }
 import ./control { Outcome }
 import ./devices { Devices }
 import ./interlock { Interlock }
 import ./progress { Backlog, Commentary, Progress }
+import ./record_file { RecordFile }
 import ./report
 import ./setup { Setup }
 import ./simulator { SensorBank, Sensors, Simulator }
@@ -23,6 +26,7 @@ claim never uses Interlock.end_move except [control.move_if_allowed]
 claim never uses control.expose_if_allowed except [control.take_picture_or_wait]
 claim never uses Devices.read_out except [control.take_picture_or_wait]
 claim never uses control.Tonight.record except [control.take_picture_or_wait]
+claim never uses Archive.keep except [control.take_picture_or_wait]
 claim never uses control.take_picture_or_wait except [control.run_camera]
 claim never uses Devices.change_filter except [control.run_camera]
 
@@ -32,24 +36,48 @@ claim before interlock.Turns.new { not interlock.Turns.new called }
 // Takes calibration pictures with several simulated cameras as the sky darkens.
 data Options {
   setup: cli.File,
+  record: cli.File?,   // keep the accepted pictures in FILE, and take only those that it lacks
   speed: Speed = 100,  // run the evening N times faster than real time
   quiet: Bool,         // print only the results
 }
 
-Options is cli.Cli { setup as "SETUP", quiet as "-q --quiet" }
+Options is cli.Cli {
+  setup as "SETUP", record as "--record FILE", quiet as "-q --quiet"
+}
 
-fn simulate_evening(given: Setup, options: Options) -> Outcome {
+// Also returns why a save failed, if one did.
+fn run_and_save(given: Setup, clock: SkyClock, take record: RecordFile?) -> (Outcome, io.Error?) {
+  var file = take record else return (control.run(given, clock), none)
+  earlier = copy file.contents.record
+  with Unsaved = archive.nothing_unsaved(), Archive = Clerk { setup: given, twilight: :dusk } {
+    (failure, outcome) = tasks.all(
+      () => archive.keep_saving(edit file),
+      () => {
+        ended = control.run(given, clock, earlier)
+        archive.end_pictures()
+        ended
+      },
+    )
+    (outcome, failure)
+  }
+}
+
+fn simulate_evening(
+  given: Setup,
+  options: Options,
+  take record: RecordFile?,
+) -> (Outcome, io.Error?) {
   // An ordinary print would stop every task while its reader isn't reading, and the sky won't wait.
   claim never uses Log except [progress.print_blocking]
   claim never uses Stdout
 
   clock = SkyClock.start(options.speed)
   with Sensors = SensorBank(given), Devices = Simulator { setup: given, clock } {
-    if options.quiet { return control.run(given, clock) }
+    if options.quiet { return run_and_save(given, clock, record) }
     with Backlog = progress.empty_backlog(), Progress = Commentary { setup: given, clock } {
       (outcome, _) = tasks.all(
         () => {
-          ended = control.run(given, clock)
+          ended = run_and_save(given, clock, record.take())
           progress.end_commentary()
           ended
         },
@@ -68,15 +96,39 @@ fn print_results(outcome: Outcome) -> u8 {
   if outcome.was_stopped { io.report(1, "twilight: the evening was cut short") } else { 0 }
 }
 
+fn refuse_record(path: Path, reason: LogLine) -> u8 {
+  io.report(2, "twilight: the record {path} can't be used: {reason}")
+}
+
 fn main() -> u8 {
   options = cli.read<Options>("twilight") catch e { return cli.report(e) }
   given = setup.parse(io.read(options.setup.path())) catch e {
     return io.report(2, "twilight: {e}")
   }
 
-  (outcome, received) =
-    sockets.until_signal([:int, :term, :hup], 5s, () => simulate_evening(given, options))
-  exit_code = print_results(outcome)
+  var record: RecordFile? = none
+  if options.record is some(file) {
+    record = record_file.open(file.path()) catch e {
+      return refuse_record(file.path(), match e {
+        io.Error(failure) if failure.reason is :busy | :changed => "it's in use by another run"
+        io.Error(failure) => "{failure.reason}"
+        json.Error(flaw) => "{flaw}"
+      })
+    }
+  }
+
+  // After a signal, the last saves may take 5 seconds of their own.
+  grace = if record is none { 5s } else { 10s }
+  ((outcome, save_failure), received) = sockets.until_signal(
+    [:int, :term, :hup],
+    grace,
+    () => simulate_evening(given, options, record.take()),
+  )
+  var exit_code = print_results(outcome)
+  if save_failure is some(e) {
+    exit_code = io.report(3, "twilight: a save of the record failed: {e}")
+  }
+
   if received is some(signal) { Signals.exit_with_signal(signal) }
   exit_code
 }

@@ -1,8 +1,12 @@
 // These tests run the real main on a simulated machine.
+import sim
 import system { FakeLog, FakeStdout }
 import unix
-import server/scenarios { CommandResult, run_command, start_command, wait }
+import server/scenarios {
+  CommandResult, read_file, run_command, set_disk_fault, start_command, wait, write_file,
+}
 import ./evening { Evening }
+import ./record { Entry }
 
 const example: Str = embed "../examples/three-cameras.json"
 
@@ -202,4 +206,160 @@ test "the dawn plan keeps the useful limit, and stops at sunrise" with scenarios
     No time is set for 1 of side OIII: dawn is too short.
 
     """)
+}
+
+fn recorded() -> List<Entry> {
+  record.parse(read_file("night.json") else panic("there's a record")).pictures
+}
+
+// The rows of the table of accepted pictures, with single spaces.
+fn listed(stdout: Str) -> List<Text> {
+  rows = stdout.lines().map(line => line.words().list())
+  rows
+    .filter(words => words.size == 6 and words[3].ends_with("s") and words[4].to_int() is not none)
+    .map(words => words.join(" "))
+    .sorted()
+}
+
+fn as_listed(entries: [Entry]) -> List<Text> {
+  entries
+    .map(
+      entry => "{entry.camera} {entry.filter} {report.clock_time(entry.start)} "
+        + "{report.exposure_time(entry.exposure)} {entry.brightness} {entry.pointing}"
+    )
+    .sorted()
+}
+
+test "the record gets the listed pictures, oldest first, and the next run adds to them"
+    with scenarios {
+  with_tool(() => {
+    first = run_command("setup.json --record night.json --speed 10")
+    before = recorded()
+    expect first.exit_code == 0 and before.size == 47 and as_listed(before) == listed(first.stdout)
+    expect before.map(entry => entry.start).is_sorted()
+    expect before.all(entry => entry.twilight is :dusk)
+
+    second = run_command("setup.json --record night.json --speed 10 --quiet")
+    expect second.stdout.starts_with("Accepted pictures: 59 of 59 wanted")
+    expect recorded()[..47] == before and as_listed(recorded()[47..]) == listed(second.stdout)
+    expect recorded()[47..].all(new => before.all(entry => entry.pointing < new.pointing))
+  })
+}
+
+test "a record that can't be used is refused, and left as it is" with scenarios {
+  with_tool(() => {
+    cut_short = `{"pictures": [{"twilight": "dusk", "camera": "mai`
+    write_file("night.json", cut_short)
+    name = each("night.json", "setup.json", "nowhere/night.json", ".")
+    result = run_command("setup.json --record {name}")
+    expect result.exit_code == 2 and result.stdout == ""
+    expect result.stderr.starts_with("twilight: the record {name} can't be used: ")
+    expect read_file("night.json") == cut_short and read_file("setup.json") == example
+  })
+}
+
+test "a wrong setup doesn't create a record" with scenarios {
+  with_tool(() => {
+    expect run_command("empty.json --record night.json").exit_code == 2
+    expect read_file("night.json") is none
+  })
+}
+
+test "a record that's in use is refused, and its run goes on" with scenarios {
+  with_tool(() => {
+    process = start_command("setup.json --record night.json --speed 1 --quiet")
+    wait(each(1s, 45s))
+    expect run_command("setup.json --record night.json") == CommandResult {
+      exit_code: 2,
+      stderr: "twilight: the record night.json can't be used: it's in use by another run\n",
+    }
+
+    expect process.wait_for_exit(1h) == 0 and as_listed(recorded()) == listed(process.stdout())
+  })
+}
+
+test "after a signal or a kill, the record has the pictures so far, and is free again"
+    with scenarios {
+  with_tool(() => {
+    (signal, exit_code) = each((unix.SignalKind.int, 130), (:kill, 137))
+    process = start_command("setup.json --record night.json --speed 1 --quiet")
+    wait(45s)
+    process.signal(signal)
+    expect process.wait_for_exit(1s) == exit_code and recorded().size == 3
+    expect run_command("setup.json --record night.json --quiet").exit_code == 0
+  })
+}
+
+test "if a save fails, the run goes on and exits with 3, and a later save makes up for it"
+    with scenarios {
+  with_tool(() => {
+    process = start_command("setup.json --record night.json --speed 1 --quiet")
+    wait(45s)
+    set_disk_fault(each(:full, :error))
+    wait(1m)
+    does_recover = each(true, false)
+    if does_recover { set_disk_fault(:ok) }
+    expect process.wait_for_exit(1h) == 3 and listed(process.stdout()).size == 47
+    expect process.stderr().contains("twilight: a save of the record failed: \"night.json\"")
+    expect recorded().size == if does_recover { 47 } else { 3 }
+  })
+}
+
+test "no camera waits for a disk that has stalled, and Ctrl-C doesn't lose what's unsaved"
+    with scenarios {
+  with_tool(() => {
+    process = start_command("setup.json --record night.json --speed 1")
+    wait(45s)
+    set_disk_fault(:stalled("."))
+    wait(15m)
+    expect process.stderr().count(", accepted\n") == 47
+    process.signal(:int)
+    wait(1s)
+    does_recover = each(true, false)
+    if does_recover { set_disk_fault(:ok) }
+    expect process.wait_for_exit(5s) == 130 and listed(process.stdout()).size == 47
+    expect process.stderr().contains("a save of the record failed") != does_recover
+    set_disk_fault(:ok)
+    expect recorded().size == if does_recover { 47 } else { 3 }
+  })
+}
+
+// A run of this setup takes two pictures, and both count.
+const brief = """
+  \{"brightness": \{"min": 20000, "max": 40000}, "mount_move": 0, "cameras": [
+    \{"name": "main", "exposure": \{"min": 2, "max": 2}, "readout": 1, "filter_change": 0,
+     "filters": [\{"name": "R", "pictures": 2, "sensitivity": 1}]}],
+   "simulation": \{"sky": 15000, "halving_time": 86400}}
+  """
+
+const one_picture = `{"pictures":[{"twilight":"dusk","camera":"wide","filter":"L",`
+  + `"start":674.2,"exposure":1,"brightness":38673,"pointing":40}]}`
+
+const brief_run = "setup.json --record night.json --speed 1 --quiet"
+
+test "whenever a run is killed, or the power or the disk fails, no recorded picture is lost"
+    with scenarios {
+  files = [("setup.json", brief.bytes), ("night.json", one_picture.bytes)]
+  scenarios.run(main, autostart: false, files: files, () => {
+    before = recorded()
+    result = simulate(() => run_command(brief_run))
+    expect recorded()[..1] == before
+    if result.exit_code == 0 { expect as_listed(recorded()[1..]) == listed(result.stdout) }
+    expect run_command(brief_run).exit_code == 0
+    expect recorded()[..1] == before
+  })
+}
+
+test "of several runs at once, each is refused or has all its pictures recorded" with scenarios {
+  scenarios.run(main, autostart: false, files: [("setup.json", brief)], () => {
+    sim.set_max_delay(4s)
+    results = simulate(only: [], () => tasks.map_index(3, index => {
+      wait(index * 2s)
+      run_command(brief_run)
+    }))
+
+    expect results.all(result => result.exit_code == 0 or result.stderr.contains("it's in use"))
+    expect results.any(result => result.exit_code == 0) and recorded().size == 2
+    expect as_listed(recorded()) == results.flat_map(result => listed(result.stdout)).sorted()
+  })
 }

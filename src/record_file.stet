@@ -4,19 +4,18 @@
 // needs no access to any other. A run keeps a shared lock, and can only start by getting an
 // exclusive one. That lets a save lock the new file before it has the name, and keep it locked
 // while going from one handle to another.
-import file_changes { PendingFile, SaveOptions }
+import cores
+import file_changes { SaveOptions }
 import file_details
 import io
 import system
 import unix { Metadata }
 import ./record { Contents, Entry }
 
-pub type RecordFile {
-  path: Path,
-  held: io.File,
-  as_left: Metadata,  // The file's details when this run read it or last saved it.
-  pub readonly contents: Contents,
-}
+// The locked file, with its details from when this run read it or saved it.
+type Hold { file: io.File, details: Metadata }
+
+pub type RecordFile { path: Path, hold: Hold, pub readonly contents: Contents }
 
 // Creates the file if it's missing. Fails with `busy` or `changed` if another run has it.
 pub fn open(named: Path) -> RecordFile {
@@ -25,66 +24,70 @@ pub fn open(named: Path) -> RecordFile {
     io.save_new(path, record.empty_file) catch io.Error { reason: :exists, .. } {}
   }
 
-  held = io.open_to_write(path, create: false)
-  lock(path, held.handle, :exclusive)
-  lock(path, held.handle, :shared)
-  as_left = file_details.metadata_of(held)
-  contents = Contents(held.read_all())
-  var file = RecordFile { path, held, as_left, contents }
+  file = io.open_to_write(path, create: false)
+  lock(path, file.handle, :exclusive)
+  hold = Hold(path, file)
+  if hold.details.kind is not :file { fail io.error(path, :not_file) }
+  contents = Contents(hold.file.read_all())
+  var opened = RecordFile { path, hold, contents }
 
   // Only a save shows that saves will work. This one writes the bytes that were there.
-  file.save()
-  file
+  opened.save()
+  opened
 }
 
 fn lock(path: Path, handle: system.OpenFile, mode: system.Lock) {
   if Disk.lock(handle, 0, 1, mode) is :failed(reason) { fail io.error(path, reason) }
 }
 
+fn Hold.new(path: Path, take file: io.File) -> Hold {
+  lock(path, file.handle, :shared)
+  details = file_details.metadata_of(file)
+  Hold { file, details }
+}
+
 pub fn RecordFile.add(edit self, entry: Entry) { @contents.add(entry) }
 
+// Other tasks run while this waits for the disk, even if that has stopped answering.
 pub fn RecordFile.save(edit self) {
-  file_details.with_parent(copy @path, (folder, name) => {
-    file_changes.with_uncommitted_file_in(
-      folder,
-      name,
-      SaveOptions {},
-      pending => @replace(pending),
-    )
-  })
-}
+  (path, before, bytes) = (copy @path, @hold.details, @contents.bytes())
+  {
+    @hold = cores.without_blocking(() => replace_file(path, before, bytes))
 
-fn RecordFile.replace(edit self, pending: PendingFile) {
-  lock(@path, pending.file, :shared)
-  write(@path, pending.file, @contents.bytes())
-
-  // Whatever else has been put there may have pictures that this run doesn't know of.
-  if not @is_as_left() { fail io.error(@path, :changed) }
-
-  // The new name is synced last, so that this run keeps its lock even if that fails.
-  pending.commit_unsynced()
-  reopened = io.open_to_write(@path, create: false)
-  lock(@path, reopened.handle, :shared)
-  @as_left = file_details.metadata_of(reopened)
-  @held = reopened
-  pending.commit()
-}
-
-// Other tasks run while this waits for the disk.
-fn write(path: Path, handle: system.OpenFile, bytes: [u8]) {
-  claim if succeeds { last Disk.sync_yielding returned :done }
-
-  handle.write_at_yielding(0, bytes) catch reason { fail io.error(path, reason) }
-  match Disk.sync_yielding(handle, true) {
-    :done => {}
-    :failed(reason) => fail io.error(path, reason)
-    :timed_out | :canceled | :malformed => fail io.error(path, :canceled)
+    // This comes last, so that the run has its hold on the new file even if it fails.
+    cores.without_blocking(() => io.sync_parent(path))
+  } catch cores.Interrupted(_) {
+    fail io.error(path, :canceled)
   }
 }
 
-fn RecordFile.is_as_left(self) -> Bool {
-  file_details.metadata(@path, follow: false) is some(found)
-    and found.is_same_file(@as_left)
-    and found.size == @as_left.size
-    and found.modified == @as_left.modified
+fn replace_file(path: Path, before: Metadata, bytes: [u8]) -> Hold {
+  file_details.with_parent(path, (folder, name) => {
+    file_changes.with_uncommitted_file_in(folder, name, SaveOptions {}, pending => {
+      lock(path, pending.file, :shared)
+      write(path, pending.file, bytes)
+
+      // Whatever else has been put there may have pictures that this run doesn't know of.
+      if not is_unchanged(path, before) { fail io.error(path, :changed) }
+
+      pending.commit_unsynced()
+      Hold(path, io.open_to_write(path, create: false))
+    })
+  })
+}
+
+fn write(path: Path, handle: system.OpenFile, bytes: [u8]) {
+  {
+    handle.write_at(0, bytes)
+    handle.sync()
+  } catch reason {
+    fail io.error(path, reason)
+  }
+}
+
+fn is_unchanged(path: Path, before: Metadata) -> Bool {
+  file_details.metadata(path, follow: false) is some(found)
+    and found.is_same_file(before)
+    and found.size == before.size
+    and found.modified == before.modified
 }

@@ -60,6 +60,27 @@ timeout --preserve-status 3 "$PROGRAM" many.json > out 2<> unread || code=$?
 [ "$code" = 143 ] || { echo "expected exit code 143 after a signal, but got $code"; exit 1; }
 grep -q '^Accepted pictures: [1-9]' out || { echo "no pictures are listed: $(head -3 out)"; exit 1; }
 
+# While a run saves again and again, no other gets in. A kill leaves its pictures, and frees them.
+"$PROGRAM" many.json --record busy.json --quiet --speed 10 > /dev/null &
+saving=$!
+trap 'kill -9 $saving 2> /dev/null' EXIT
+until grep -q pointing busy.json 2> /dev/null; do kill -0 $saving; sleep 0.1; done
+for _ in $(seq 100); do
+  expect_exit 2 "$PROGRAM" many.json --record ./busy.json
+  expect_text err "busy.json can't be used: it's in use"
+done
+kill -9 $saving
+wait $saving || true
+trap - EXIT
+expect_exit 0 "$PROGRAM" many.json --record busy.json --quiet --speed 1000
+expect_text out 'Already have'
+
+# A device could be read for ever.
+for name in unread /dev/zero; do
+  expect_exit 2 "$PROGRAM" many.json --record $name
+  expect_text err "the record $name can't be used"
+done
+
 expect_exit 2 "$PROGRAM" missing
 expect_text err 'no such file or folder'
 
