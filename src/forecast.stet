@@ -1,18 +1,28 @@
 // Predicts each filter's light from the pictures so far. How bright it is comes from the latest
-// picture. How fast it fades comes from all the cameras together, since they share one sky.
+// picture. How fast it fades comes from all the cameras together, since they share one sky. At
+// dawn the light fades in reverse, so the change in its logarithm is positive.
 import ./light { Light }
 import ./setup { Camera, saturation }
 import ./tally { Picture }
+import ./twilight { Twilight }
 
 // How much measured fading to average over. More is steadier, but lags as the fading quickens.
 const memory = 5m
 
-// Stands in for measurements until there are some: the light halves in about 200 s.
-const typical_fade = Fade { span: 10s, change: -0.035 }
+// The sign of the change in the light.
+table direction(twilight: Twilight) -> F64 {
+  :dusk => -1.0
+  :dawn => 1.0
+}
 
-// Noise can make the sky seem to stand still or brighten, which would keep the cameras waiting for
-// ever. So it's taken to halve at least once an hour.
-const gentlest_slope = 0.5.ln() / 3600.0
+// Stands in for measurements until there are some: the light halves, or doubles, in about 200 s.
+fn typical_fade(twilight: Twilight) -> Fade {
+  Fade { span: 10s, change: 0.035 * direction(twilight) }
+}
+
+// Noise can make the sky seem to stand still or turn back, which would keep the cameras waiting for
+// ever. So it's taken to halve, or double, at least once an hour.
+const gentlest_slope = 2.0.ln() / 3600.0
 
 // Below this brightness, rounding to whole counts hides the fading.
 const least_precise_counts = 20
@@ -27,21 +37,29 @@ const settling_rounds = 20
 // doesn't depend on how well the filter's sensitivity was stated.
 type Fade { span: Duration, change: F64 }
 
-fn Fade.slope(self) -> F64 { min(@change / @span.float_seconds(), gentlest_slope) }
+fn Fade.slope(self, twilight: Twilight) -> F64 {
+  direction(twilight) * max(direction(twilight) * @change / @span.float_seconds(), gentlest_slope)
+}
 
 // The time that a long exposure stands for depends on the slope that's being measured, so the two
 // are worked out in turn until they settle.
-fn Fade.between(earlier: Reading, later: Reading) -> Fade {
-  var fade = typical_fade
+fn Fade.between(earlier: Reading, later: Reading, twilight: Twilight) -> Fade {
+  var fade = typical_fade(twilight)
   for _ in 0..settling_rounds {
-    span = later.light(fade.slope()).time - earlier.light(fade.slope()).time
+    slope = fade.slope(twilight)
+    span = later.light(slope).time - earlier.light(slope).time
     fade = Fade { span, change: later.log_rate - earlier.log_rate }
   }
 
   fade
 }
 
-type RecentFades { fades: Deque<Fade> = Deque(), span: Duration = 0s, change: F64 = 0.0 }
+type RecentFades {
+  twilight: Twilight,
+  fades: Deque<Fade> = Deque(),
+  span: Duration = 0s,
+  change: F64 = 0.0,
+}
 
 fn RecentFades.add(edit self, fade: Fade) {
   @fades.push_back(fade)
@@ -54,7 +72,7 @@ fn RecentFades.add(edit self, fade: Fade) {
   }
 }
 
-fn RecentFades.slope(self) -> F64 { Fade { span: @span, change: @change }.slope() }
+fn RecentFades.slope(self) -> F64 { Fade { span: @span, change: @change }.slope(@twilight) }
 
 type Quality =
   | black
@@ -74,12 +92,18 @@ type Reading {
   quality: Quality,
 }
 
-fn Reading.new(camera: Camera, filter: Size, picture: Picture) -> Reading {
+fn Reading.new(camera: Camera, filter: Size, picture: Picture, twilight: Twilight) -> Reading {
   (start, exposure) = (picture.start, picture.exposure)
   if picture.brightness == saturation {
     // Guessing that the sensor filled early finds a good exposure in fewer tries. The guess stops
-    // at the shortest exposure, so that it never has the camera wait for no reason.
-    filled_in = max(exposure / 4, camera.exposure.min)
+    // at the shortest exposure, so that it never has the camera wait for no reason. At dawn a guess
+    // could give the filter up too soon, so the picture stands for the least light that would fill
+    // it.
+    filled_in = match twilight {
+      :dusk => max(exposure / 4, camera.exposure.min)
+      :dawn => exposure
+    }
+
     log_rate = (F64(saturation) / filled_in.float_seconds()).ln()
     return Reading { filter, start, exposure, log_rate, quality: :saturated }
   }
@@ -136,9 +160,9 @@ fn CameraReadings.estimate(self, filter: Size) -> Reading? {
 
 pub type Forecast { cameras: List<CameraReadings>, recent: RecentFades }
 
-pub fn Forecast.new(cameras: [Camera]) -> Forecast {
-  var recent = RecentFades {}
-  recent.add(typical_fade)
+pub fn Forecast.new(cameras: [Camera], twilight: Twilight = :dusk) -> Forecast {
+  var recent = RecentFades { twilight }
+  recent.add(typical_fade(twilight))
   Forecast {
     cameras: cameras.map(camera => CameraReadings {
       camera,
@@ -150,12 +174,23 @@ pub fn Forecast.new(cameras: [Camera]) -> Forecast {
 
 // Learns from a picture, whether or not it was accepted.
 pub fn Forecast.observe(edit self, camera: Size, filter: Size, picture: Picture) {
+  twilight = @recent.twilight
+  reading = Reading(@cameras[camera].camera, filter, picture, twilight)
+
+  // A black picture only sets a ceiling. If each test of a dark sky raised the forecast to that, a
+  // long exposure could follow each one, and hold up the mount for nothing.
+  if twilight is :dawn
+      and reading.quality is :black
+      and @light(camera, filter) is some(expected)
+      and reading.correct(expected) is not none {
+    return
+  }
+
   edit readings = @cameras[camera]
-  reading = Reading(readings.camera, filter, picture)
   if readings.latest[filter] is some(earlier)
       and earlier.quality is :precise
       and reading.quality is :precise {
-    @recent.add(Fade.between(earlier, reading))
+    @recent.add(Fade.between(earlier, reading, twilight))
   }
 
   readings.add(reading)
@@ -174,8 +209,10 @@ pub fn Forecast.light(self, camera: Size, filter: Size) -> Light? {
   reading = readings.latest[filter] else return readings.estimate(filter)?.light(slope)
   own = reading.light(slope)
 
-  // A saturated picture doesn't show how much brighter the light may be.
-  if reading.quality is :saturated
+  // A saturated picture doesn't show how much brighter the light may be. But at dawn, going by a
+  // brighter estimate could give the filter up.
+  if @recent.twilight is :dusk
+      and reading.quality is :saturated
       and readings.estimate(filter)?.light(slope) is some(estimate)
       and estimate.log_rate_at(own.time) > own.log_rate {
     return estimate

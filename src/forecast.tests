@@ -129,15 +129,60 @@ test "two pictures of a steady sky give its light and its fading, however long t
   gain = 60_000.0 / max(light[0], light[1])
   if gain * min(light[0], light[1]) < 200.0 { return }  // Rounding would blur the answer.
 
-  var forecast = new_forecast()
-  for index, (start, exposure) in shots {
+  // Dawn has the same pictures in reverse.
+  twilight = each(Twilight.all)
+  var pictures = List<Picture>()
+  for index, (dusk_start, exposure) in shots {
+    start = if twilight is :dusk { dusk_start } else { -dusk_start - exposure }
     brightness = (gain * light[index]).round().to_int_clamped(0, 65_535)
-    forecast.observe(0, 0, Picture { start, exposure, pointing: 1, brightness })
+    pictures.push(Picture { start, exposure, pointing: 1, brightness })
   }
+
+  var forecast = Forecast([samples.camera("a", [1.0])], twilight)
+  for picture in pictures.sorted_by(picture => picture.start) { forecast.observe(0, 0, picture) }
 
   predicted = forecast.light(0, 0) else panic("the filter has been measured")
   for (start, _) in shots {
     truth = gain * 0.5.pow(start.float_seconds() / F64(halving))
-    expect (predicted.log_rate_at(start).exp() / truth).is_near(1.0, 0.01)
+    time = if twilight is :dusk { start } else { -start }
+    expect (predicted.log_rate_at(time).exp() / truth).is_near(1.0, 0.01)
   }
+}
+
+fn dawn_forecast() -> Forecast { Forecast([samples.camera("a", [1.0, 4.0])], :dawn) }
+
+test "at dawn, the light is taken to double at the typical rate until that's measured" {
+  var forecast = dawn_forecast()
+  forecast.observe(0, 0, seen(-10m, 1000))
+  expect forecast.rate(0, 0, -10m + 198.042s) == 2000
+  expect forecast.light(0, 0)?.useful_limit() == 99.021026s
+  for minute in 1..=5 {
+    forecast.observe(0, 0, seen(-10m + minute * 1m, 1000 << minute))
+  }
+
+  expect forecast.rate(0, 0, -4m) == 64_000
+  expect forecast.light(0, 1)?.useful_limit() == 30s
+}
+
+test "at dawn, a sky that seems to darken is still predicted to brighten" {
+  var forecast = dawn_forecast()
+  forecast.observe(0, 0, seen(-2h, 2000))
+  forecast.observe(0, 0, seen(-119m, 1000))
+  expect forecast.rate(0, 0, -59m) == 2000
+}
+
+test "at dawn, a saturated picture shows the least light that it could, whatever the estimate" {
+  var forecast = dawn_forecast()
+  forecast.observe(0, 0, seen(-10m, 50_000))
+  forecast.observe(0, 1, seen(-10m, 65_535, 15s))
+  expect forecast.light(0, 1)?.log_rate == (65_535.0 / 15.0).ln()
+}
+
+test "at dawn, a black picture can lower the forecast, but not raise it" {
+  var forecast = dawn_forecast()
+  forecast.observe(0, 0, seen(-10m, 0, 1ms))
+  expect forecast.rate(0, 0, -10m) == 500
+  forecast.observe(0, 0, seen(-10m, 0, 100ms))
+  forecast.observe(0, each(0, 1), seen(-10m, 0, 1ms))
+  expect forecast.rate(0, 0, -10m) == 5 and forecast.rate(0, 1, -10m) == 20
 }
