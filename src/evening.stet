@@ -1,11 +1,13 @@
-// What the evening has yielded so far, and what each camera should do next.
+// What the evening has yielded so far, and what each camera should do next. A run at dawn is an
+// evening in reverse, in which a filter runs out of light when the sky gets too bright for it.
 import ./forecast { Forecast }
 import ./priority { Chance, most_urgent, next_to_open }
 import ./record { Record, no_record }
 import ./setup { Setup }
 import ./tally { Picture, Tally, Verdict }
+import ./twilight { Twilight }
 
-// A camera that's waiting for the sky to darken looks this often, in case the forecast is wrong.
+// A camera that's waiting for a usable sky looks this often, in case the forecast is wrong.
 const test_interval = 1m
 
 pub type Action =
@@ -29,6 +31,11 @@ fn Situation.can_reach(self, chance: Chance) -> Bool {
   @loaded == chance.filter or @changed_by <= chance.window.closes
 }
 
+// The soonest that a shutter could open through this filter.
+fn Situation.ready_time(self, filter: Size) -> Duration {
+  if @loaded == filter { @now } else { max(@now, @changed_by) }
+}
+
 fn Situation.most_urgent(self, chances: [Chance]) -> Chance? {
   claim if result is some(chosen) {
     chosen.window.contains(@now)
@@ -47,6 +54,7 @@ fn Situation.most_urgent(self, chances: [Chance]) -> Chance? {
 
 pub type Evening {
   pub readonly setup: Setup,
+  pub readonly twilight: Twilight,
   pub readonly tallies: List<List<Tally>>,  // By camera, and then by filter.
   pub readonly forecast: Forecast,
   tests_due: List<Duration>,
@@ -61,10 +69,14 @@ pub type Evening {
     }
   }
 
-  claim every method { identical(@setup, old @setup) }
+  claim every method { identical(@setup, old @setup) and @twilight == old @twilight }
 
-pub fn Evening.new(setup: Setup, earlier: Record = no_record) -> Evening {
-  claim identical(result.setup, setup)
+pub fn Evening.new(
+  setup: Setup,
+  earlier: Record = no_record,
+  twilight: Twilight = :dusk,
+) -> Evening {
+  claim identical(result.setup, setup) and result.twilight == twilight
   claim every tallies in result.tallies {
     every tally in tallies { tally.accepted.is_empty() and tally.rejected == 0 }
   }
@@ -81,6 +93,7 @@ pub fn Evening.new(setup: Setup, earlier: Record = no_record) -> Evening {
   recorded = earlier.count_good(setup.brightness)
   Evening {
     setup,
+    twilight,
     tallies: setup.cameras.map(
       camera => camera.filters.map(
         filter => Tally(
@@ -90,8 +103,8 @@ pub fn Evening.new(setup: Setup, earlier: Record = no_record) -> Evening {
         )
       )
     ),
-    forecast: Forecast(setup.cameras),
-    tests_due: List.filled(setup.cameras.size, 0s),
+    forecast: Forecast(setup.cameras, twilight),
+    tests_due: List.filled(setup.cameras.size, -forever),
   }
 }
 
@@ -166,18 +179,35 @@ fn Evening.chances(self, camera: Size, filters: [Size]) -> List<Chance> {
   filters.filter_map(filter => @chance(camera, filter))
 }
 
+// Whether the picture that the planner would take through this filter, from then, ends in time.
+fn Evening.has_time_for(self, camera: Size, chance: Chance, start: Duration) -> Bool {
+  spec limits = @setup.cameras[camera].exposure
+  claim result
+    == (@twilight is :dusk
+      or start + chance.light.best_exposure(start, @setup.brightness, limits) <= 0s)
+
+  @twilight is :dusk
+    or @twilight.has_time_for(
+      start,
+      chance.light.best_exposure(start, @setup.brightness, @setup.cameras[camera].exposure),
+    )
+}
+
 // Returns none when the camera has nothing more to do this evening.
 pub fn Evening.next_step(self, camera: Size, now: Duration, loaded: Size?) -> Step? {
   require camera < @tallies.size
 
   spec equipment = @setup.cameras[camera]
+  spec turned = now + equipment.filter_change
 
-  // While a needed filter is usable, the camera exposes it or one that runs out of light no later.
+  // While a needed filter is usable, and its picture would end in time, the camera exposes it or
+  // one that runs out of light no later.
   claim every filter, tally in @tallies[camera] {
     if tally.missing() > 0
         and @chance(camera, filter) is some(other)
         and other.window.opens <= now <= other.window.closes
-        and (loaded == filter or now + equipment.filter_change <= other.window.closes) {
+        and (loaded == filter or now + equipment.filter_change <= other.window.closes)
+        and @has_time_for(camera, other, if loaded == filter { now } else { turned }) {
       result is some(step)
         and step.action is :expose(_)
         and @chance(camera, step.filter) is some(chosen)
@@ -205,12 +235,24 @@ pub fn Evening.next_step(self, camera: Size, now: Duration, loaded: Size?) -> St
       or (@forecast.light(camera, step.filter) is some(light) and exposure <= light.useful_limit())
   }
 
-  // A camera never quits on a filter that may still have light, or on the word of an estimate.
+  // No exposure through the filter that's in place would end after sunrise.
+  claim if @twilight is :dawn
+      and result is some(step)
+      and loaded == step.filter
+      and step.action is :expose(exposure) | :test_sky(exposure) {
+    now + exposure <= 0s
+  }
+
+  // A camera never quits on a filter that may still have light, or on the word of an estimate, or
+  // at dawn after a picture that was too dark. That's unless sunrise is too near.
   claim every filter, tally in @tallies[camera] {
-    if result is none and tally.missing() > 0 {
-      @forecast.is_measured(camera, filter)
-        and @chance(camera, filter) is some(lost)
-        and lost.window.closes < now
+    if result is none
+        and tally.missing() > 0
+        and not @is_out_of_time(camera, Situation { now, loaded, changed_by: turned }) {
+      @chance(camera, filter) is some(lost) and lost.window.closes < now and match @twilight {
+        :dusk => @forecast.is_measured(camera, filter)
+        :dawn => tally.latest is some(:accepted | :too_bright)
+      }
     }
   }
 
@@ -218,16 +260,31 @@ pub fn Evening.next_step(self, camera: Size, now: Duration, loaded: Size?) -> St
   @choose_step(camera, Situation { now, loaded, changed_by })
 }
 
+// Whether it's too near sunrise for the camera's next test, or for a usable filter's picture.
+spec fn Evening.is_out_of_time(self, camera: Size, situation: Situation) -> Bool {
+  next_test = max(max(situation.now, situation.changed_by), @tests_due[camera])
+  @twilight is :dawn
+    and (next_test + @setup.cameras[camera].exposure.min > 0s
+      or any filter, tally in @tallies[camera] {
+        tally.missing() > 0
+          and @chance(camera, filter) is some(usable)
+          and usable.window.contains(situation.now)
+          and not @has_time_for(camera, usable, situation.ready_time(filter))
+      })
+}
+
 fn Evening.choose_step(self, camera: Size, situation: Situation) -> Step? {
   require camera < @tallies.size, camera < @setup.cameras.size
 
-  // While a needed filter is usable, the camera exposes it or one that runs out of light no later.
+  // While a needed filter is usable, and its picture would end in time, the camera exposes it or
+  // one that runs out of light no later.
   claim every filter, tally in @tallies[camera] {
     if tally.missing() > 0
         and situation.in_readout != filter
         and @chance(camera, filter) is some(other)
         and other.window.opens <= situation.now <= other.window.closes
-        and (situation.loaded == filter or situation.changed_by <= other.window.closes) {
+        and (situation.loaded == filter or situation.changed_by <= other.window.closes)
+        and @has_time_for(camera, other, situation.ready_time(filter)) {
       result is some(step)
         and step.action is :expose(_)
         and @chance(camera, step.filter) is some(chosen)
@@ -251,9 +308,15 @@ fn Evening.choose_step(self, camera: Size, situation: Situation) -> Step? {
     @setup.cameras[camera].exposure.min <= exposure <= @setup.cameras[camera].exposure.max
   }
 
+  claim if result is some(step)
+      and situation.loaded == step.filter
+      and step.action is :expose(exposure) | :test_sky(exposure) {
+    @twilight.has_time_for(situation.now, exposure)
+  }
+
   claim every filter, tally in @tallies[camera] {
     if result is none and tally.missing() > 0 and situation.in_readout != filter {
-      @is_dark(camera, filter, situation.now)
+      @is_given_up(camera, filter, situation.now) or @is_out_of_time(camera, situation)
     }
   }
 
@@ -261,14 +324,24 @@ fn Evening.choose_step(self, camera: Size, situation: Situation) -> Step? {
   needed = @needed_filters(camera, situation.in_readout)
   chances = @chances(camera, needed)
   limits = @setup.cameras[camera].exposure
-  if situation.most_urgent(chances) is some(urgent) {
+  in_time = chances.filter(
+    chance => chance.window.contains(now)
+      and @has_time_for(camera, chance, situation.ready_time(chance.filter))
+  )
+  if situation.most_urgent(in_time) is some(urgent) {
     exposure = urgent.light.best_exposure(now, @setup.brightness, limits)
     return Step { filter: urgent.filter, action: :expose(exposure) }
   }
 
+  // If sunrise is too near for a usable filter's picture, waiting would only make it end later.
+  if situation.most_urgent(chances) is not none { return none }
+
   filter = try @filter_to_watch(camera, needed, now)
+  if not @twilight.has_time_for(situation.ready_time(filter), limits.min) { return none }
   if now < @tests_due[camera] and next_to_open(chances, now) is some(next) {
-    return Step { filter, action: :wait_until(min(next.window.opens, @tests_due[camera])) }
+    until = min(next.window.opens, @tests_due[camera])
+    if not @twilight.has_time_for(until, limits.min) { return none }
+    return Step { filter, action: :wait_until(until) }
   }
 
   Step { filter, action: :test_sky(limits.min) }
@@ -305,24 +378,32 @@ fn Evening.needed_filters(self, camera: Size, in_readout: Size?) -> List<Size> {
   needed
 }
 
-// The least sensitive filter is the first to become usable, and the last to saturate.
+// The first filter to become usable is the least sensitive at dusk, and the most sensitive at dawn.
 fn Evening.filter_to_watch(self, camera: Size, needed: [Size], now: Duration) -> Size? {
   claim if result is some(filter) { needed.has(filter) }
   claim every filter in needed {
-    if result is none { @is_dark(camera, filter, now) }
+    if result is none { @is_given_up(camera, filter, now) }
   }
 
   var lit = List<Size>()
   for filter in needed {
-    if not @is_dark(camera, filter, now) { lit.push(filter) }
+    if not @is_given_up(camera, filter, now) { lit.push(filter) }
   }
 
-  lit.min_by(filter => @setup.cameras[camera].filters[filter].sensitivity)
+  filters = @setup.cameras[camera].filters
+  match @twilight {
+    :dusk => lit.min_by(filter => filters[filter].sensitivity)
+    :dawn => lit.max_by(filter => filters[filter].sensitivity)
+  }
 }
 
-// A stated sensitivity may be wrong, so a filter is only given up after a picture of its own.
-fn Evening.is_dark(self, camera: Size, filter: Size, now: Duration) -> Bool {
-  @forecast.is_measured(camera, filter)
-    and @chance(camera, filter) is some(chance)
-    and chance.window.closes < now
+// A stated sensitivity may be wrong, so a filter is only given up after a picture of its own. At
+// dawn there's no later chance, so one that was last seen too dark is tried again first.
+fn Evening.is_given_up(self, camera: Size, filter: Size, now: Duration) -> Bool {
+  has_evidence = match @twilight {
+    :dusk => @forecast.is_measured(camera, filter)
+    :dawn => @tallies[camera][filter].latest is some(:accepted | :too_bright)
+  }
+
+  has_evidence and @chance(camera, filter) is some(chance) and chance.window.closes < now
 }

@@ -154,3 +154,78 @@ test "whatever the forecast, a filter is used for as long as a useful exposure w
     }
   }
 }
+
+// The most sensitive filter is in the middle.
+fn new_dawn(camera: Camera = samples.camera("a", [2.0, 4.0, 1.0], 2)) -> Evening {
+  Evening(samples.setup_of([camera]), twilight: :dawn)
+}
+
+test "dawn begins with a short test through the most sensitive filter, the first of a tie" {
+  expect new_dawn().next_step(0, -10m, none) == Step { filter: 1, action: :test_sky(1s) }
+  expect new_dawn(samples.camera("a", [1.0, 2.0, 2.0])).next_step(0, -10m, none)?.filter == 1
+}
+
+test "at dawn, a camera tests the sky each minute while it's too dark" {
+  var dawn = new_dawn()
+  dawn.see(1, -10m, each(0, 5, 500))
+  expect dawn.next_step(0, -10m + 9s, 1) == Step { filter: 1, action: :wait_until(-9m) }
+  expect dawn.next_step(0, -9m, 1) == Step { filter: 1, action: :test_sky(1s) }
+}
+
+test "at dawn, the filter that the sky will get too bright for first goes first" {
+  var dawn = new_dawn()
+  dawn.see(2, -10m, 2000)
+  expect dawn.next_step(0, -10m + 9s, 2) is some(Step { filter: 1, action: :expose(exposure) })
+    and 3.6s < exposure < 3.7s
+}
+
+test "at dawn, each filter is tested before it's given up" {
+  var dawn = new_dawn()
+  brightness: Counts = each(65_535, 60_000)
+  for filter in [1, 0, 2] {
+    expect dawn.next_step(0, -10m, none)?.filter == filter
+    dawn.see(filter, -10m, if filter == 1 { brightness } else { 65_535 })
+  }
+
+  expect dawn.next_step(0, -10m, none) is none
+}
+
+test "at dawn, a long exposure that saturates is followed by a shorter one" {
+  var dawn = new_dawn(samples.camera("a", [1.0]))
+  _ = dawn.record(0, 0, Picture { start: -10m, exposure: 3s, pointing: 1, brightness: 65_535 })
+  expect dawn.next_step(0, -10m + 11s, 0)?.action is some(:expose(exposure)) and exposure < 1.4s
+}
+
+test "darkness never gives a filter up, however long ago it was seen" {
+  var dawn = new_dawn(samples.camera("a", [1.0]))
+  dawn.see(0, -3h, each(0, 5, 19_999))
+  expect dawn.next_step(0, -10m, 0) == Step { filter: 0, action: :test_sky(1s) }
+}
+
+test "a test of the sky may end at sunrise, but no later, and isn't waited for if it wouldn't" {
+  var dawn = new_dawn()
+  expect dawn.next_step(0, -1s, 1)?.action == :test_sky(1s)
+  expect dawn.next_step(0, -1s + 1us, 1) is none
+  expect dawn.next_step(0, -6s, none)?.action == :test_sky(1s)
+  expect dawn.next_step(0, -6s + 1us, none) is none
+
+  dawn.see(1, -61s, 0)
+  expect dawn.next_step(0, -50s, 1)?.action == :wait_until(-1s)
+  dawn.see(1, -60s, 0)
+  expect dawn.next_step(0, -50s, 1) is none
+}
+
+test "a picture may end at sunrise, but isn't shortened or replaced by a test to do so" {
+  var dawn = new_dawn(samples.camera("a", [1.0]))
+  dawn.see(0, -100s, 1000)
+  expect dawn.next_step(0, -20s, 0)?.action == :expose(20s)
+  expect dawn.next_step(0, -20s + 1us, 0) is none
+}
+
+test "if the wheel would reach the most urgent filter too near sunrise, the one in place is used" {
+  var dawn = new_dawn()
+  dawn.see(0, -20s, 10_000)
+  expect dawn.next_step(0, -7s, 0)?.filter == 1
+  expect dawn.next_step(0, -6s, 0)?.filter == 0
+  expect dawn.next_step(0, -2s, 0) is none
+}

@@ -2,7 +2,7 @@
 import ./setup { BrightnessRange, Counts }
 
 pub data Picture {
-  start: Duration,  // The time after sunset at which the shutter opened.
+  start: Duration,  // When the shutter opened.
   exposure: Duration,
   pointing: Int,
   brightness: Counts,
@@ -21,6 +21,7 @@ pub type Tally {
   pub readonly from_record: Size,  // How many of those wanted were taken by earlier runs.
   pub readonly accepted: List<Picture> = [],
   pub readonly rejected: Int = 0,
+  pub readonly latest: Verdict? = none,  // On this run's latest picture.
 }
   // A picture counts only if its measured brightness is within the allowed range.
   claim every picture in @accepted { @allowed.min <= picture.brightness <= @allowed.max }
@@ -47,7 +48,10 @@ pub fn Tally.record(edit self, picture: Picture) -> Verdict {
   claim @rejected == old @rejected + if result is :accepted { 0 } else { 1 }
   claim @allowed == old @allowed and @wanted == old @wanted and @from_record == old @from_record
 
+  claim @latest == result and (result is :too_dark) == (picture.brightness < @allowed.min)
+
   verdict = judge(picture.brightness, @allowed)
+  @latest = verdict
   if verdict is :accepted { @accepted.push(picture) } else { @rejected += 1 }
   verdict
 }
