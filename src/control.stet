@@ -1,4 +1,4 @@
-// Runs the evening, with a task for each camera and one for the mount.
+// Runs the evening or the dawn, with a task for each camera and one for the mount.
 import tasks
 import ./archive { Archive }
 import ./devices { Devices }
@@ -17,14 +17,18 @@ type Stopped {}
 
 pub data Outcome { evening: Evening, end: Duration, was_stopped: Bool }
 
-// Takes pictures until every filter has enough of them or has run out of light.
+// Takes pictures until every filter has enough of them or has run out of light, or sunrise is too
+// near.
 pub fn run(setup: Setup, clock: SkyClock, earlier: Record = no_record) -> Outcome {
-  claim before Evening.new(given, counted) { identical(given, setup) and counted == earlier }
+  claim before Evening.new(given, counted, twilight) {
+    identical(given, setup) and counted == earlier and twilight == clock.twilight
+  }
+
   claim before Turns.new(_, highest_used) {
     every entry in earlier.pictures { entry.pointing <= highest_used }
   }
 
-  with Tonight = Evening(setup, earlier),
+  with Tonight = Evening(setup, earlier, clock.twilight),
       Interlock = Turns(setup.cameras.size, earlier.highest_pointing()) {
     was_stopped = {
       _ = tasks.all(
@@ -187,7 +191,8 @@ fn take_picture_or_wait(edit wheel: Wheel, step: Step, exposure: Duration, clock
   )
 }
 
-// Returns the picture's start time and pointing, or none if it isn't this camera's turn.
+// Returns the picture's start time and pointing, or none if it isn't this camera's turn or it's too
+// near sunrise.
 fn expose_if_allowed(camera: Size, filter: Size, exposure: Duration) -> (Duration, Int)? {
   // The interlock holds the mount from before the exposure until the camera says that it has ended.
   claim before Devices.expose(exposed, _) {
@@ -197,7 +202,7 @@ fn expose_if_allowed(camera: Size, filter: Size, exposure: Duration) -> (Duratio
   }
 
   claim before Interlock.close(closed) {
-    closed == camera and last Devices.expose returned :done(_)
+    closed == camera and last Devices.expose returned :done(_) | :too_late
   }
 
   // With these, the calls can only come in the order that interleaving.stet supposes.
@@ -206,10 +211,15 @@ fn expose_if_allowed(camera: Size, filter: Size, exposure: Duration) -> (Duratio
 
   pointing = try Interlock.try_open(camera)
   Progress.note(:camera(camera, filter, :exposing(exposure)))
-  :done(start) = Devices.expose(camera, exposure) else fail Stopped {}
-  Progress.note(:camera(camera, filter, :reading_out))
+  start: Duration? = match Devices.expose(camera, exposure) {
+    :done(time) => time
+    :too_late => none
+    :timed_out | :canceled | :malformed => fail Stopped {}
+  }
+
+  Progress.note(:camera(camera, filter, if start is none { :too_late } else { :reading_out }))
   Interlock.close(camera)
-  (start, pointing)
+  (try start, pointing)
 }
 
 // A camera's filter wheel, whose position is unknown until it has been turned.

@@ -7,8 +7,17 @@ import ./witness { Observations, Seen, Witness }
 
 // Runs an evening in front of a witness, and compares the tallies with what the cameras really
 // took.
-fn witnessed(setup: Setup, earlier: Record = no_record) -> (Outcome, Observations) {
-  clock = SkyClock.start(1)
+fn witnessed(
+  setup: Setup,
+  earlier: Record = no_record,
+  dawn_lead: Duration? = none,
+) -> (Outcome, Observations) {
+  clock = if dawn_lead is some(lead) {
+    SkyClock.start_before_sunrise(lead, 1)
+  } else {
+    SkyClock.start(1)
+  }
+
   (outcome, seen) = with Seen = Observations {},
       Sensors = SensorBank(setup),
       Devices = Simulator { setup, clock } {
@@ -216,4 +225,91 @@ test "a run takes only what the record lacks, at pointings past all of the recor
   expect tallies.map(row => row.map(tally => tally.accepted.size)) == [[1, 0, 3], [3, 2]]
   expect not seen.frames.any(frame => frame.camera == 0 and frame.filter == 1)
   expect tallies[1][1].accepted[0].pointing == 72  // The one at 71 was too dark.
+}
+
+test "at dawn, two cameras work at once, each from its brightest filter to its dimmest" {
+  setup = Setup { ..pair, simulation: Simulation { sky: 300_000.0, halving_time: 200s } }
+  (outcome, seen) = witnessed(setup, dawn_lead: 1h)
+  expect outcome.missing() == 0 and seen.overlaps.has((:exposing(0), :exposing(1)))
+
+  var order = seen.frames.filter(frame => frame.camera == 0).map(frame => frame.filter)
+  order.dedup()
+  expect order == [2, 0, 1]
+}
+
+test "at dawn, every picture is taken, however early the start and however fast the sky brightens" {
+  simulation = Simulation {
+    sky: each(30_000.0, 3_000_000.0),
+    halving_time: each(90s, 200s, 10m),
+    noise: 0.02,
+    sensitivity_error: 0.3,
+    seed: each(0..3),
+  }
+
+  expect witnessed(Setup { ..pair, simulation }, dawn_lead: 3h).0.missing() == 0
+}
+
+test "at dawn, pictures are taken until the sky is too bright, or until sunrise" {
+  setup = setup_of([camera("a", [4.0], 1000), camera("b", [0.2], 1000)])
+  (outcome, _) = witnessed(setup, dawn_lead: 30m)
+  [bright, dim] = outcome.evening.tallies.map(
+    tallies => tallies[0].accepted.last() else panic("none")
+  ) else panic("there are two cameras")
+  expect bright.exposure == 1s and 36_000 < bright.brightness < 39_000
+  expect -dim.exposure - 8s < dim.start + dim.exposure <= 0s
+}
+
+test "a camera that's in the dark until sunrise doesn't keep holding the mount" {
+  quick = Camera { ..camera("a", [1e-9]), exposure: ExposureRange { min: 1ms, max: 1h } }
+  frames = witnessed(setup_of([quick]), dawn_lead: 20m).1.frames
+  expect frames.size > 15 and frames.count(frame => frame.exposure > 1ms) == 1
+}
+
+test "any dawn ends by itself, and keeps the rules" (
+  sample: samples.SetupSample,
+  lead: samples.Level,
+) {
+  setup = sample.setup()
+  (outcome, seen) = witnessed(setup, dawn_lead: [1m, 5m, 20m, 3h][lead])
+  expect not outcome.was_stopped and seen.under_way.is_empty()
+  for frame in seen.frames + seen.declined_frames {
+    limits = setup.cameras[frame.camera].exposure
+    expect limits.min <= frame.exposure <= limits.max
+  }
+}
+
+test "the rules hold at dawn whatever order the tasks run in, and whichever call is lost or late" {
+  _ = simulate(
+    () => witnessed(setup_of([camera("a", [0.5, 1.0], 2), camera("b", [0.2], 2)]), dawn_lead: 30s)
+  )
+}
+
+// Passes each exposure on two seconds after it was asked for.
+data SlowShutter {}
+
+SlowShutter is Devices {
+  fn change_filter(self, camera: Size, filter: Size) -> Devices.change_filter {
+    Devices.change_filter(camera, filter)
+  }
+
+  fn expose(self, camera: Size, exposure: Duration) -> Devices.expose {
+    _ = tasks.sleep(2s)
+    Devices.expose(camera, exposure)
+  }
+
+  fn read_out(self, camera: Size) -> Devices.read_out { Devices.read_out(camera) }
+  fn move_mount(self) -> Devices.move_mount { Devices.move_mount() }
+}
+
+test "an exposure that a delay would take past sunrise isn't taken, and the run ends as usual" {
+  setup = setup_of([camera("a", [1.0])])
+  clock = SkyClock.start_before_sunrise(7s, 1)
+  with Seen = Observations {}, Sensors = SensorBank(setup), Devices = Simulator { setup, clock } {
+    outcome = with Devices = SlowShutter {} {
+      with Devices = Witness { clock } { run(setup, clock) }
+    }
+
+    expect not outcome.was_stopped and outcome.missing() == 3
+    expect Seen.all().frames.is_empty() and Seen.all().declined_frames.size == 1
+  }
 }

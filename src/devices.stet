@@ -4,7 +4,10 @@ import ./setup { Counts }
 // and filters are numbered as the setup lists them.
 pub port Devices {
   change_filter(camera: Size, filter: Size) within forever -> done
-  expose(camera: Size, exposure: Duration) within forever -> done(start: Duration)
+
+  // Time passes after the planner's choice, so a camera looks again as it opens its shutter. If the
+  // exposure would now end after sunrise, the shutter stays closed.
+  expose(camera: Size, exposure: Duration) within forever -> done(start: Duration) | too_late
   read_out(camera: Size) within forever -> measured(Counts)
   move_mount() within forever -> done
 }

@@ -6,10 +6,12 @@ import ./report { clock_time, exposure_time }
 import ./setup { Counts, Setup }
 import ./sky_clock { SkyClock }
 import ./tally { Verdict }
+import ./twilight { Twilight }
 
 pub type CameraEvent =
   | turning
   | exposing(Duration)
+  | too_late
   | reading_out
   | judged(Counts, Verdict)
   | waiting_until(Duration)
@@ -61,15 +63,18 @@ pub data Commentary { setup: Setup, clock: SkyClock }
 
 pub Commentary is Progress {
   fn note(self, event: Event) {
-    _ = queue.try_put(backlog, "{clock_time(@clock.now())} {describe(event, @setup)}")
+    _ = queue.try_put(
+      backlog,
+      "{clock_time(@clock.now())} {describe(event, @setup, @clock.twilight)}",
+    )
   }
 }
 
-fn describe(event: Event, setup: Setup) -> Text {
+fn describe(event: Event, setup: Setup, twilight: Twilight) -> Text {
   match event {
     :camera(index, filter, happening) => {
       camera = setup.cameras[index]
-      "{camera.name} {camera.filters[filter].name}: {happening.words()}"
+      "{camera.name} {camera.filters[filter].name}: {happening.words(twilight)}"
     }
     :camera_finished(index) => "{setup.cameras[index].name}: finished"
     :mount_moving => "mount: moving"
@@ -77,12 +82,16 @@ fn describe(event: Event, setup: Setup) -> Text {
   }
 }
 
-fn CameraEvent.words(self) -> Text {
+fn CameraEvent.words(self, twilight: Twilight) -> Text {
   match self {
     :turning => "changing to this filter"
     :exposing(exposure) => "shutter open for {exposure_time(exposure)}"
+    :too_late => "shutter closed, with no picture, as sunrise was too near"
     :reading_out => "shutter closed, reading out"
     :judged(brightness, verdict) => "brightness {brightness}, {verdict.words}"
-    :waiting_until(time) => "waiting for a darker sky, until {clock_time(time)}"
+    :waiting_until(time) => {
+      wanted = if twilight is :dusk { "darker" } else { "brighter" }
+      "waiting for a {wanted} sky, until {clock_time(time)}"
+    }
   }
 }

@@ -1,4 +1,4 @@
-// Simulated devices under a darkening sky. This shares no arithmetic with the forecast, and its sky
+// Simulated devices under a twilight sky. This shares no arithmetic with the forecast, and its sky
 // isn't the plain exponential that the forecast assumes.
 import random
 import ./devices { Devices }
@@ -10,7 +10,9 @@ const quickening = 1h
 
 const slices_per_exposure = 64
 
-fn sky_brightness(simulation: Simulation, seconds: F64) -> F64 {
+// Dawn is the evening in reverse.
+fn sky_brightness(simulation: Simulation, time: F64) -> F64 {
+  seconds = time.abs()
   average_pace = 1.0 + seconds / (2.0 * quickening.float_seconds())
   simulation.sky * 0.5.pow(average_pace * seconds / simulation.halving_time.float_seconds())
 }
@@ -80,7 +82,15 @@ pub Simulator is Devices {
     // The interlock goes by these answers, so none is given before the work's time has passed.
     claim if result is :done(_) { SkyClock.sleep(_, exposure) returned true }
 
+    // No light reaches a sensor after sunrise.
+    claim before Sensors.collect(_, from, length) {
+      @clock.twilight is :dusk or from + length <= 0s
+    }
+
+    claim if result is :too_late { Sensors.collect never called }
+
     start = @clock.now()
+    if not @clock.twilight.has_time_for(start, exposure) { return :too_late }
     Sensors.collect(camera, start, exposure)
     if @clock.sleep(exposure) { :done(start) } else { :canceled }
   }

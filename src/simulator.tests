@@ -64,3 +64,18 @@ test "a shutter is never closed early, however fast the clock runs" {
     expect Devices.expose(0, exposure) is :done(start) and clock.now() >= start + exposure
   }
 }
+
+test "dawn's sky is the evening's in reverse" {
+  time = each(0s, 5m, 1h)
+  dusk = sky_light(plain.simulation, time, 20s)
+  expect (sky_light(plain.simulation, -time - 20s, 20s) / dusk).is_near(1.0, 1e-9)
+}
+
+test "a camera takes an exposure that ends at sunrise, and declines a longer one" {
+  sim.set_max_delay(0ms)
+  clock = SkyClock.start_before_sunrise(1m, each(1, 100))
+  with Sensors = SensorBank(plain), Devices = Simulator { setup: plain, clock } {
+    expect Devices.expose(0, 1m + 1us) is :too_late
+    expect Devices.expose(0, 1m) == :done(-1m) and clock.now() == 0s
+  }
+}

@@ -21,10 +21,11 @@ pub data Observations {
   filters: Map<Size, Size> = Map(),
   turns: List<Size> = [],
   frames: List<Frame> = [],
+  declined_frames: List<Frame> = [],
   overlaps: Set<(Work, Work)> = Set(),
 }
 
-pub shared port Seen = Observations { begin, end, turned, exposed, measured, all }
+pub shared port Seen = Observations { begin, end, turned, exposed, declined, measured, all }
 
 fn conflicts(first: Work, second: Work) -> Bool {
   :exposing(camera) = first else return first == second
@@ -56,6 +57,11 @@ fn Observations.exposed(edit self, camera: Size, start: Duration, exposure: Dura
   @frames.push(Frame { camera, filter: @filters[camera], start, exposure, moves_before: @moves })
 }
 
+fn Observations.declined(edit self, camera: Size) {
+  at = @frames.find_last_where(frame => frame.camera == camera) else panic("nothing was asked for")
+  @declined_frames.push(@frames.remove(at))
+}
+
 fn Observations.measured(edit self, camera: Size, brightness: Counts) {
   edit frame = @frames.last_where(each => each.camera == camera) else panic("nothing was exposed")
   frame.brightness = brightness
@@ -78,9 +84,15 @@ pub Witness is Devices {
   fn expose(self, camera: Size, exposure: Duration) -> Devices.expose {
     Seen.begin(:exposing(camera))
     Seen.exposed(camera, @clock.now(), exposure)
-    :done(start) = Devices.expose(camera, exposure) else return :canceled
+    answer = Devices.expose(camera, exposure)
+    match answer {
+      :done(start) => expect @clock.twilight is :dusk or start + exposure <= 0s
+      :too_late => Seen.declined(camera)
+      else => return :canceled
+    }
+
     Seen.end(:exposing(camera))
-    :done(start)
+    answer
   }
 
   fn read_out(self, camera: Size) -> Devices.read_out {
