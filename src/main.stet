@@ -1,4 +1,4 @@
-// twilight SETUP [--record FILE] [--speed N] [--quiet]
+// twilight SETUP [--record FILE] [--dawn MINUTES] [--speed N] [--quiet]
 import cli
 import io
 import json
@@ -33,23 +33,27 @@ claim never uses Devices.change_filter except [control.run_camera]
 // All the tasks share one interlock, which can't be copied.
 claim before interlock.Turns.new { not interlock.Turns.new called }
 
-// Takes calibration pictures with several simulated cameras as the sky darkens.
+type Minutes = Int where 1 <= it <= 180
+
+// Takes calibration pictures with several simulated cameras, at dusk or at dawn.
 data Options {
   setup: cli.File,
   record: cli.File?,   // keep the accepted pictures in FILE, and take only those that it lacks
-  speed: Speed = 100,  // run the evening N times faster than real time
+  dawn: Minutes?,      // start MINUTES before sunrise, and not at sunset
+  speed: Speed = 100,  // run N times faster than real time
   quiet: Bool,         // print only the results
 }
 
 Options is cli.Cli {
-  setup as "SETUP", record as "--record FILE", quiet as "-q --quiet"
+  setup as "SETUP", record as "--record FILE", dawn as "--dawn MINUTES", quiet as "-q --quiet"
 }
 
 // Also returns why a save failed, if one did.
 fn run_and_save(given: Setup, clock: SkyClock, take record: RecordFile?) -> (Outcome, io.Error?) {
   var file = take record else return (control.run(given, clock), none)
   earlier = copy file.contents.record
-  with Unsaved = archive.nothing_unsaved(), Archive = Clerk { setup: given, twilight: :dusk } {
+  with Unsaved = archive.nothing_unsaved(),
+      Archive = Clerk { setup: given, twilight: clock.twilight } {
     (failure, outcome) = tasks.all(
       () => archive.keep_saving(edit file),
       () => {
@@ -71,7 +75,12 @@ fn simulate_evening(
   claim never uses Log except [progress.print_blocking]
   claim never uses Stdout
 
-  clock = SkyClock.start(options.speed)
+  clock = if options.dawn is some(minutes) {
+    SkyClock.start_before_sunrise(minutes * 1m, options.speed)
+  } else {
+    SkyClock.start(options.speed)
+  }
+
   with Sensors = SensorBank(given), Devices = Simulator { setup: given, clock } {
     if options.quiet { return run_and_save(given, clock, record) }
     with Backlog = progress.empty_backlog(), Progress = Commentary { setup: given, clock } {
@@ -93,7 +102,11 @@ fn print_results(outcome: Outcome) -> u8 {
     return io.report(3, "twilight: the results were lost: {e}")
   }
 
-  if outcome.was_stopped { io.report(1, "twilight: the evening was cut short") } else { 0 }
+  if not outcome.was_stopped { return 0 }
+  io.report(1, match outcome.evening.twilight {
+    :dusk => "twilight: the evening was cut short"
+    :dawn => "twilight: the dawn was cut short"
+  })
 }
 
 fn refuse_record(path: Path, reason: LogLine) -> u8 {

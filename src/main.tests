@@ -30,7 +30,18 @@ test "a setup that's missing or wrong is refused" with scenarios {
 
 test "a wrong option is refused" with scenarios {
   with_tool(() => {
-    result = run_command(each("", "setup.json --speed 0", "setup.json --fast"))
+    result = run_command(
+      each(
+        "",
+        "setup.json --speed 0",
+        "setup.json --fast",
+        "setup.json --dawn 0",
+        "setup.json --dawn 181",
+        "setup.json --dawn 1.5",
+        "setup.json --dawn",
+        "setup.json --record",
+      )
+    )
     expect result.exit_code == 2 and result.stdout == ""
   })
 }
@@ -361,5 +372,195 @@ test "of several runs at once, each is refused or has all its pictures recorded"
     expect results.all(result => result.exit_code == 0 or result.stderr.contains("it's in use"))
     expect results.any(result => result.exit_code == 0) and recorded().size == 2
     expect as_listed(recorded()) == results.flat_map(result => listed(result.stdout)).sorted()
+  })
+}
+
+fn expect_output(options: Str, expected: Str) {
+  expect run_command("setup.json {options}") == CommandResult { exit_code: 0, stdout: expected }
+}
+
+test "dawn goes on from the evening, and lists what is still missing" with scenarios {
+  source = """
+    \{"brightness": \{"min": 20000, "max": 40000}, "mount_move": 0, "cameras": [
+      \{"name": "main", "exposure": \{"min": 2, "max": 2}, "readout": 100, "filter_change": 0,
+       "filters": [\{"name": "R", "pictures": 3, "sensitivity": 1}]}],
+     "simulation": \{"sky": 14970.5, "halving_time": 86400}}
+    """
+
+  scenarios.run(main, autostart: false, files: [("setup.json", source)], () => {
+    expect_output(
+      "--record night.json --quiet --speed 20",
+      """
+        Accepted pictures: 1 of 3 wanted (0 rejected)
+        Times count from sunset.
+        camera  filter   start  exposure  brightness  pointing
+        main    R       +00:00     2.00s       29941         1
+
+        Pictures left for dawn: 2
+        Times count from sunrise. They are a forecast, so measure the sky first.
+        camera  filter  pictures    from   until  exposure
+        main    R              1  -01:31  -01:29  2.00s
+        No time is set for 1 of main R: dawn is too short.
+
+        """,
+    )
+
+    expect_output(
+      "--record night.json --dawn 1 --quiet --speed 20",
+      """
+        Accepted pictures: 2 of 3 wanted (0 rejected)
+        Already have 1 of main R.
+        Times count from sunrise.
+        camera  filter   start  exposure  brightness  pointing
+        main    R       -01:00     2.00s       29927         2
+
+        Pictures still missing: 1
+        Still need 1 of main R.
+
+        """,
+    )
+
+    expect recorded().map(entry => (entry.twilight, entry.start < 0s))
+      == [(:dusk, false), (:dawn, true)]
+  })
+}
+
+test "recorded pictures that don't count stay in the file, and a full set needs no more"
+    with scenarios {
+  source = """
+    \{"brightness": \{"min": 20000, "max": 40000}, "mount_move": 0, "cameras": [
+      \{"name": "main", "exposure": \{"min": 2, "max": 2}, "readout": 2.1, "filter_change": 0,
+       "filters": [\{"name": "R", "pictures": 1, "sensitivity": 0.8},
+                   \{"name": "B", "pictures": 2, "sensitivity": 1},
+                   \{"name": "G", "pictures": 1, "sensitivity": 0.9},
+                   \{"name": "L", "pictures": 1, "sensitivity": 3}]}],
+     "simulation": \{"sky": 15000, "halving_time": 86400}}
+    """
+
+  earlier = """
+    \{"pictures": [
+      \{"twilight": "dusk", "camera": "main", "filter": "L", "start": 10.5,
+       "exposure": 2, "brightness": 20000, "pointing": 1},
+      \{"twilight": "dusk", "camera": "main", "filter": "L", "start": 20.5,
+       "exposure": 2, "brightness": 30000, "pointing": 2},
+      \{"twilight": "dusk", "camera": "main", "filter": "B", "start": 30.5,
+       "exposure": 2, "brightness": 40001, "pointing": 3},
+      \{"twilight": "dusk", "camera": "main", "filter": "B", "start": 40.5,
+       "exposure": 2, "brightness": 40000, "pointing": 4},
+      \{"twilight": "dusk", "camera": "old", "filter": "R", "start": 400.25,
+       "exposure": 2, "brightness": 30000, "pointing": 40},
+      \{"twilight": "dawn", "camera": "main", "filter": "V", "start": -300,
+       "exposure": 2, "brightness": 30000, "pointing": 7}]}
+    """
+
+  scenarios.run(main, autostart: false, files: [("setup.json", source)], () => {
+    write_file("night.json", earlier)
+    expect_output(
+      "--record night.json --dawn 1 --quiet --speed 4",
+      """
+        Accepted pictures: 5 of 5 wanted (0 rejected)
+        Already have 1 of main B.
+        Already have 1 of main L.
+        Times count from sunrise.
+        camera  filter   start  exposure  brightness  pointing
+        main    R       -00:52     2.00s       23990        43
+        main    B       -01:00     2.00s       29986        41
+        main    G       -00:56     2.00s       26988        42
+
+        Pictures still missing: 0
+
+        """,
+    )
+
+    expect_output(
+      "--record night.json --quiet",
+      """
+        Accepted pictures: 5 of 5 wanted (0 rejected)
+        Already have 1 of main R.
+        Already have 2 of main B.
+        Already have 1 of main G.
+        Already have 1 of main L.
+
+        Pictures left for dawn: 0
+
+        """,
+    )
+
+    expect recorded().size == 9 and recorded()[..6] == record.parse(earlier).pictures
+  })
+}
+
+test "at dawn, a saturated filter is given up, and no exposure passes sunrise" with scenarios {
+  source = """
+    \{"brightness": \{"min": 20000, "max": 40000}, "mount_move": 0, "cameras": [
+      \{"name": "slow", "exposure": \{"min": 40, "max": 40}, "readout": 1, "filter_change": 0,
+       "filters": [\{"name": "Ha", "pictures": 2, "sensitivity": 1}]},
+      \{"name": "fast", "exposure": \{"min": 1, "max": 20}, "readout": 1, "filter_change": 0,
+       "filters": [\{"name": "L", "pictures": 2, "sensitivity": 200}]}],
+     "simulation": \{"sky": 750.01, "halving_time": 86400}}
+    """
+
+  scenarios.run(main, autostart: false, files: [("setup.json", source)], () => {
+    expect_output(
+      "--dawn 1 --quiet --speed 15",
+      """
+        Accepted pictures: 1 of 4 wanted (1 rejected)
+        Times count from sunrise.
+        camera  filter   start  exposure  brightness  pointing
+        slow    Ha      -01:00    40.00s       29991         1
+
+        Pictures still missing: 3
+        Still need 1 of slow Ha.
+        Still need 2 of fast L.
+
+        """,
+    )
+  })
+}
+
+test "a dawn that stays dark is tested each minute until sunrise" with scenarios {
+  source = """
+    \{"brightness": \{"min": 20000, "max": 40000}, "mount_move": 0, "cameras": [
+      \{"name": "main", "exposure": \{"min": 1, "max": 20}, "readout": 1, "filter_change": 0,
+       "filters": [\{"name": "Ha", "pictures": 2, "sensitivity": 1}]}],
+     "simulation": \{"sky": 0.01, "halving_time": 200}}
+    """
+
+  scenarios.run(main, autostart: false, files: [("setup.json", source)], () => {
+    expect_output(
+      "--dawn 2 --quiet --speed 30",
+      """
+        Accepted pictures: 0 of 2 wanted (2 rejected)
+
+        Pictures still missing: 2
+        Still need 2 of main Ha.
+
+        """,
+    )
+  })
+}
+
+test "an evening and a dawn get all of the example's pictures" with scenarios {
+  with_tool(() => {
+    expect run_command("setup.json --record night.json").exit_code == 0
+    result = run_command("setup.json --record night.json --dawn 15")
+    expect result.exit_code == 0 and result.stdout.starts_with("Accepted pictures: 59 of 59 wanted")
+    expect result.stdout.ends_with("\n\nPictures still missing: 0\n") and recorded().size == 59
+    expect Set.of(recorded().map(entry => (entry.camera, entry.pointing))).size == 59
+    expect result.stderr.starts_with("-15:00 ") and not result.stderr.contains("darker")
+    expect result.stderr.contains("narrow OIII: waiting for a brighter sky, until -13:")
+  })
+}
+
+test "after Ctrl-C at dawn, the pictures so far are listed and saved, and the rest are missing"
+    with scenarios {
+  with_tool(() => {
+    process = start_command("setup.json --record night.json --dawn 15 --speed 1 --quiet")
+    wait(3m)
+    process.signal(:int)
+    expect process.wait_for_exit(1s) == 130
+    expect not recorded().is_empty() and as_listed(recorded()) == listed(process.stdout())
+    expect process.stdout().contains("\nPictures still missing: {59 - recorded().size}\n")
+    expect process.stderr() == "twilight: the dawn was cut short\n"
   })
 }

@@ -1,4 +1,4 @@
-// Words the evening's results for the operator.
+// Words a run's results for the operator.
 import unicode
 import ./dawn { Remainder }
 import ./evening { Evening }
@@ -54,8 +54,9 @@ fn accepted_pictures(evening: Evening) -> Text {
   heading = "Accepted pictures: {accepted} of {wanted} wanted ({rejected} rejected)\n"
     + filter_counts(evening, "Already have", tally => tally.from_record)
   if rows.size == 1 { return heading }
+  origin = if evening.twilight is :dusk { "sunset" } else { "sunrise" }
   heading
-    + "Times count from sunset.\n"
+    + "Times count from {origin}.\n"
     + unicode.format_table(rows, [:left, :left, :right, :right, :right, :right])
 }
 
@@ -111,4 +112,21 @@ fn dawn_plan(evening: Evening) -> Text {
     + entries.map(entry => entry.shortfall()).join("")
 }
 
-pub fn results(evening: Evening) -> Text { "{accepted_pictures(evening)}\n{dawn_plan(evening)}" }
+fn still_missing(evening: Evening) -> Text {
+  var missing: i128 = 0
+  for tallies in evening.tallies {
+    for tally in tallies { missing += tally.missing() }
+  }
+
+  "Pictures still missing: {missing}\n"
+    + filter_counts(evening, "Still need", tally => tally.missing())
+}
+
+pub fn results(evening: Evening) -> Text {
+  rest = match evening.twilight {
+    :dusk => dawn_plan(evening)
+    :dawn => still_missing(evening)
+  }
+
+  "{accepted_pictures(evening)}\n{rest}"
+}
