@@ -2,7 +2,7 @@
 // evening in reverse, in which a filter runs out of light when the sky gets too bright for it.
 import ./forecast { Forecast }
 import ./priority { Chance, most_urgent, next_to_open }
-import ./record { Record, no_record }
+import ./record { Record, good_pictures, no_record }
 import ./setup { Setup }
 import ./tally { Picture, Tally, Verdict }
 import ./twilight { Twilight }
@@ -69,6 +69,7 @@ pub type Evening {
     }
   }
 
+  claim @tests_due.size == @tallies.size
   claim every method { identical(@setup, old @setup) and @twilight == old @twilight }
 
 pub fn Evening.new(
@@ -85,8 +86,10 @@ pub fn Evening.new(
   // wanted.
   claim every index, camera in setup.cameras {
     every position, filter in camera.filters {
-      result.tallies[index][position].from_record
-        == min(earlier.good_pictures(camera.name, filter.name, setup.brightness), filter.pictures)
+      result.tallies[index][position].from_record == min(
+        good_pictures(earlier.pictures, camera.name, filter.name, setup.brightness),
+        filter.pictures,
+      )
     }
   }
 
@@ -166,7 +169,7 @@ fn Evening.chance(self, camera: Size, filter: Size) -> Chance? {
 fn Evening.chances(self, camera: Size, filters: [Size]) -> List<Chance> {
   claim every filter in filters {
     if @chance(camera, filter) is some(expected) {
-      any chance in result { chance.filter == filter and chance.window == expected.window }
+      any chance in result { identical(chance, expected) }
     }
   }
 
@@ -303,7 +306,10 @@ fn Evening.choose_step(self, camera: Size, situation: Situation) -> Step? {
       )
   }
 
-  claim if result is some(step) { @tallies[camera][step.filter].missing() > 0 }
+  claim if result is some(step) {
+    step.filter < @tallies[camera].size and @tallies[camera][step.filter].missing() > 0
+  }
+
   claim if result is some(step) and step.action is :expose(exposure) | :test_sky(exposure) {
     @setup.cameras[camera].exposure.min <= exposure <= @setup.cameras[camera].exposure.max
   }
@@ -324,10 +330,7 @@ fn Evening.choose_step(self, camera: Size, situation: Situation) -> Step? {
   needed = @needed_filters(camera, situation.in_readout)
   chances = @chances(camera, needed)
   limits = @setup.cameras[camera].exposure
-  in_time = chances.filter(
-    chance => chance.window.contains(now)
-      and @has_time_for(camera, chance, situation.ready_time(chance.filter))
-  )
+  in_time = @usable_in_time(camera, situation, chances)
   if situation.most_urgent(in_time) is some(urgent) {
     exposure = urgent.light.best_exposure(now, @setup.brightness, limits)
     return Step { filter: urgent.filter, action: :expose(exposure) }
@@ -345,6 +348,32 @@ fn Evening.choose_step(self, camera: Size, situation: Situation) -> Step? {
   }
 
   Step { filter, action: :test_sky(limits.min) }
+}
+
+fn Evening.usable_in_time(
+  self,
+  camera: Size,
+  situation: Situation,
+  chances: [Chance],
+) -> List<Chance> {
+  claim every chance in chances {
+    if chance.window.contains(situation.now)
+        and @has_time_for(camera, chance, situation.ready_time(chance.filter)) {
+      any kept in result {
+        kept.filter == chance.filter and kept.window == chance.window
+      }
+    }
+  }
+
+  claim every kept in result {
+    @has_time_for(camera, kept, situation.ready_time(kept.filter))
+      and any chance in chances { identical(chance, kept) }
+  }
+
+  chances.filter(
+    chance => chance.window.contains(situation.now)
+      and @has_time_for(camera, chance, situation.ready_time(chance.filter))
+  )
 }
 
 // Returns the filter that the camera is likely to want once the picture of `taken` is read out.

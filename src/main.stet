@@ -30,6 +30,10 @@ claim never uses Archive.keep except [control.take_picture_or_wait]
 claim never uses control.take_picture_or_wait except [control.run_camera]
 claim never uses Devices.change_filter except [control.run_camera]
 
+// The record is only written by the functions that are proved to keep what it held.
+claim never uses files except [files.read, record_file.open, record_file.RecordFile.save]
+claim never uses record_file.replace_file except [record_file.RecordFile.save]
+
 // All the tasks share one interlock, which can't be copied.
 claim before interlock.Turns.new { not interlock.Turns.new called }
 

@@ -39,8 +39,13 @@ pub fn Record.highest_pointing(self) -> Int {
   @pictures.max_by(entry => entry.pointing)?.pointing else 0
 }
 
-pub spec fn Record.good_pictures(self, camera: Str, filter: Str, allowed: BrightnessRange) -> Int {
-  @pictures.count(
+pub spec fn good_pictures(
+  pictures: [Entry],
+  camera: Str,
+  filter: Str,
+  allowed: BrightnessRange,
+) -> Int {
+  pictures.count(
     entry => entry.camera == camera
       and entry.filter == filter
       and allowed.min <= entry.brightness <= allowed.max
@@ -50,11 +55,16 @@ pub spec fn Record.good_pictures(self, camera: Str, filter: Str, allowed: Bright
 // Counts the pictures that are within the range, by the names of their camera and filter.
 pub fn Record.count_good(self, allowed: BrightnessRange) -> Map<(Text, Text), Size> {
   claim every camera: Text, filter: Text {
-    (result.get((camera, filter)) else 0) == @good_pictures(camera, filter, allowed)
+    (result.get((camera, filter)) else 0) == good_pictures(@pictures, camera, filter, allowed)
   }
 
   var counts = Map<(Text, Text), Size>()
-  for entry in @pictures {
+  for at, entry in @pictures {
+    invariant every camera: Text, filter: Text {
+      (counts.get((camera, filter)) else 0)
+        == good_pictures(@pictures[..at], camera, filter, allowed)
+    }
+
     if allowed.min <= entry.brightness <= allowed.max {
       counts.get_or_insert((entry.camera, entry.filter), 0) += 1
     }
@@ -78,7 +88,7 @@ pub type Contents {
 
 pub fn Contents.new(source: [u8]) -> Contents {
   claim if succeeds {
-    result.original == source and json.means_as_saved(source, result.record)
+    result.original == source and last parse(source) returned parsed and parsed == result.record
   }
 
   record = parse(source)

@@ -16,9 +16,19 @@ import ./record { Contents, Entry }
 type Hold { file: io.File, details: Metadata }
 
 pub type RecordFile { path: Path, hold: Hold, pub readonly contents: Contents }
+  claim every method { @contents.original == (old @contents).original }
 
 // Creates the file if it's missing. Fails with `busy` or `changed` if another run has it.
 pub fn open(named: Path) -> RecordFile {
+  // The file is read under the lock, and what's saved later goes by just what was read.
+  claim before io.File.read_all {
+    any lock(_, _, mode) returned _ { mode is :exclusive }
+  }
+
+  claim if succeeds {
+    last io.File.read_all returned read and result.contents.original == read
+  }
+
   path = file_details.resolve_link(named)
   if not io.exists(path) {
     io.save_new(path, record.empty_file) catch io.Error { reason: :exists, .. } {}
@@ -50,6 +60,12 @@ pub fn RecordFile.add(edit self, entry: Entry) { @contents.add(entry) }
 
 // Other tasks run while this waits for the disk, even if that has stopped answering.
 pub fn RecordFile.save(edit self) {
+  claim before replace_file(_, _, saved) {
+    last Contents.bytes(from) returned made
+      and saved == made
+      and from.original == (old @contents).original
+  }
+
   (path, before, bytes) = (copy @path, @hold.details, @contents.bytes())
   {
     @hold = cores.without_blocking(() => replace_file(path, before, bytes))
@@ -62,6 +78,11 @@ pub fn RecordFile.save(edit self) {
 }
 
 fn replace_file(path: Path, before: Metadata, bytes: [u8]) -> Hold {
+  // The new file only takes the name once it's whole and on the disk, and the old one is as it was.
+  claim before file_changes.PendingFile.commit_unsynced {
+    last write(_, _, written) returned _ and written == bytes and last is_unchanged returned true
+  }
+
   file_details.with_parent(path, (folder, name) => {
     file_changes.with_uncommitted_file_in(folder, name, SaveOptions {}, pending => {
       lock(path, pending.file, :shared)
@@ -77,6 +98,11 @@ fn replace_file(path: Path, before: Metadata, bytes: [u8]) -> Hold {
 }
 
 fn write(path: Path, handle: system.OpenFile, bytes: [u8]) {
+  claim if succeeds { last system.OpenFile.sync returned _ }
+  claim before system.OpenFile.sync {
+    last system.OpenFile.write_at(_, 0, written) returned _ and written == bytes
+  }
+
   {
     handle.write_at(0, bytes)
     handle.sync()
