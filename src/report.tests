@@ -117,3 +117,48 @@ test "for any evening, the printed results account for each filter's pictures on
   expect dusk.starts_with("Accepted pictures: {all_accepted} of {all_wanted} wanted ")
   expect morning.starts_with("Pictures left for dawn: {all_wanted - all_accepted}\n")
 }
+
+data EarlierPicture { camera: samples.Level, filter: samples.Level, brightness: u16 }
+
+test "for any record and any dawn, the printed results account for each filter's pictures once" (
+  sample: samples.SetupSample,
+  earlier: List<EarlierPicture>,
+  limit: samples.Level,
+) {
+  pictures = earlier.map(each => entry("c{each.camera}", "f{each.filter}", each.brightness))
+  morning = sample.dawn(Record { pictures }, limit)
+  allowed = morning.setup.brightness
+  lines = results(morning).lines()
+  var already = List<Text>(), needed = List<Text>(), all_missing = 0, all_wanted = 0
+  for used in morning.setup.cameras {
+    for filter in used.filters {
+      good = pictures.count(
+        each => each.camera == used.name
+          and each.filter == filter.name
+          and allowed.min <= each.brightness <= allowed.max
+      )
+      had = min(good, filter.pictures)
+      listed = lines.count(
+        line => line.words().list().first_items(2).join(" ") == "{used.name} {filter.name}"
+      )
+      missing = filter.pictures - had - listed
+      if had != 0 {
+        already.push("Already have {had} of {used.name} {filter.name}.")
+      }
+
+      if missing != 0 {
+        needed.push("Still need {missing} of {used.name} {filter.name}.")
+      }
+
+      all_missing += missing
+      all_wanted += filter.pictures
+    }
+  }
+
+  expect lines[0].starts_with(
+    "Accepted pictures: {all_wanted - all_missing} of {all_wanted} wanted "
+  )
+  expect lines.filter(line => line.starts_with("Already")).join("\n") == already.join("\n")
+  expect lines.last_items(needed.size + 1).join("\n")
+    == (["Pictures still missing: {all_missing}"] + needed).join("\n")
+}

@@ -4,7 +4,7 @@ import ./control
 import ./devices { Devices }
 import ./evening { Evening }
 import ./light { Light }
-import ./record { Entry }
+import ./record { Entry, Record }
 import ./setup {
   BrightnessRange, Camera, ExposureRange, Filter, Positive, Cameras, Setup, Simulation,
 }
@@ -125,5 +125,17 @@ pub fn SetupSample.evening(self, limit: Level) -> Evening {
   clock = SkyClock.start(1)
   with Sensors = SensorBank(setup), Devices = Simulator { setup, clock } {
     tasks.limit_waits([forever, 20s, 2m, 8m][limit], () => control.run(setup, clock)).evening
+  }
+}
+
+// Runs the last 10 minutes of dawn if `limit` is 0, and otherwise interrupts them.
+pub fn SetupSample.dawn(self, earlier: Record, limit: Level) -> Evening {
+  setup = @setup()
+  clock = SkyClock.start_before_sunrise(10m, 1)
+  with Sensors = SensorBank(setup), Devices = Simulator { setup, clock } {
+    tasks.limit_waits(
+      [forever, 20s, 2m, 8m][limit],
+      () => control.run(setup, clock, earlier),
+    ).evening
   }
 }

@@ -39,7 +39,14 @@ expect_rules() {
   ' err || { echo "the shutters and the mount didn't take turns: $(head -80 err)"; exit 1; }
 }
 
-expect_rules "$(dirname "$0")/../examples/three-cameras.json" 59
+example="$(dirname "$0")/../examples/three-cameras.json"
+expect_rules "$example" 59
+
+# An evening and a dawn get all of the example's pictures.
+expect_exit 0 "$PROGRAM" "$example" --record night.json
+expect_exit 0 "$PROGRAM" "$example" --record night.json --dawn 15
+expect_text out 'Accepted pictures: 59 of 59 wanted'
+[ "$(grep -c pointing night.json)" = 59 ] || { echo "the record is wrong: $(cat night.json)"; exit 1; }
 
 cameras=$(for number in $(seq 1000); do
   printf '{"name": "c%d", "exposure": {"min": 1, "max": 20}, "readout": %d, "filter_change": 4, ' \
@@ -52,6 +59,13 @@ cat > many.json <<END
  "simulation": {"sky": 30000, "halving_time": 200, "noise": 0.02, "sensitivity_error": 0.2}}
 END
 expect_rules many.json 10000
+
+# At this speed, real delays are long. Every accepted picture is saved, and ends by sunrise.
+expect_exit 0 "$PROGRAM" many.json --record dawn.json --dawn 10 --quiet --speed 1000
+awk -F '[:,]' -v accepted="$(awk '{ print $3; exit }' out)" '
+  /pointing/ { saved++; if ($8 + $10 > 0) late++ }
+  END { exit !(saved > 0 && saved == accepted && !late) }
+' dawn.json || { echo "the dawn breaks a rule: $(head -1 out)"; exit 1; }
 
 # If nobody reads the progress, the evening goes on, and a signal still prints the results.
 mkfifo unread
