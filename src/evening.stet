@@ -415,7 +415,11 @@ fn Evening.filter_to_watch(self, camera: Size, needed: [Size], now: Duration) ->
   }
 
   var lit = List<Size>()
-  for filter in needed {
+  for at, filter in needed {
+    invariant every earlier in needed[..at] {
+      not lit.is_empty() or @is_given_up(camera, earlier, now)
+    }
+
     if not @is_given_up(camera, filter, now) { lit.push(filter) }
   }
 
