@@ -4,6 +4,7 @@
 one mount. It predicts the fading from recent pictures, and chooses each camera's filters and
 exposures. The cameras work at once, and their filter wheels turn and the mount moves while they
 read out. When the light is gone, it lists the accepted pictures and a plan for the rest at dawn.
+With a record of the evening, a second run takes the rest at dawn.
 
 ## Running it
 
@@ -31,13 +32,54 @@ standard output:
 
 Times are minutes and seconds. **Measure the sky at dawn before you follow the plan.** Its times and
 exposures are a guide, and can be far off. They go by the latest rate of fading, but the simulated
-sky fades ever faster. On drawn evenings with a halving time of 200 seconds, 20% to 30% of the
-planned pictures would be too dark, and at 10 minutes about half. Some would be nearly black. After
-Ctrl-C, or if the fading was never measured, it can be worse.
+sky fades ever faster. On drawn evenings with a halving time of 200 seconds, up to 30% of the
+planned pictures would be too dark, and at 10 minutes up to half. Some would be nearly black. After
+Ctrl-C, or if the fading was never measured, it can be worse. The plan stops at sunrise.
 
-Ctrl-C ends the evening early, and still prints the results. The exit code is 0 even if pictures are
-left for dawn. It's 1 if a device didn't answer, 2 for a wrong option or setup, 3 if the results
-couldn't be written, and 130 after Ctrl-C.
+Ctrl-C ends a run early, and still prints the results. The exit code is 0 even if pictures are left
+for dawn or missing. It's 1 if a device didn't answer, 2 for a wrong option, setup or record, 3 if
+the results couldn't be written or a save failed, and 130 after Ctrl-C.
+
+## A whole night
+
+    tmp/main examples/three-cameras.json --record night.json
+    tmp/main examples/three-cameras.json --record night.json --dawn 15
+
+The first run is the evening above. The second takes the 12 pictures that it left:
+
+    Accepted pictures: 59 of 59 wanted (8 rejected)
+    Already have 5 of wide L.
+    ...
+    Already have 9 of narrow SII.
+    Times count from sunrise.
+    camera  filter   start  exposure  brightness  pointing
+    narrow  Ha      -03:21    17.09s       37234        61
+    ...
+    narrow  OIII    -03:44    13.30s       29627        60
+
+    Pictures still missing: 0
+
+The accepted count includes the recorded pictures that count. The rejected count and the table cover
+only this run. A filter that's short gets a line such as `Still need 1 of narrow Ha.` Each option
+also works alone.
+
+`--dawn MINUTES` starts from 1 to 180 minutes before sunrise, under the evening's sky in reverse. It
+measures the sky afresh, and doesn't follow the printed plan. Start well before the plan's first
+time, since a filter is lost once the sky is too bright for it. No exposure ends after sunrise.
+
+`--record FILE` keeps the accepted pictures from run to run, oldest first, and creates the file if
+it's missing:
+
+    {"pictures":[
+    {"twilight":"dusk","camera":"wide","filter":"L","start":674.2,"exposure":1,"brightness":38673,"pointing":40}
+    ]}
+
+`twilight` is `dusk` or `dawn`. Times are seconds, and `start` counts from sunset or sunrise. A run
+takes only what the record lacks, and a picture that doesn't fit today's setup just stays in the
+file. Pictures are saved as they're accepted, so a kill can lose only the last moment's. Each save
+replaces the file, so you need to be able to write in its folder. A record that's malformed, can't
+be read or written, or is in use by another run is refused and left as it is. If a later save fails,
+the run goes on.
 
 ## The setup file
 
@@ -52,20 +94,23 @@ It's JSON, like [the example](examples/three-cameras.json). Times are in seconds
 | `simulation` | What the planner has to find out: the `sky`'s brightness and its `halving_time` at sunset. You may add the `noise` of a measurement and the `sensitivity_error`, both from 0 to 1, and a `seed`. |
 
 Give each camera's true longest exposure as its `max`. The planner keeps to a **useful limit**,
-which is half of the time in which the light is predicted to halve. That's 99.02 seconds until some
-fading has been measured, and then follows the measurements. A filter that would need more is left
-for dawn, even if nothing else is waiting, and the dawn plan keeps the same limit. A camera whose
-`min` is over the limit uses just its `min`.
+which is half of the time in which the light is predicted to halve, or at dawn to double. That's
+99.02 seconds until some change has been measured, and then follows the measurements. In the
+evening, a filter that would need more is left for dawn, even if nothing else is waiting. The dawn
+plan keeps the same limit. A camera whose `min` is over the limit uses just its `min`.
 
 ## What's proved, and what's tested
 
 Each proof is about one function or one type, so each item says where it stops. The numbers are
-those of the rules in [NOTES.md](NOTES.md).
+those of the rules in [NOTES.md](NOTES.md). What's said of the planner holds in the evening and at
+dawn.
 
 Proved:
 - **Brightness (1).** A picture counts exactly if the brightness that its camera reported is within
   the setup's range. Each picture that's read out is recorded once, for the camera and the filter
-  that took it. The planner never chooses a filter that already has its pictures.
+  that took it. A filter is credited with just those of the record's pictures that have its names
+  and are in range, up to the number wanted. The planner never chooses a filter that already has its
+  pictures.
 - **A still mount (2).** The interlock never lets the mount and a shutter go ahead together. A move
   or an exposure starts only once the one interlock has let it, and keeps its hold until the device
   says that it has ended. For any number of tasks that keep to those steps, in any order, and
@@ -73,25 +118,36 @@ Proved:
   [a model of the tasks](src/interleaving.stet) around the real interlock, because the prover can't
   follow real tasks. That the model's steps are the program's was checked by reading, and the real
   tasks are tested in many orders, with lost and late calls.
-- **Priority (3).** While a camera has a usable filter that needs pictures, the planner chooses to
-  expose the one that's predicted to run out of light first. Each exposure is the one that the
-  planner last chose for that camera, with the wheel confirmed to be at the chosen filter. Unless
-  the evening is cut short, a camera only finishes when each filter has its pictures, or is
-  predicted to be out of light. When the dawn plan gives a camera a picture, it goes to the usable
-  filter whose chance ends first. The predictions, the order of a tie, and that the planner is asked
-  at the right time are only tested.
-- **Nothing lost (4).** For each filter, the accepted pictures and those left for dawn add up to the
-  number in the setup. Handing them to the report, and printing them, are only tested.
+- **Priority (3).** While a camera has a usable filter that needs pictures, and has time for one
+  before sunrise, the planner chooses to expose it or one that's predicted to run out of light no
+  later. Each exposure is the one that the planner last chose for that camera, with the wheel
+  confirmed to be at the chosen filter. Unless the run is cut short or sunrise is near, a camera
+  only finishes when each filter has its pictures, or is predicted to be out of light. At dawn that
+  takes a picture of the filter's own, whose latest wasn't too dark. When the dawn plan gives a
+  camera a picture, it goes to the usable filter whose chance ends first. The predictions, the order
+  of a tie, just how near sunrise a camera finishes, and that the planner is asked at the right time
+  are only tested.
+- **Nothing lost (4).** For each filter, the recorded pictures that count, the newly accepted ones,
+  and those left for dawn or missing add up to the number in the setup. Handing them to the report,
+  and printing them, are only tested.
 - **Exposure limits (5).** Every exposure that the planner chooses, for the evening or for dawn, is
   within that camera's limits, and a camera is asked for no other.
 - **One picture at a pointing (6).** A camera's turn stays used until a move has ended, and each
   move gives a new pointing. In the same model as for rule 2, the mount finishes a move between any
-  two pictures of one camera, and a picture's pointing is where the mount was. The dawn plan's moves
-  are only tested.
+  two pictures of one camera, and a picture's pointing is where the mount was, and is past every one
+  in the record. The dawn plan's moves are only tested.
 - **The useful limit (7).** Every exposure that the planner chooses, for the evening or for dawn, is
   that camera's shortest, or is within the limit that's worked out from the filter's forecast. That
   the limit is half of the halving time, that it follows the measured fading, and that it decides
   when a filter is usable or given up, are only tested.
+- **The record is kept (8).** Every save has all the bytes that the run read from the record, with
+  what's new in one place. The new file only takes the record's name once it's written and synced.
+  Each accepted picture is handed over for saving once, and no other is. That it then reaches the
+  file, that the file stays valid JSON, that it's only created if it's missing, that the lock keeps
+  other runs out, and what a kill, a power cut or a failing disk leaves, are only tested.
+- **Sunrise (9).** Every exposure in the dawn plan ends by sunrise. So does every one that a camera
+  is asked for at dawn, if it starts when it was chosen. In case it's late, the simulated camera
+  checks the time again, and collects no light for one that would end after sunrise.
 
 These proofs take the devices at their word. A simulated exposure or move is proved to say that it's
 done only after a wait for its whole time has succeeded, and the rest of the simulator is only
@@ -99,7 +155,7 @@ tested.
 
 Only tested:
 - The forecast, that an exposure aims at the middle of the range, that readouts overlap filter
-  changes and moves, and that the evening ends.
+  changes and moves, that no camera waits for the disk, and that a run ends.
 - The dawn plan's times, on generated evenings: the devices could follow it, its pictures are
   predicted to be in range, and a camera with a usable filter only waits for its own readout and
   wheel, or for the mount. Its pictures really are in range in tests with no noise, and a sky that
@@ -108,4 +164,5 @@ Only tested:
   evening.
 
 Checked at run time: the setup's limits as it's read, that no picture is recorded for a filter that
-already has enough, and that the interlock is only released from a hold that it gave.
+already has enough, the record's form as it's read, that nothing else has changed it before each
+save, and that the interlock is only released from a hold that it gave.
