@@ -5,10 +5,11 @@
 // exclusive one. That lets a save lock the new file before it has the name, and keep it locked
 // while going from one handle to another.
 import cores
-import file_changes { SaveOptions }
+import file_changes { PendingFile, SaveOptions }
 import file_details
 import io
 import system
+import tasks
 import unix { Metadata }
 import ./record { Contents, Entry }
 
@@ -79,22 +80,37 @@ pub fn RecordFile.save(edit self) {
 
 fn replace_file(path: Path, before: Metadata, bytes: [u8]) -> Hold {
   // The new file only takes the name once it's whole and on the disk, and the old one is as it was.
-  claim before file_changes.PendingFile.commit_unsynced {
+  claim before PendingFile.commit_unsynced {
     last write(_, _, written) returned _ and written == bytes and last is_unchanged returned true
   }
 
-  file_details.with_parent(path, (folder, name) => {
-    file_changes.with_uncommitted_file_in(folder, name, SaveOptions {}, pending => {
-      lock(path, pending.file, :shared)
-      write(path, pending.file, bytes)
+  with_new_file(path, pending => {
+    lock(path, pending.file, :shared)
+    write(path, pending.file, bytes)
 
-      // Whatever else has been put there may have pictures that this run doesn't know of.
-      if not is_unchanged(path, before) { fail io.error(path, :changed) }
+    // Whatever else has been put there may have pictures that this run doesn't know of.
+    if not is_unchanged(path, before) { fail io.error(path, :changed) }
 
-      pending.commit_unsynced()
-      Hold(path, io.open_to_write(path, create: false))
-    })
+    pending.commit_unsynced()
+    Hold(path, io.open_to_write(path, create: false))
   })
+}
+
+// A run that started at the same time may still be trying to create the record. Until it finds that
+// there is one, a save can't begin, so this waits.
+fn with_new_file(path: Path, fill: fn(PendingFile) -> Hold fails io.Error) -> Hold {
+  var has_begun = false
+  loop {
+    return file_details.with_parent(path, (folder, name) => {
+      file_changes.with_uncommitted_file_in(folder, name, SaveOptions {}, pending => {
+        has_begun = true
+        fill(pending)
+      })
+    }) catch e {
+      if has_begun or e.reason is not :busy or tasks.sleep(10ms) is not :woke { fail e }
+      continue
+    }
+  }
 }
 
 fn write(path: Path, handle: system.OpenFile, bytes: [u8]) {

@@ -98,3 +98,10 @@ test "a record that something else has replaced or edited isn't overwritten" {
   expect save_one(edit file, "R") fails io.Error { reason: :changed, .. }
   expect saved_filters() == ["theirs"]
 }
+
+test "a save waits for a run that's still trying to create the record" {
+  var file = open("night.json")
+  for _ in 0..3 { Disk.draft.answer_next(:failed(:busy)) }
+  save_one(edit file, "R")
+  expect saved_filters() == ["R"]
+}
