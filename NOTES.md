@@ -1,7 +1,12 @@
 # Notes
 
 ## Open questions
-None.
+The ticket for `exposure_step` doesn't mention rules 5 and 7, so both are kept as they were.
+- **May a camera's first step count as its "shortest" in rule 7?** Today only its `min` does. So with
+  a `min` of 1 and a step of 120, a camera takes nothing under a useful limit of 99 seconds. A `min`
+  of 120 lets it work.
+- **Should a setup be refused if no whole number of a camera's steps is within its `exposure`?**
+  Today it is, since every exposure would break rule 5 or rule 10.
 
 ## Rules that must always hold
 They hold in the evening, at dawn, and across the runs that share a record.
@@ -20,6 +25,8 @@ They hold in the evening, at dawn, and across the runs that share a record.
    or at dawn to double.
 8. A picture in the record is never lost or changed, however a later run ends.
 9. No exposure that would end after sunrise is taken or planned. Its readout may end later.
+10. Every exposure that's taken or planned for a camera with a step is a whole number of steps.
+11. A setup with no step gets the same answers as it did before there were steps.
 
 ## Other rules
 - Both ends of the brightness range count.
@@ -56,6 +63,16 @@ They hold in the evening, at dawn, and across the runs that share a record.
   estimate from another filter of the same camera will do, unless a saturated picture has shown that
   it's too low, or a black one that it's too high. If the filter's own picture had 1 to 9 counts,
   the estimate is held to what that allows.
+
+### A camera with a step
+- Its exposure is the whole number of steps that's nearest to the unrounded length, among those that
+  rules 5 and 7 allow. Of two that are equally near, it's the longer. Rule 9 goes by that length.
+- Its first step is the least whole number of steps that's at least its `min`. It tests the sky with
+  that, and a filter isn't usable while that would be too bright. Whether a filter is too dark goes
+  by the unrounded length.
+- If its first step is over both its `min` and the useful limit, it has no exposure that it may take.
+  It then finishes without waiting for the limit to change, and gets no time in the dawn plan.
+- A step is read to the microsecond, like any other time. A step of `null` is the same as none.
 
 ### A run at dawn
 The evening's rules hold, mirrored, with a forecast that starts afresh and ignores the record.
