@@ -28,6 +28,15 @@ test "a setup that's missing or wrong is refused" with scenarios {
   })
 }
 
+test "a wrong step is refused by name" with scenarios {
+  with_tool(() => {
+    step = each(0, 86_401, 21)
+    write_file("setup.json", example.replace(`"wide",`, "\"wide\", \"exposure_step\": {step},"))
+    result = run_command("setup.json --quiet")
+    expect result.exit_code == 2 and result.stdout == "" and result.stderr.contains("exposure_step")
+  })
+}
+
 test "a wrong option is refused" with scenarios {
   with_tool(() => {
     result = run_command(

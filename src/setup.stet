@@ -34,10 +34,13 @@ pub data Filter is Json {
 pub data Camera is Json {
   name: Name,
   exposure: ExposureRange,
+  exposure_step: Period? = none,  // Each exposure is a whole number of these.
   readout: Delay,
   filter_change: Delay,
   filters: Filters,
 }
+  where exposure.min.round_up(exposure_step else 1us) <= exposure.max,
+    "needs a multiple of its exposure_step from its exposure's min to its max"
 
 pub type Filters = List<Filter>
   where not it.is_empty() and are_distinct(it.map(filter => filter.name)),

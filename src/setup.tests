@@ -33,6 +33,27 @@ test "a number that's out of range is named" {
   expect complaint("0.01", "2") == `"simulation.noise": must be from 0 to 1`
 }
 
+// The second camera's exposures are from 2 to 30 seconds.
+fn step_complaint(step: Str) -> Text {
+  complaint(`"readout": 14`, "\"exposure_step\": {step}, \"readout\": 14")
+}
+
+test "a step is optional, above 0 and at most a day" {
+  expect parse(example).cameras.all(camera => camera.exposure_step is none)
+  expect step_complaint(each("0.000001", "2.5", "null")) == "nothing"
+  expect complaint(`"max": 30 }`, `"max": 86400 }, "exposure_step": 86400`) == "nothing"
+  expect step_complaint(each("0", "-1", "86400.000001", "86401"))
+    == `"cameras[1].exposure_step": must be above 0 seconds, and at most a day`
+  expect step_complaint(each(`"1"`, "true", "1e300")).starts_with(`"cameras[1].exposure_step": `)
+}
+
+test "a step has to leave the camera an exposure that it can take" {
+  message = `"cameras[1]": needs a multiple of its exposure_step from its exposure's min to its max`
+  expect step_complaint("30") == "nothing"
+  expect step_complaint("30.000001") == message
+  expect complaint(`"max": 30 }`, `"max": 2.9 }, "exposure_step": 1.5`) == message
+}
+
 test "names are distinct and printable" {
   expect complaint("deep", "wide")
     == `"cameras": needs at least one camera, and a different name for each`
