@@ -156,13 +156,13 @@ fn Evening.chance(self, camera: Size, filter: Size) -> Chance? {
     result is some(chance)
       and chance.filter == filter
       and identical(chance.light, light)
-      and chance.window == light.window(@setup.brightness, @setup.cameras[camera].exposure)
+      and chance.window == light.window(@setup.brightness, @setup.cameras[camera].limits())
   } else {
     result is none
   }
 
   light = try @forecast.light(camera, filter)
-  Chance { filter, light, window: light.window(@setup.brightness, @setup.cameras[camera].exposure) }
+  Chance { filter, light, window: light.window(@setup.brightness, @setup.cameras[camera].limits()) }
 }
 
 // Leaves out the filters that have no forecast yet.
@@ -184,16 +184,20 @@ fn Evening.chances(self, camera: Size, filters: [Size]) -> List<Chance> {
 
 // Whether the picture that the planner would take through this filter, from then, ends in time.
 fn Evening.has_time_for(self, camera: Size, chance: Chance, start: Duration) -> Bool {
-  spec limits = @setup.cameras[camera].exposure
+  spec equipment = @setup.cameras[camera]
   claim result
     == (@twilight is :dusk
-      or start + chance.light.best_exposure(start, @setup.brightness, limits) <= 0s)
+      or start + chance.light.exposure_for(start, @setup.brightness, equipment) <= 0s)
 
   @twilight is :dusk
     or @twilight.has_time_for(
       start,
-      chance.light.best_exposure(start, @setup.brightness, @setup.cameras[camera].exposure),
+      chance.light.exposure_for(start, @setup.brightness, @setup.cameras[camera]),
     )
+}
+
+fn Evening.can_expose(self, camera: Size) -> Bool {
+  @setup.cameras[camera].can_expose(@forecast.useful_limit())
 }
 
 // Returns none when the camera has nothing more to do this evening.
@@ -207,6 +211,7 @@ pub fn Evening.next_step(self, camera: Size, now: Duration, loaded: Size?) -> St
   // one that runs out of light no later.
   claim every filter, tally in @tallies[camera] {
     if tally.missing() > 0
+        and @can_expose(camera)
         and @chance(camera, filter) is some(other)
         and other.window.opens <= now <= other.window.closes
         and (loaded == filter or now + equipment.filter_change <= other.window.closes)
@@ -223,7 +228,7 @@ pub fn Evening.next_step(self, camera: Size, now: Duration, loaded: Size?) -> St
     @chance(camera, step.filter) is some(chosen)
       and chosen.window.opens <= now <= chosen.window.closes
       and (loaded == step.filter or now + equipment.filter_change <= chosen.window.closes)
-      and exposure == chosen.light.best_exposure(now, @setup.brightness, equipment.exposure)
+      and exposure == chosen.light.exposure_for(now, @setup.brightness, equipment)
   }
 
   // No light is spent on a filter that has its pictures.
@@ -235,7 +240,8 @@ pub fn Evening.next_step(self, camera: Size, now: Duration, loaded: Size?) -> St
   // No exposure is longer than the useful limit, unless it's the camera's shortest.
   claim if result is some(step) and step.action is :expose(exposure) | :test_sky(exposure) {
     exposure == equipment.exposure.min
-      or (@forecast.light(camera, step.filter) is some(light) and exposure <= light.useful_limit())
+      or exposure
+        <= (@forecast.light(camera, step.filter)?.useful_limit() else @forecast.useful_limit())
   }
 
   // No exposure through the filter that's in place would end after sunrise.
@@ -247,10 +253,12 @@ pub fn Evening.next_step(self, camera: Size, now: Duration, loaded: Size?) -> St
   }
 
   // A camera never quits on a filter that may still have light, or on the word of an estimate, or
-  // at dawn after a picture that was too dark. That's unless sunrise is too near.
+  // at dawn after a picture that was too dark. That's unless sunrise is too near, or its steps
+  // leave it no exposure within the useful limit.
   claim every filter, tally in @tallies[camera] {
     if result is none
         and tally.missing() > 0
+        and @can_expose(camera)
         and not @is_out_of_time(camera, Situation { now, loaded, changed_by: turned }) {
       @chance(camera, filter) is some(lost) and lost.window.closes < now and match @twilight {
         :dusk => @forecast.is_measured(camera, filter)
@@ -267,7 +275,7 @@ pub fn Evening.next_step(self, camera: Size, now: Duration, loaded: Size?) -> St
 spec fn Evening.is_out_of_time(self, camera: Size, situation: Situation) -> Bool {
   next_test = max(max(situation.now, situation.changed_by), @tests_due[camera])
   @twilight is :dawn
-    and (next_test + @setup.cameras[camera].exposure.min > 0s
+    and (next_test + @setup.cameras[camera].limits().min > 0s
       or any filter, tally in @tallies[camera] {
         tally.missing() > 0
           and @chance(camera, filter) is some(usable)
@@ -283,6 +291,7 @@ fn Evening.choose_step(self, camera: Size, situation: Situation) -> Step? {
   // one that runs out of light no later.
   claim every filter, tally in @tallies[camera] {
     if tally.missing() > 0
+        and @can_expose(camera)
         and situation.in_readout != filter
         and @chance(camera, filter) is some(other)
         and other.window.opens <= situation.now <= other.window.closes
@@ -299,11 +308,8 @@ fn Evening.choose_step(self, camera: Size, situation: Situation) -> Step? {
     @chance(camera, step.filter) is some(chosen)
       and chosen.window.contains(situation.now)
       and situation.can_reach(chosen)
-      and exposure == chosen.light.best_exposure(
-        situation.now,
-        @setup.brightness,
-        @setup.cameras[camera].exposure,
-      )
+      and exposure
+        == chosen.light.exposure_for(situation.now, @setup.brightness, @setup.cameras[camera])
   }
 
   claim if result is some(step) {
@@ -322,21 +328,26 @@ fn Evening.choose_step(self, camera: Size, situation: Situation) -> Step? {
 
   claim every filter, tally in @tallies[camera] {
     if result is none and tally.missing() > 0 and situation.in_readout != filter {
-      @is_given_up(camera, filter, situation.now) or @is_out_of_time(camera, situation)
+      @is_given_up(camera, filter, situation.now)
+        or @is_out_of_time(camera, situation)
+        or not @can_expose(camera)
     }
   }
+
+  if not @can_expose(camera) { return none }
 
   now = situation.now
   needed = @needed_filters(camera, situation.in_readout)
   chances = @chances(camera, needed)
-  limits = @setup.cameras[camera].exposure
+  limits = @setup.cameras[camera].limits()
   in_time = @usable_in_time(camera, situation, chances)
   if situation.most_urgent(in_time) is some(urgent) {
-    exposure = urgent.light.best_exposure(now, @setup.brightness, limits)
+    exposure = urgent.light.exposure_for(now, @setup.brightness, @setup.cameras[camera])
     return Step { filter: urgent.filter, action: :expose(exposure) }
   }
 
-  // If sunrise is too near for a usable filter's picture, waiting would only make it end later.
+  // If sunrise is too near for a usable filter's picture, the camera doesn't wait for a shorter
+  // one.
   if situation.most_urgent(chances) is not none { return none }
 
   filter = try @filter_to_watch(camera, needed, now)

@@ -229,3 +229,56 @@ test "if the wheel would reach the most urgent filter too near sunrise, the one 
   expect dawn.next_step(0, -6s, 0)?.filter == 0
   expect dawn.next_step(0, -2s, 0) is none
 }
+
+test "a camera with a step tests the sky with its first step, and waits until that will do" {
+  var evening = Evening(samples.setup_of([samples.stepped(2s, min: 1ms)]))
+  expect evening.next_step(0, 0s, 0)?.action == :test_sky(2s)
+  _ = evening.record(0, 0, Picture { start: 0s, exposure: 2s, pointing: 1, brightness: 65_535 })
+  expect evening.next_step(0, 10s, 0)?.action == :wait_until(1m)
+
+  // A saturated picture is never taken to have filled in less than the first step.
+  expect evening.next_step(0, 160s, 0)?.action == :expose(2s)
+}
+
+test "at dawn, a filter that saturates in one step gives way to the next" {
+  var dawn = new_dawn(samples.stepped(1s, [4.0, 1.0], min: 1ms))
+  dawn.see(0, -10m, 65_535)
+  expect dawn.next_step(0, -10m + 9s, 0) == Step { filter: 1, action: :test_sky(1s) }
+}
+
+test "a camera whose first step is over both its min and the useful limit takes nothing" {
+  twilight = each(Twilight.all)
+  (step, shortest, expected) = each<(Duration, Duration, Action?)>(
+    (99.021026s, 1s, :test_sky(99.021026s)),
+    (99.021027s, 1s, none),
+    (60s, 120s, :test_sky(120s)),
+    (50s, 120s, none),
+  )
+  evening =
+    Evening(samples.setup_of([samples.stepped(step, min: shortest, max: 1h)]), twilight: twilight)
+  expect evening.next_step(0, -10m, 0)?.action == expected
+}
+
+test "a camera finishes once the measured useful limit is under its first step" {
+  coarse = samples.stepped(60s, max: 1h)
+  var evening = Evening(samples.setup_of([coarse, samples.camera("other", [1.0])]))
+  _ = evening.record(0, 0, Picture { start: 0s, exposure: 1m, pointing: 1, brightness: 39_000 })
+  expect evening.next_step(0, 1m, 0)?.action == :expose(1m)
+
+  // The light halves in 115 seconds.
+  _ = evening.record(1, 0, Picture { start: 0s, exposure: 1s, pointing: 1, brightness: 16_000 })
+  _ = evening.record(1, 0, Picture { start: 1m, exposure: 1s, pointing: 2, brightness: 10_750 })
+  expect evening.chance(0, 0) is some(chance) and chance.window.contains(1m)
+  expect evening.next_step(0, 1m, 0) is none
+}
+
+test "it's the rounded length that has to end by sunrise" {
+  var dawn = new_dawn(samples.stepped(5s))
+  expect dawn.next_step(0, -5s, 0)?.action == :test_sky(5s)
+  expect dawn.next_step(0, -5s + 1us, 0) is none
+
+  // Unrounded, these would take about 8.5 and 11.5 seconds.
+  dawn.see(0, -20s, each(3400, 2500))
+  expect dawn.next_step(0, -10s, 0)?.action == :expose(10s)
+  expect dawn.next_step(0, -10s + 1us, 0) is none
+}

@@ -100,7 +100,7 @@ fn Reading.new(camera: Camera, filter: Size, picture: Picture, twilight: Twiligh
     // could give the filter up too soon, so the picture stands for the least light that would fill
     // it.
     filled_in = match twilight {
-      :dusk => max(exposure / 4, camera.exposure.min)
+      :dusk => max(exposure / 4, camera.limits().min)
       :dawn => exposure
     }
 
@@ -194,6 +194,11 @@ pub fn Forecast.observe(edit self, camera: Size, filter: Size, picture: Picture)
   }
 
   readings.add(reading)
+}
+
+// It's the same for every filter, and is known before any of them has a forecast.
+pub fn Forecast.useful_limit(self) -> Duration {
+  Light { time: 0s, log_rate: 0.0, slope: @recent.slope() }.useful_limit()
 }
 
 // Whether the filter's light comes from a picture of its own, and isn't an estimate.

@@ -1,7 +1,7 @@
 // Works out exposures for light that fades or brightens exponentially. A time is a Duration after
 // sunset, or at dawn a negative one that counts up to sunrise. Amounts of light are kept as natural
 // logarithms, in which twilight is a straight line and can't overflow.
-import ./setup { BrightnessRange, ExposureRange }
+import ./setup { BrightnessRange, Camera, ExposureRange }
 
 // The part of the brightness range that's kept free at each end, since predictions aren't exact.
 const margin = 0.1
@@ -90,4 +90,14 @@ pub fn Light.best_exposure(
   shortfall = aim - @log_counts(start, low - 1us).exp()
   excess = @log_counts(start, low).exp() - aim
   if shortfall < excess { low - 1us } else { low }
+}
+
+// Returns the best exposure, rounded to the camera's steps.
+pub fn Light.exposure_for(
+  self,
+  start: Duration,
+  allowed: BrightnessRange,
+  camera: Camera,
+) -> Duration {
+  camera.round_exposure(@best_exposure(start, allowed, camera.exposure), @useful_limit())
 }

@@ -573,3 +573,78 @@ test "after Ctrl-C at dawn, the pictures so far are listed and saved, and the re
     expect process.stderr() == "twilight: the dawn was cut short\n"
   })
 }
+
+test "an exposure is rounded down to a whole number of steps" with scenarios {
+  source = """
+    \{"brightness": \{"min": 20000, "max": 40000}, "mount_move": 0, "cameras": [
+      \{"name": "main", "exposure": \{"min": 1, "max": 20}, "exposure_step": 1, "readout": 2.1,
+       "filter_change": 0, "filters": [\{"name": "R", "pictures": 2, "sensitivity": 1}]}],
+     "simulation": \{"sky": 4200.06, "halving_time": 86400}}
+    """
+
+  expect_results(5, source, """
+    Accepted pictures: 2 of 2 wanted (1 rejected)
+    Times count from sunset.
+    camera  filter   start  exposure  brightness  pointing
+    main    R       +00:03     7.00s       29399         2
+    main    R       +00:12     7.00s       29397         3
+
+    Pictures left for dawn: 0
+
+    """)
+}
+
+test "an exposure is rounded up, but only for the camera that has the step" with scenarios {
+  source = """
+    \{"brightness": \{"min": 20000, "max": 40000}, "mount_move": 0, "cameras": [
+      \{"name": "main", "exposure": \{"min": 2.5, "max": 20}, "exposure_step": 2.5, "readout": 1.6,
+       "filter_change": 0, "filters": [\{"name": "R", "pictures": 1, "sensitivity": 1}]},
+      \{"name": "side", "exposure": \{"min": 3.3, "max": 3.3}, "readout": 1, "filter_change": 0,
+       "filters": [\{"name": "L", "pictures": 1, "sensitivity": 3}]}],
+     "simulation": \{"sky": 3200.01, "halving_time": 86400}}
+    """
+
+  expect_results(4, source, """
+    Accepted pictures: 2 of 2 wanted (1 rejected)
+    Times count from sunset.
+    camera  filter   start  exposure  brightness  pointing
+    main    R       +00:04    10.00s       31998         2
+    side    L       +00:00     3.30s       31680         1
+
+    Pictures left for dawn: 0
+
+    """)
+}
+
+test "dawn takes, shows and records rounded lengths, and a recorded picture of any length counts"
+    with scenarios {
+  source = """
+    \{"brightness": \{"min": 20000, "max": 40000}, "mount_move": 0, "cameras": [
+      \{"name": "main", "exposure": \{"min": 0.5, "max": 20}, "exposure_step": 0.5, "readout": 1.6,
+       "filter_change": 0, "filters": [\{"name": "B", "pictures": 3, "sensitivity": 1}]}],
+     "simulation": \{"sky": 6800.13, "halving_time": 86400}}
+    """
+
+  earlier = """
+    \{"pictures": [\{"twilight": "dusk", "camera": "main", "filter": "B", "start": 100.5,
+      "exposure": 6.37, "brightness": 30000, "pointing": 9}]}
+    """
+
+  scenarios.run(main, autostart: false, files: [("setup.json", source)], () => {
+    write_file("night.json", earlier)
+    result = run_command("setup.json --record night.json --dawn 1 --speed 4")
+    expect result.exit_code == 0 and result.stderr.count("shutter open for 4.50s\n") == 2
+    expect result.stdout == """
+      Accepted pictures: 3 of 3 wanted (1 rejected)
+      Already have 1 of main B.
+      Times count from sunrise.
+      camera  filter   start  exposure  brightness  pointing
+      main    B       -00:58     4.50s       30587        11
+      main    B       -00:52     4.50s       30588        12
+
+      Pictures still missing: 0
+
+      """
+    expect recorded().map(entry => entry.exposure) == [6.37s, 4.5s, 4.5s]
+  })
+}

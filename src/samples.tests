@@ -6,7 +6,7 @@ import ./evening { Evening }
 import ./light { Light }
 import ./record { Entry, Record }
 import ./setup {
-  BrightnessRange, Camera, ExposureRange, Filter, Positive, Cameras, Setup, Simulation,
+  BrightnessRange, Camera, ExposureRange, Filter, Period, Positive, Cameras, Setup, Simulation,
 }
 import ./simulator { SensorBank, Sensors, Simulator }
 import ./sky_clock { SkyClock }
@@ -24,6 +24,15 @@ pub fn camera(name: Str, sensitivities: [Positive], pictures: Size = 3) -> Camer
       sensitivity: sensitivities[index],
     }),
   }
+}
+
+pub fn stepped(
+  step: Period,
+  sensitivities: [Positive] = [1.0],
+  min: Period = 1s,
+  max: Period = 20s,
+) -> Camera {
+  Camera { ..camera("a", sensitivities), exposure: ExposureRange { min, max }, exposure_step: step }
 }
 
 pub fn setup_of(cameras: Cameras) -> Setup {

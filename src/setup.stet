@@ -42,6 +42,26 @@ pub data Camera is Json {
   where exposure.min.round_up(exposure_step else 1us) <= exposure.max,
     "needs a multiple of its exposure_step from its exposure's min to its max"
 
+// Any Duration is a whole number of microseconds, so that step changes nothing.
+fn Camera.step(self) -> Duration { @exposure_step else 1us }
+
+// The camera's range, from its first whole number of steps.
+pub fn Camera.limits(self) -> ExposureRange {
+  ExposureRange { ..@exposure, min: @exposure.min.round_up(@step()) }
+}
+
+// Only a camera's own `min` may be over the useful limit, so a coarse step can leave no exposure.
+pub fn Camera.can_expose(self, useful_limit: Duration) -> Bool {
+  @limits().min <= max(useful_limit, @exposure.min)
+}
+
+// Returns the nearest whole number of steps that the camera's range and the useful limit allow.
+pub fn Camera.round_exposure(self, length: Duration, useful_limit: Duration) -> Duration {
+  (step, limits) = (@step(), @limits())
+  longest = useful_limit.clamp(limits.min, limits.max).round_down(step)
+  (length + step / 2).round_down(step).clamp(limits.min, longest)
+}
+
 pub type Filters = List<Filter>
   where not it.is_empty() and are_distinct(it.map(filter => filter.name)),
     "needs at least one filter, and a different name for each"
