@@ -65,7 +65,9 @@ type CameraPlan {
 
   // No filter that could still be given a time is left out of the choice.
   claim every filter, remainder in @remainders {
-    if remainder.has_forecast() and remainder.unscheduled() > 0 {
+    if remainder.light is some(light)
+        and @camera.can_expose(light.useful_limit())
+        and remainder.unscheduled() > 0 {
       any chance in @chances { chance.filter == filter }
     }
   }
@@ -89,8 +91,10 @@ fn CameraPlan.new(evening: Evening, camera: Size) -> CameraPlan {
   for filter, tally in evening.tallies[camera] {
     forecast = evening.forecast.reliable_light(camera, filter)?.mirrored()
     made.remainders.push(Remainder { missing: tally.missing(), light: forecast })
-    if tally.missing() > 0 and forecast is some(light) {
-      window = light.window(evening.setup.brightness, made.camera.exposure)
+    if tally.missing() > 0
+        and forecast is some(light)
+        and made.camera.can_expose(light.useful_limit()) {
+      window = light.window(evening.setup.brightness, made.camera.limits())
       made.chances.push(Chance { filter, light, window })
     }
   }
@@ -126,7 +130,7 @@ fn CameraPlan.shoot(edit self, now: Duration, allowed: BrightnessRange) -> Durat
       any chosen in old @chances {
         chosen.window.opens <= now <= chosen.window.closes <= other.window.closes
           and if result is none {
-            now + chosen.light.best_exposure(now, allowed, @camera.exposure) > 0s
+            now + chosen.light.exposure_for(now, allowed, @camera) > 0s
           } else {
             @remainders[chosen.filter].shots.size == (old @remainders)[chosen.filter].shots.size + 1
               and @remainders[chosen.filter].shots.last()?.start == now
@@ -142,7 +146,7 @@ fn CameraPlan.shoot(edit self, now: Duration, allowed: BrightnessRange) -> Durat
   }
 
   urgent = try most_urgent(@chances, now)
-  shot = Shot { start: now, exposure: urgent.light.best_exposure(now, allowed, @camera.exposure) }
+  shot = Shot { start: now, exposure: urgent.light.exposure_for(now, allowed, @camera) }
   if shot.end() > sunrise { return none }
   @remainders[urgent.filter].schedule(shot)
   if @remainders[urgent.filter].unscheduled() == 0 {

@@ -413,3 +413,21 @@ test "whatever its pictures, a camera doesn't finish while a filter really is us
     }
   }
 }
+
+test "a plan with a step runs from the last whole step to the first" {
+  shots =
+    plan(watched(setup_of([Camera { ..camera("a", [1.0], 1000), exposure_step: 3s }])))[0][0].shots
+  var lengths = shots.map(shot => shot.exposure)
+  lengths.dedup()
+  expect lengths == [18s, 15s, 12s, 9s, 6s, 3s]
+  for next in 1..shots.size { expect shots[next].start == shots[next - 1].end() + 8s }
+}
+
+test "a camera whose first step is over both its min and the useful limit gets no time" {
+  shortest = each(1s, 2m)
+  var evening = Evening(setup_of([samples.stepped(2m, [0.01], shortest, 1h)]))
+  evening.photograph(0, 0s, 1s)
+  remainder = plan(evening)[0][0]
+  expect remainder.has_forecast() and remainder.shots.is_empty() == (shortest == 1s)
+  expect remainder.shots.all(shot => shot.exposure == 2m)
+}

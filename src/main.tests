@@ -648,3 +648,22 @@ test "dawn takes, shows and records rounded lengths, and a recorded picture of a
     expect recorded().map(entry => entry.exposure) == [6.37s, 4.5s, 4.5s]
   })
 }
+
+test "the dawn plan's times follow from the rounded lengths" with scenarios {
+  source = """
+    \{"brightness": \{"min": 200, "max": 305}, "mount_move": 0, "cameras": [
+      \{"name": "main", "exposure": \{"min": 1, "max": 10}, "exposure_step": 1, "readout": 26,
+       "filter_change": 200, "filters": [\{"name": "Ha", "pictures": 5, "sensitivity": 1}]}],
+     "simulation": \{"sky": 19.03, "halving_time": 86400}}
+    """
+
+  expect_results(50, source, """
+    Accepted pictures: 0 of 5 wanted (1 rejected)
+
+    Pictures left for dawn: 5
+    Times count from sunrise. They are a forecast, so measure the sky first.
+    camera  filter  pictures    from   until  exposure
+    main    Ha             5  -02:57  -00:29  10.00s to 7.00s
+
+    """)
+}
