@@ -313,3 +313,24 @@ test "an exposure that a delay would take past sunrise isn't taken, and the run 
     expect Seen.all().frames.is_empty() and Seen.all().declined_frames.size == 1
   }
 }
+
+test "with steps, any evening or dawn ends by itself, and takes only whole steps" (
+  sample: samples.SteppedSample,
+  lead: samples.Level,
+) {
+  setup = sample.setup()
+  (outcome, seen) = witnessed(setup, dawn_lead: [none, some(1m), 20m, 3h][lead])
+  expect not outcome.was_stopped and seen.under_way.is_empty()
+  for frame in seen.frames + seen.declined_frames {
+    expect samples.suits(frame.exposure, setup.cameras[frame.camera])
+  }
+}
+
+test "with a step that's far above the camera's min, every filter still gets its pictures" {
+  setup = Setup {
+    ..setup_of([samples.stepped(1s, [2.0, 0.3, 8.0], min: 1ms)]),
+    simulation: Simulation { sky: 3_000_000.0, halving_time: 200s },
+  }
+
+  expect witnessed(setup, dawn_lead: each<Duration?>(none, 1h)).0.missing() == 0
+}

@@ -431,3 +431,18 @@ test "a camera whose first step is over both its min and the useful limit gets n
   expect remainder.has_forecast() and remainder.shots.is_empty() == (shortest == 1s)
   expect remainder.shots.all(shot => shot.exposure == 2m)
 }
+
+test "with steps, any plan can be followed, and has only whole steps within the useful limit" (
+  sample: samples.SteppedSample,
+  limit: samples.Level,
+) {
+  setup = sample.setup()
+  for evening in [watched(setup), samples.run_evening(setup, limit)] {
+    expect_useful_exposures(evening)
+    expect_workable(evening)
+    for index, remainders in plan(evening) {
+      shots = remainders.flat_map(remainder => remainder.shots)
+      expect shots.all(shot => samples.suits(shot.exposure, setup.cameras[index]))
+    }
+  }
+}

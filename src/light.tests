@@ -1,3 +1,5 @@
+import ./samples
+
 const allowed = BrightnessRange { min: 20_000, max: 40_000 }
 const limits = ExposureRange { min: 1s, max: 30s }
 
@@ -68,4 +70,27 @@ test "an exposure of a few microseconds is rounded to the nearer one" {
     each((29_000.0, 1us), (21_000.0, 1us), (19_000.0, 2us), (13_000.0, 2us), (11_000.0, 3us))
   glare = Light { ..dusk, log_rate: (counts_per_microsecond * 1e6).ln() }
   expect glare.best_exposure(glare.time, allowed, brief) == expected
+}
+
+test "a rounded exposure is the nearest that's allowed, as found by trying every number of steps" (
+  sample: samples.SteppedSample,
+  tick: u8,
+) {
+  light = each(dusk, dusk.mirrored())
+  start = light.time * Int(tick) / 50
+  for camera in sample.setup().cameras {
+    unrounded = light.best_exposure(start, allowed, camera.exposure)
+    step = camera.exposure_step else {
+      expect light.exposure_for(start, allowed, camera) == unrounded
+      continue
+    }
+
+    longest = samples.longest_useful(light, camera.exposure)
+    nearest = List
+      .filled_by(longest / step, index => step * (index + 1))
+      .filter(length => length >= camera.exposure.min)
+      .min_by(length => ((length - unrounded).abs(), -length))
+    expect camera.can_expose(light.useful_limit()) == (nearest is not none)
+    if nearest is some(length) { expect light.exposure_for(start, allowed, camera) == length }
+  }
 }

@@ -70,6 +70,12 @@ pub fn longest_useful(light: Light, limits: ExposureRange) -> Duration {
   if limits.min > limit { limits.min } else { min(limits.max, limit) }
 }
 
+// Whether the camera can take this exposure, and it's a whole number of any steps that it has.
+pub fn suits(exposure: Duration, equipment: Camera) -> Bool {
+  equipment.exposure.min <= exposure <= equipment.exposure.max
+    and exposure.micros() % (equipment.exposure_step?.micros() else 1) == 0
+}
+
 // Generated setups are made of these levels, which keep an evening short and reach the odd cases:
 // devices that take no time, a fixed exposure, one that could outlast the twilight, equal filters,
 // and a range that's one count wide.
@@ -128,9 +134,25 @@ pub fn SetupSample.setup(self) -> Setup {
   }
 }
 
+pub data SteppedSample { base: SetupSample, steps: [ExposureLevel; 3] }
+
+// A camera gets no step if the setup would be refused with it.
+pub fn SteppedSample.setup(self) -> Setup {
+  plain = @base.setup()
+  cameras = List.filled_by(plain.cameras.size, index => {
+    base = plain.cameras[index]
+    step = [1s, 700ms, 2.5s, 7s, 50s, 2m][@steps[index]]
+    if base.exposure.max.round_down(step) < base.exposure.min { return base }
+    Camera { ..base, exposure_step: step }
+  })
+
+  Setup { ..plain, cameras }
+}
+
+pub fn SetupSample.evening(self, limit: Level) -> Evening { run_evening(@setup(), limit) }
+
 // Runs the evening to its end if `limit` is 0, and otherwise interrupts it.
-pub fn SetupSample.evening(self, limit: Level) -> Evening {
-  setup = @setup()
+pub fn run_evening(setup: Setup, limit: Level) -> Evening {
   clock = SkyClock.start(1)
   with Sensors = SensorBank(setup), Devices = Simulator { setup, clock } {
     tasks.limit_waits([forever, 20s, 2m, 8m][limit], () => control.run(setup, clock)).evening

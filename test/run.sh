@@ -48,6 +48,15 @@ expect_exit 0 "$PROGRAM" "$example" --record night.json --dawn 15
 expect_text out 'Accepted pictures: 59 of 59 wanted'
 [ "$(grep -c pointing night.json)" = 59 ] || { echo "the record is wrong: $(cat night.json)"; exit 1; }
 
+# With a step that fits none of the cameras' limits, a night's pictures are all whole steps.
+sed 's/"readout"/"exposure_step": 0.7, &/' "$example" > stepped.json
+expect_exit 0 "$PROGRAM" stepped.json --record round.json --speed 300
+expect_exit 0 "$PROGRAM" stepped.json --record round.json --speed 300 --dawn 15
+awk -F '[:,]' '
+  /pointing/ { saved++; if (sprintf("%.0f", $10 * 1e6) % 700000) bad++ }
+  END { exit !(saved > 0 && !bad) }
+' round.json || { echo "a length isn't round: $(cat round.json)"; exit 1; }
+
 cameras=$(for number in $(seq 1000); do
   printf '{"name": "c%d", "exposure": {"min": 1, "max": 20}, "readout": %d, "filter_change": 4, ' \
     "$number" $((number % 13))
