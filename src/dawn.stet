@@ -44,6 +44,7 @@ type CameraPlan {
   claim every remainder in @remainders {
     every shot in remainder.shots {
       @camera.exposure.min <= shot.exposure <= @camera.exposure.max
+        and @camera.is_round(shot.exposure)
     }
   }
 
@@ -61,6 +62,7 @@ type CameraPlan {
   claim every chance in @chances {
     chance.filter < @remainders.size
       and identical(@remainders[chance.filter].light, some(chance.light))
+      and @camera.can_expose(chance.light.useful_limit())
   }
 
   // No filter that could still be given a time is left out of the choice.
@@ -77,6 +79,7 @@ type CameraPlan {
 spec fn CameraPlan.is_for(self, evening: Evening, camera: Size) -> Bool {
   camera < evening.tallies.size
     and @camera.exposure == evening.setup.cameras[camera].exposure
+    and @camera.exposure_step == evening.setup.cameras[camera].exposure_step
     and @remainders.size == evening.tallies[camera].size
     and every filter, remainder in @remainders {
       remainder.missing == evening.tallies[camera][filter].missing()
@@ -197,6 +200,13 @@ pub fn plan(evening: Evening) -> List<List<Remainder>> {
     limits = evening.setup.cameras[camera].exposure
     every remainder in remainders {
       every shot in remainder.shots { limits.min <= shot.exposure <= limits.max }
+    }
+  }
+
+  // A camera with a step is only asked for a whole number of steps.
+  claim every camera, remainders in result {
+    every remainder in remainders {
+      every shot in remainder.shots { evening.setup.cameras[camera].is_round(shot.exposure) }
     }
   }
 

@@ -234,7 +234,7 @@ pub fn Evening.next_step(self, camera: Size, now: Duration, loaded: Size?) -> St
   // No light is spent on a filter that has its pictures.
   claim if result is some(step) { @tallies[camera][step.filter].missing() > 0 }
   claim if result is some(step) and step.action is :expose(exposure) | :test_sky(exposure) {
-    equipment.exposure.min <= exposure <= equipment.exposure.max
+    equipment.exposure.min <= exposure <= equipment.exposure.max and equipment.is_round(exposure)
   }
 
   // No exposure is longer than the useful limit, unless it's the camera's shortest.
@@ -327,10 +327,11 @@ fn Evening.choose_step(self, camera: Size, situation: Situation) -> Step? {
   }
 
   claim every filter, tally in @tallies[camera] {
-    if result is none and tally.missing() > 0 and situation.in_readout != filter {
-      @is_given_up(camera, filter, situation.now)
-        or @is_out_of_time(camera, situation)
-        or not @can_expose(camera)
+    if result is none
+        and tally.missing() > 0
+        and @can_expose(camera)
+        and situation.in_readout != filter {
+      @is_given_up(camera, filter, situation.now) or @is_out_of_time(camera, situation)
     }
   }
 

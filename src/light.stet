@@ -99,5 +99,9 @@ pub fn Light.exposure_for(
   allowed: BrightnessRange,
   camera: Camera,
 ) -> Duration {
+  spec unrounded = @best_exposure(start, allowed, camera.exposure)
+  claim result == camera.round_exposure(unrounded, @useful_limit())
+  claim if camera.exposure_step is none { result == unrounded }
+
   camera.round_exposure(@best_exposure(start, allowed, camera.exposure), @useful_limit())
 }

@@ -42,21 +42,57 @@ pub data Camera is Json {
   where exposure.min.round_up(exposure_step else 1us) <= exposure.max,
     "needs a multiple of its exposure_step from its exposure's min to its max"
 
+// Whether this is a whole number of steps, if the camera has a step.
+pub spec fn Camera.is_round(self, length: Duration) -> Bool {
+  step = @exposure_step else return true
+  length.micros() % step.micros() == 0
+}
+
+// Whether an exposure keeps all the rules on its length.
+pub spec fn Camera.allows(self, length: Duration, useful_limit: Duration) -> Bool {
+  @is_round(length)
+    and @exposure.min <= length <= @exposure.max
+    and (length == @exposure.min or length <= useful_limit)
+}
+
 // Any Duration is a whole number of microseconds, so that step changes nothing.
 fn Camera.step(self) -> Duration { @exposure_step else 1us }
 
 // The camera's range, from its first whole number of steps.
 pub fn Camera.limits(self) -> ExposureRange {
+  claim result.max == @exposure.max and @is_round(result.min)
+  claim @exposure.min <= result.min < @exposure.min + (@exposure_step else 1us)
+  claim if @exposure_step is none { result == @exposure }
+
   ExposureRange { ..@exposure, min: @exposure.min.round_up(@step()) }
 }
 
 // Only a camera's own `min` may be over the useful limit, so a coarse step can leave no exposure.
 pub fn Camera.can_expose(self, useful_limit: Duration) -> Bool {
+  claim if result {
+    @allows(@limits().min, useful_limit)
+  } else {
+    every length: Duration { not @allows(length, useful_limit) }
+  }
+
+  claim if @exposure_step is none { result }
+
   @limits().min <= max(useful_limit, @exposure.min)
 }
 
 // Returns the nearest whole number of steps that the camera's range and the useful limit allow.
 pub fn Camera.round_exposure(self, length: Duration, useful_limit: Duration) -> Duration {
+  claim @is_round(result) and @exposure.min <= result <= @exposure.max
+  claim if @can_expose(useful_limit) { @allows(result, useful_limit) }
+
+  // No allowed length is nearer, and none that's as near is longer.
+  claim every other: Duration {
+    if 0s <= length <= 24h and @allows(other, useful_limit) {
+      (result - length).abs() < (other - length).abs()
+        or ((result - length).abs() == (other - length).abs() and result >= other)
+    }
+  }
+
   (step, limits) = (@step(), @limits())
   longest = useful_limit.clamp(limits.min, limits.max).round_down(step)
   (length + step / 2).round_down(step).clamp(limits.min, longest)
