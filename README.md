@@ -89,7 +89,7 @@ It's JSON, like [the example](examples/three-cameras.json). Times are in seconds
 |-|-|
 | `brightness` | The `min` and `max` brightness that count, from 1 to 65534. Sensors saturate at 65535. |
 | `mount_move` | How long the mount takes to step to the next pointing. |
-| `cameras` | Each has a `name`, the `min` and `max` of its `exposure`, the times that a `readout` and a `filter_change` take, and its `filters`. |
+| `cameras` | Each has a `name`, the `min` and `max` of its `exposure`, the times that a `readout` and a `filter_change` take, and its `filters`. It may have an `exposure_step` (see [Round lengths](#round-lengths)). |
 | `filters` | Each has a `name`, the number of `pictures` wanted, and a rough `sensitivity`: the brightness gained each second from one unit of sky. |
 | `simulation` | What the planner has to find out: the `sky`'s brightness and its `halving_time` at sunset. You may add the `noise` of a measurement and the `sensitivity_error`, both from 0 to 1, and a `seed`. |
 
@@ -98,6 +98,26 @@ which is half of the time in which the light is predicted to halve, or at dawn t
 99.02 seconds until some change has been measured, and then follows the measurements. In the
 evening, a filter that would need more is left for dawn, even if nothing else is waiting. The dawn
 plan keeps the same limit. A camera whose `min` is over the limit uses just its `min`.
+
+### Round lengths
+
+To match a stock of dark frames, give a camera an `exposure_step`, above 0 and at most a day:
+
+    { "name": "narrow", "exposure": { "min": 1, "max": 20 }, "exposure_step": 1, ... }
+
+Each of its exposures is then the nearest whole number of steps, or the longer of two that are
+equally near. That holds in the evening, at dawn and in the dawn plan, and for tests of the sky. With
+a step of 1, 7.3 seconds becomes 7. Rounding never goes outside the camera's `min` and `max` or past
+the useful limit, so with a step of 3 this camera uses 3 to 18 seconds. A setup is refused if no
+whole number of steps is within the `min` and `max`. The record has each length in full, while the
+progress and the results print those of a second or more to a hundredth. Pictures that are already
+in the record count whatever their length.
+
+**A coarse step can cost pictures.** It can put one outside the brightness range, and that's
+rejected like any other, however often it happens. The dawn plan lists such pictures too. Keep the
+step small beside the camera's usual exposures, and make its `min` and `max` whole steps. If even
+the first whole step is over both the `min` and the useful limit, the camera finishes without
+another picture, and gets no time in the dawn plan.
 
 ## What's proved, and what's tested
 
@@ -126,7 +146,8 @@ Proved:
   takes a picture of the filter's own, whose latest wasn't too dark. When the dawn plan gives a
   camera a picture, it goes to the usable filter whose chance ends first. The predictions, the order
   of a tie, just how near sunrise a camera finishes, and that the planner is asked at the right time
-  are only tested.
+  are only tested. All this leaves out a camera whose step allows no exposure within the useful
+  limit.
 - **Nothing lost (4).** For each filter, the recorded pictures that count, the newly accepted ones,
   and those left for dawn or missing add up to the number in the setup. Handing them to the report,
   and printing them, are only tested.
@@ -137,9 +158,9 @@ Proved:
   two pictures of one camera, and a picture's pointing is where the mount was, and is past every one
   in the record. The dawn plan's moves are only tested.
 - **The useful limit (7).** Every exposure that the planner chooses, for the evening or for dawn, is
-  that camera's shortest, or is within the limit that's worked out from the filter's forecast. That
-  the limit is half of the halving time, that it follows the measured fading, and that it decides
-  when a filter is usable or given up, are only tested.
+  that camera's `min`, or is within the limit that's worked out from the forecast. That the limit is
+  half of the halving time, that it follows the measured fading, and that it decides when a filter
+  is usable or given up, are only tested.
 - **The record is kept (8).** Every save has all the bytes that the run read from the record, with
   what's new in one place. The new file only takes the record's name once it's written and synced.
   Each accepted picture is handed over for saving once, and no other is. That it then reaches the
@@ -148,6 +169,12 @@ Proved:
 - **Sunrise (9).** Every exposure in the dawn plan ends by sunrise. So does every one that a camera
   is asked for at dawn, if it starts when it was chosen. In case it's late, the simulated camera
   checks the time again, and collects no light for one that would end after sunrise.
+- **Whole steps (10, 11).** Every exposure that the planner chooses for a camera with a step, in a
+  run or for the dawn plan, is a whole number of steps. Rounding gives the nearest length that rules
+  5 and 7 allow, and the longer of a tie. Without a step, it changes neither a length nor the
+  camera's range. That the dawn plan's lengths are those nearest ones, that the rounded length is
+  what's printed and saved, and that a whole run without a step gives the same answers as before,
+  are only tested.
 
 These proofs take the devices at their word. A simulated exposure or move is proved to say that it's
 done only after a wait for its whole time has succeeded, and the rest of the simulator is only
@@ -160,6 +187,7 @@ Only tested:
   predicted to be in range, and a camera with a usable filter only waits for its own readout and
   wheel, or for the mount. Its pictures really are in range in tests with no noise, and a sky that
   fades steadily at a measured or typical rate. Under the simulator's own sky, many wouldn't be.
+  With steps, the generated tests only check that the devices could follow it.
 - The options, the exit codes and the printed results, and that unread progress doesn't hold up the
   evening.
 
