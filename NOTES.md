@@ -2,9 +2,9 @@
 
 ## Open questions
 The ticket for `exposure_step` doesn't mention rules 5 and 7, so both are kept as they were.
-- **May a camera's first step count as its "shortest" in rule 7?** Today only its `min` does. So with
-  a `min` of 1 and a step of 120, a camera takes nothing under a useful limit of 99 seconds. A `min`
-  of 120 lets it work.
+- **May a camera's first step count as its "shortest" in rule 7?** Today only its `min` does. So
+  with a `min` of 1 and a step of 120, a camera takes nothing under a useful limit of 99 seconds. A
+  `min` of 120 lets it work.
 - **Should a setup be refused if no whole number of a camera's steps is within its `exposure`?**
   Today it is, since every exposure would break rule 5 or rule 10.
 
@@ -70,8 +70,8 @@ They hold in the evening, at dawn, and across the runs that share a record.
 - Its first step is the least whole number of steps that's at least its `min`. It tests the sky with
   that, and a filter isn't usable while that would be too bright. Whether a filter is too dark goes
   by the unrounded length.
-- If its first step is over both its `min` and the useful limit, it has no exposure that it may take.
-  It then finishes without waiting for the limit to change, and gets no time in the dawn plan.
+- If its first step is over both its `min` and the useful limit, it has no exposure that it may
+  take. It then finishes without waiting for the limit to change, and gets no time in the dawn plan.
 - A step is read to the microsecond, like any other time. A step of `null` is the same as none.
 
 ### A run at dawn

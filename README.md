@@ -106,12 +106,12 @@ To match a stock of dark frames, give a camera an `exposure_step`, above 0 and a
     { "name": "narrow", "exposure": { "min": 1, "max": 20 }, "exposure_step": 1, ... }
 
 Each of its exposures is then the nearest whole number of steps, or the longer of two that are
-equally near. That holds in the evening, at dawn and in the dawn plan, and for tests of the sky. With
-a step of 1, 7.3 seconds becomes 7. Rounding never goes outside the camera's `min` and `max` or past
-the useful limit, so with a step of 3 this camera uses 3 to 18 seconds. A setup is refused if no
-whole number of steps is within the `min` and `max`. The record has each length in full, while the
-progress and the results print those of a second or more to a hundredth. Pictures that are already
-in the record count whatever their length.
+equally near. That holds in the evening, at dawn and in the dawn plan, and for tests of the sky.
+With a step of 1, 7.3 seconds becomes 7. Rounding never goes outside the camera's `min` and `max` or
+past the useful limit, so with a step of 3 this camera uses 3 to 18 seconds. A setup is refused if
+no whole number of steps is within the `min` and `max`. The record has each length in full, while
+the progress and the results print those of a second or more to a hundredth. Pictures that are
+already in the record count whatever their length.
 
 **A coarse step can cost pictures.** It can put one outside the brightness range, and that's
 rejected like any other, however often it happens. The dawn plan lists such pictures too. Keep the
