@@ -121,75 +121,71 @@ another picture, and gets no time in the dawn plan.
 
 ## What's proved, and what's tested
 
-Each proof is about one function or one type, so each item says where it stops. The numbers are
-those of the rules in [NOTES.md](NOTES.md). What's said of the planner holds in the evening and at
-dawn.
+The numbers are those of the rules in [NOTES.md](NOTES.md). What's said of the planner holds in the
+evening and at dawn. The proofs share these gaps, which are only tested:
+- **Input and output:** reading the setup and the record, handing them to the run, and printing the
+  results.
+- **The forecast:** when a filter is usable, when it runs out of light, and how long the useful
+  limit is. The proofs show that the planner follows the forecast, and not that the forecast is
+  right.
+- **The clock and the devices:** that the planner is told the right time, and that the devices do
+  what they say. A simulated exposure or move is proved to wait for its whole time before it says
+  that it's done.
 
 Proved:
-- **Brightness (1).** A picture counts exactly if the brightness that its camera reported is within
-  the setup's range. Each picture that's read out is recorded once, for the camera and the filter
-  that took it. A filter is credited with just those of the record's pictures that have its names
-  and are in range, up to the number wanted. The planner never chooses a filter that already has its
-  pictures.
-- **A still mount (2).** The interlock never lets the mount and a shutter go ahead together. A move
-  or an exposure starts only once the one interlock has let it, and keeps its hold until the device
-  says that it has ended. For any number of tasks that keep to those steps, in any order, and
-  whichever of them stalls or fails, the mount is still during every exposure. That last proof is of
-  [a model of the tasks](src/interleaving.stet) around the real interlock, because the prover can't
-  follow real tasks. That the model's steps are the program's was checked by reading, and the real
-  tasks are tested in many orders, with lost and late calls.
-- **Priority (3).** While a camera has a usable filter that needs pictures, and has time for one
-  before sunrise, the planner chooses to expose it or one that's predicted to run out of light no
-  later. Each exposure is the one that the planner last chose for that camera, with the wheel
-  confirmed to be at the chosen filter. Unless the run is cut short or sunrise is near, a camera
-  only finishes when each filter has its pictures, or is predicted to be out of light. At dawn that
-  takes a picture of the filter's own, whose latest wasn't too dark. When the dawn plan gives a
-  camera a picture, it goes to the usable filter whose chance ends first. The predictions, the order
-  of a tie, just how near sunrise a camera finishes, and that the planner is asked at the right time
-  are only tested. All this leaves out a camera whose step allows no exposure within the useful
-  limit.
-- **Nothing lost (4).** For each filter, the recorded pictures that count, the newly accepted ones,
-  and those left for dawn or missing add up to the number in the setup. Handing them to the report,
-  and printing them, are only tested.
-- **Exposure limits (5).** Every exposure that the planner chooses, for the evening or for dawn, is
-  within that camera's limits, and a camera is asked for no other.
-- **One picture at a pointing (6).** A camera's turn stays used until a move has ended, and each
-  move gives a new pointing. In the same model as for rule 2, the mount finishes a move between any
-  two pictures of one camera, and a picture's pointing is where the mount was, and is past every one
-  in the record. The dawn plan's moves are only tested.
-- **The useful limit (7).** Every exposure that the planner chooses, for the evening or for dawn, is
-  that camera's `min`, or is within the limit that's worked out from the forecast. That the limit is
-  half of the halving time, that it follows the measured fading, and that it decides when a filter
-  is usable or given up, are only tested.
-- **The record is kept (8).** Every save has all the bytes that the run read from the record, with
-  what's new in one place. The new file only takes the record's name once it's written and synced.
-  Each accepted picture is handed over for saving once, and no other is. That it then reaches the
-  file, that the file stays valid JSON, that it's only created if it's missing, that the lock keeps
-  other runs out, and what a kill, a power cut or a failing disk leaves, are only tested.
-- **Sunrise (9).** Every exposure in the dawn plan ends by sunrise. So does every one that a camera
-  is asked for at dawn, if it starts when it was chosen. In case it's late, the simulated camera
-  checks the time again, and collects no light for one that would end after sunrise.
-- **Whole steps (10, 11).** Every exposure that the planner chooses for a camera with a step, in a
-  run or for the dawn plan, is a whole number of steps. Rounding gives the nearest length that rules
-  5 and 7 allow, and the longer of a tie. Without a step, it changes neither a length nor the
-  camera's range. That the dawn plan's lengths are those nearest ones, that the rounded length is
-  what's printed and saved, and that a whole run without a step gives the same answers as before,
-  are only tested.
+- **Brightness (1).** A picture counts exactly if its measured brightness is within the range. Each
+  picture that's read out is judged once, for the camera and the filter that it was taken with. A
+  picture in the record counts exactly if it's in range and has that camera's and filter's names, up
+  to the number wanted. A filter that has all its pictures is never chosen.
+- **A still mount (2).** The mount never moves while any shutter is open, in whatever order the
+  cameras and the mount act, and even if one of them stalls or fails. This is proved of
+  [a model of the tasks](src/interleaving.stet), which uses the program's own interlock between the
+  mount and the shutters. Each real move and exposure is proved to ask the interlock first, and to
+  release it only when it has ended. That the model matches the program was checked by reading, and
+  the real tasks are tested in many orders, with lost and late calls.
+- **Priority (3).** Among a camera's usable filters that need pictures, the planner chooses one
+  that's predicted to run out of light first. It passes over any whose picture wouldn't end by
+  sunrise. The camera takes the exposure that was chosen, through that filter. Each picture in the
+  dawn plan also goes to the most urgent usable filter. The order of a tie is only tested.
+- **No giving up early.** A camera only finishes when each filter has its pictures or is predicted
+  to be out of light. At dawn, a filter is only given up if it has had a picture in that run, and
+  the latest wasn't too dark. A camera may also finish if the run is cut short or sunrise is near,
+  and just how near is only tested. Neither this nor priority holds for a camera whose step allows
+  no exposure within the useful limit: it finishes at once (see [Round lengths](#round-lengths)).
+- **Nothing lost (4).** For each filter, the pictures that count from the record, the newly accepted
+  ones, and those left for dawn or missing add up to the number wanted.
+- **Exposure limits (5).** Every exposure that's taken or planned is within its camera's `min` and
+  `max`.
+- **One picture at a pointing (6).** The mount finishes a move between any two pictures of one
+  camera. A picture's pointing is where the mount was, and is past every one in the record. This is
+  proved of the same model as rule 2. The dawn plan's moves are only tested.
+- **The useful limit (7).** Every exposure that's taken or planned is within the useful limit, or is
+  its camera's `min`.
+- **The record is kept (8).** Every save keeps all that the record held when the run began, and only
+  replaces the file once the new one is wholly on the disk. Each accepted picture is handed over for
+  saving once, and no other is. The rest is only tested: that a new picture reaches the file and
+  stays there through the run's later saves, that the file stays valid JSON, that it's only created
+  if it's missing, that other runs are kept out, and what a kill, a power cut or a failing disk
+  leaves.
+- **Sunrise (9).** Every exposure in the dawn plan ends by sunrise. So does every one in a dawn run,
+  if it starts when it was chosen. If it starts late, the simulated camera collects no light for one
+  that would end after sunrise.
+- **Whole steps (10).** Every exposure that's taken or planned for a camera with a step is a whole
+  number of steps. Through a usable filter in a run, it's the nearest length that rules 5 and 7
+  allow, and the longer of a tie. Which whole step is used in the dawn plan or for a test of the sky
+  is only tested, and so is the length that's saved.
+- **No step, no change (11).** Without a step, rounding changes neither a length nor the camera's
+  range. That a whole run gives the same answers as before is only tested.
 
-These proofs take the devices at their word. A simulated exposure or move is proved to say that it's
-done only after a wait for its whole time has succeeded, and the rest of the simulator is only
-tested.
-
-Only tested:
-- The forecast, that an exposure aims at the middle of the range, that readouts overlap filter
-  changes and moves, that no camera waits for the disk, and that a run ends.
-- The dawn plan's times, on generated evenings: the devices could follow it, its pictures are
-  predicted to be in range, and a camera with a usable filter only waits for its own readout and
-  wheel, or for the mount. Its pictures really are in range in tests with no noise, and a sky that
-  fades steadily at a measured or typical rate. Under the simulator's own sky, many wouldn't be.
-  With steps, the generated tests only check that the devices could follow it.
-- The options, the exit codes and the printed results, and that unread progress doesn't hold up the
-  evening.
+Also only tested:
+- That an exposure aims at the middle of the range, that readouts overlap filter changes and moves,
+  that no camera waits for the disk, and that a run ends.
+- That the dawn plan gives a time to the pictures that fit. On generated evenings, the devices could
+  follow it, its pictures are predicted to be in range, and a camera with a usable filter only waits
+  for its own readout and wheel, or for the mount. With steps, only the first of those is checked.
+- That the plan's pictures really are in range, if there's no noise and the sky fades steadily at a
+  measured or typical rate. Under the simulator's own sky, many wouldn't be.
+- The options and the exit codes, and that unread progress doesn't hold up the evening.
 
 Checked at run time: the setup's limits as it's read, that no picture is recorded for a filter that
 already has enough, the record's form as it's read, that nothing else has changed it before each
