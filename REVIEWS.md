@@ -1,5 +1,77 @@
 # Reviews
 
+## 2027-01-08, second review, at 0d2b759
+I found one bug, and no panic or lost picture. I looked where the review below didn't, mostly at
+cameras with no step, and I don't repeat its findings.
+
+### What I tried
+All of it was on the built program.
+- 2,000 generated evenings and dawns, with ranges from 100-200 to 40000-65000, slow readouts and
+  wheels, skies that halve in 60 to 1200 seconds, noise and wrong sensitivities. I compared each
+  with the true sky, to find cameras that quit with light left, got nothing, or kept turning their
+  wheels. Then 1,440 dawns of one camera, to see when pictures stay saturated.
+- 150 runs on one record, each ended at a random moment by a kill, Ctrl-C or a term signal. No saved
+  picture was lost, no pointing was repeated, and no temporary file was left. Also `nohup`, and a
+  dawn run that was suspended until after sunrise.
+- A record whose folder was renamed or relinked during the run, a limit on file size, few file
+  handles, long and non-UTF-8 names, and the setup given as the record. Failed saves were reported,
+  and the record's owner and mode were kept.
+- Records with a byte order mark, CRLF, repeated keys and odd values, a setup from a pipe, both
+  outputs sent to one file, and closed standard streams with a record.
+
+### Bug
+**At dawn, a camera can saturate every picture until sunrise, and get none from a usable sky.**
+- Input: this setup, with `--dawn 15`. It has no noise and no step.
+
+      {"brightness": {"min": 40000, "max": 60000}, "mount_move": 3,
+       "cameras": [{"name": "c", "exposure": {"min": 0.01, "max": 30}, "readout": 60,
+                    "filter_change": 2,
+                    "filters": [{"name": "R", "pictures": 3, "sensitivity": 1}]}],
+       "simulation": {"sky": 160000, "halving_time": 90}}
+
+- Right answer: 3 of 3 pictures. SPEC.md says that the command gets the pictures needed, and
+  predicts from recent pictures. The filter is usable from before -09:00 until sunrise, and the
+  camera has eight tries in that time. The evening gets all 3 under the same sky, and so does this
+  dawn if the camera's `max` is cut to 5 seconds.
+- What it did: `Accepted pictures: 0 of 3 wanted (14 rejected)`, with exit code 0, on every run.
+  After 64394 at 30 seconds, seven pictures in a row read 65535, at 17.38, 10.23, 6.15, 3.73, 2.28,
+  1.40 and 0.86 seconds. The first needed about 12 seconds and the last 0.44, so it fell further
+  behind. No later twilight makes up for those.
+- How far it reaches: NOTES.md says that a saturated picture shows "the least light that it could",
+  but not that a camera may never catch up. It takes a high range, a fast sky or a slow readout,
+  mostly together. A range of 20000 to 40000 got nothing with a halving time and a readout of 60
+  seconds each. I didn't see it at a halving time of 200 with true sensitivities, or in the example
+  as it stands.
+
+### For the owner to decide
+README.md or NOTES.md allows each of these, but they could hurt a user.
+1. **Two noisy pictures from one camera can make another quit for good, even with no step.** Here
+   `slow` finishes at +00:37 with none of its 5 pictures, though its light lasts four more minutes.
+   The plan then says "dawn is too short" for 4 of them. With no noise it gets all 5. Of the seeds
+   0 to 19, 11 and 13 get none, and the rest get 4 or 5. I saw the like at dawn, with a noise of
+   0.1. Should a filter be given up on a rate that was measured over a few seconds?
+
+       {"brightness": {"min": 20000, "max": 40000}, "mount_move": 1, "cameras": [
+        {"name": "slow", "exposure": {"min": 5, "max": 30}, "readout": 30, "filter_change": 2,
+         "filters": [{"name": "R", "pictures": 5, "sensitivity": 0.15}]},
+        {"name": "fast", "exposure": {"min": 1, "max": 30}, "readout": 1, "filter_change": 2,
+         "filters": [{"name": "R", "pictures": 2, "sensitivity": 4}]}],
+        "simulation": {"sky": 7000, "halving_time": 600, "noise": 0.05, "seed": 11}}
+
+2. **A last picture is passed up at dawn when a shorter one would count.** Take the bug's setup with
+   a range of 20000 to 40000, an `exposure` of 1 to 120, a `readout` of 2, one picture, a `sky` of
+   550 that halves in 200, and `--dawn 1`. The camera finishes at -00:55 with nothing. With a `max`
+   of 50 it gets the picture, at 24891. So the true `max`, which README.md asks for, does worse.
+   Should an exposure be shortened to end by sunrise, if it would still be in range?
+3. **A step that isn't whole microseconds is changed without a word.** With 0.0078125 (1/128 s), the
+   record has 1.007748, where 129 steps are 1.0078125. A camera whose `min` and `max` are both 1,
+   which is just 128 steps, is refused for having no multiple of its step. Should such a step be
+   kept exactly, or refused for what it is?
+4. **A record with two hard links splits in two.** While a run used one name, a second run was let
+   in by the other. Both exited with 0, and the names ended with 47 and 3 pictures. README.md says
+   that each save replaces the file, but also that a record in use is refused. Should a record with
+   several links be refused?
+
 ## 2027-01-08, at ff8e287
 I found one small bug, and no panic, lost picture or broken rule of SPEC.md.
 
