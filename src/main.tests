@@ -667,3 +667,18 @@ test "the dawn plan's times follow from the rounded lengths" with scenarios {
 
     """)
 }
+
+test "a camera that saturates under a fast dawn catches up, and gets its pictures" with scenarios {
+  source = """
+    \{"brightness": \{"min": 40000, "max": 60000}, "mount_move": 3, "cameras": [
+      \{"name": "c", "exposure": \{"min": 0.01, "max": 30}, "readout": 60, "filter_change": 2,
+       "filters": [\{"name": "R", "pictures": 3, "sensitivity": 1}]}],
+     "simulation": \{"sky": 160000, "halving_time": 90}}
+    """
+
+  scenarios.run(main, autostart: false, files: [("setup.json", source)], () => {
+    result = run_command("setup.json --dawn 15 --quiet")
+    expect result.exit_code == 0
+    expect result.stdout.starts_with("Accepted pictures: 3 of 3 wanted")
+  })
+}
