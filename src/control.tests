@@ -1,7 +1,7 @@
 import sim
 import ./dawn
 import ./samples { camera, entry, setup_of }
-import ./setup { Camera, ExposureRange, Filter, Positive, Simulation }
+import ./setup { BrightnessRange, Camera, ExposureRange, Filter, Positive, Simulation }
 import ./simulator { SensorBank, Sensors, Simulator }
 import ./witness { Observations, Seen, Witness }
 
@@ -333,4 +333,39 @@ test "with a step that's far above the camera's min, every filter still gets its
   }
 
   expect witnessed(setup, dawn_lead: each<Duration?>(none, 1h)).0.missing() == 0
+}
+
+type Darkest = Int where 10_000 <= it <= 55_000
+type DoublingSeconds = Int where 60 <= it <= 300
+type ReadoutSeconds = Int where 0 <= it <= 90
+
+test "at dawn, a camera misses only a few pictures while the sky really is usable" (
+  darkest: Darkest,
+  doubling: DoublingSeconds,
+  readout: ReadoutSeconds,
+  shortest: samples.Level,
+  has_step: Bool,
+  lead: samples.Level,
+) {
+  exposure = ExposureRange { min: [10ms, 1ms, 100ms, 1s][shortest], max: 20s }
+  exposure_step: Duration? = if has_step { 100us } else { none }
+  equipment = Camera { ..camera("a", [1.0], 10), exposure, exposure_step, readout: readout * 1s }
+  allowed = BrightnessRange { min: darkest, max: min(darkest + 20_000, 65_534) }
+  simulation = Simulation { sky: 3e6, halving_time: doubling * 1s }
+  setup = Setup { ..setup_of([equipment]), brightness: allowed, simulation }
+  (outcome, seen) = witnessed(setup, dawn_lead: simulation.halving_time * [15, 12, 9, 6][lead])
+  missed = seen.frames.count(
+    frame => simulator.sky_light(simulation, frame.start, exposure.max) >= F64(allowed.min)
+      and simulator.sky_light(simulation, frame.start, exposure.min) <= F64(allowed.max)
+      and frame.brightness is some(counts)
+      and not (allowed.min <= counts <= allowed.max)
+  )
+  expect missed <= 6
+
+  // It only stops short for sunrise, or when even its shortest exposure is near the top of the
+  // range.
+  if outcome.missing() > 0 and outcome.end + exposure.max <= 0s {
+    expect simulator.sky_light(simulation, outcome.end, exposure.min)
+      > F64(allowed.min + allowed.max) / 2.0
+  }
 }
