@@ -26,7 +26,8 @@ They hold in the evening, at dawn, and across the runs that share a record.
 8. A picture in the record is never lost or changed, however a later run ends.
 9. No exposure that would end after sunrise is taken or planned. Its readout may end later.
 10. Every exposure that's taken or planned for a camera with a step is a whole number of steps.
-11. A setup with no step gets the same answers as it did before there were steps.
+11. Rounding changes nothing for a camera with no step.
+12. A filter is never given up at dawn on a guess at how far a picture was saturated.
 
 ## Other rules
 - Both ends of the brightness range count.
@@ -80,8 +81,8 @@ The evening's rules hold, mirrored, with a forecast that starts afresh and ignor
   least once an hour.
 - A filter runs out of light when the sky gets too bright for it. It's only given up after a picture
   of its own, and never while its latest picture was too dark.
-- A saturated picture is taken to show the least light that it could. A black one doesn't raise the
-  forecast.
+- For when its filter is usable, a saturated picture is taken to show the least light that it could.
+  Only the next exposure's length goes by four times that. A black one doesn't raise the forecast.
 - With no filter usable, a camera takes its shortest exposure through the most sensitive filter that
   it still needs and hasn't given up, at once and then each minute.
 - An exposure isn't shortened to end by sunrise. A filter whose picture wouldn't end by then,

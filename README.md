@@ -67,6 +67,12 @@ also works alone.
 measures the sky afresh, and doesn't follow the printed plan. Start well before the plan's first
 time, since a filter is lost once the sky is too bright for it. No exposure ends after sunrise.
 
+**After a saturated picture at dawn,** that filter's next exposure is chosen for four times the
+light that the picture showed. The first one that isn't saturated is often too dark, but it measures
+the light, and the brightening since the picture before the saturated ones. That catches up with a
+sky that brightens less than fourfold from one picture to the next, as long as the camera's shortest
+exposure is short enough. It costs a few pictures, so a brief dawn can still end first.
+
 `--record FILE` keeps the accepted pictures from run to run, oldest first, and creates the file if
 it's missing:
 
@@ -175,7 +181,7 @@ Proved:
   allow, and the longer of a tie. Which whole step is used in the dawn plan or for a test of the sky
   is only tested, and so is the length that's saved.
 - **No step, no change (11).** Without a step, rounding changes neither a length nor the camera's
-  range. That a whole run gives the same answers as before is only tested.
+  range.
 
 Also only tested:
 - That an exposure aims at the middle of the range, that readouts overlap filter changes and moves,

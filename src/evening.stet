@@ -151,18 +151,20 @@ pub fn Evening.record(edit self, camera: Size, filter: Size, picture: Picture) -
 
 // Returns none if there's no forecast for the filter yet.
 fn Evening.chance(self, camera: Size, filter: Size) -> Chance? {
-  // The claims on priority rest on this function, so it says whose light and limits it goes by.
+  // The claims on priority and on giving up rest on this function, so it says whose light and
+  // limits it goes by. The guess after a saturated picture has no part in the window.
   claim if @forecast.light(camera, filter) is some(light) {
     result is some(chance)
       and chance.filter == filter
-      and identical(chance.light, light)
+      and identical(chance.light, @forecast.catch_up(camera, filter, light))
       and chance.window == light.window(@setup.brightness, @setup.cameras[camera].limits())
   } else {
     result is none
   }
 
   light = try @forecast.light(camera, filter)
-  Chance { filter, light, window: light.window(@setup.brightness, @setup.cameras[camera].limits()) }
+  window = light.window(@setup.brightness, @setup.cameras[camera].limits())
+  Chance { filter, light: @forecast.catch_up(camera, filter, light), window }
 }
 
 // Leaves out the filters that have no forecast yet.

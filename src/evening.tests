@@ -196,6 +196,32 @@ test "at dawn, a long exposure that saturates is followed by a shorter one" {
   expect dawn.next_step(0, -10m + 11s, 0)?.action is some(:expose(exposure)) and exposure < 1.4s
 }
 
+test "at dawn, a saturated picture is taken for four times the light, until one isn't saturated" {
+  limits = ExposureRange { min: 1ms, max: 20s }
+  var dawn = new_dawn(Camera { ..samples.camera("a", [1.0]), exposure: limits })
+  var exposure = 1s
+  for (brightness, aim) in [(65_535, 7500.0), (65_535, 7500.0), (9000, 30_000.0)] {
+    _ = dawn.record(0, 0, Picture { start: -10m, exposure, pointing: 1, brightness })
+    some(:expose(next)) = dawn.next_step(0, -10m, 0)?.action else panic("the filter is usable")
+    expect (F64(brightness) * next.float_seconds() / exposure.float_seconds()).is_near(aim, 20.0)
+    exposure = next
+  }
+}
+
+test "at dawn, no number of saturated pictures gives up a filter that a shorter one may suit" (
+  extra_tenths: List<u8>,
+) {
+  var dawn = new_dawn(samples.camera("a", [1.0]))
+  var now = -3h
+  for extra in extra_tenths.first_items(200) {
+    // If two seconds only just saturate, one second is in range.
+    exposure = 2s + Int(extra) * 100ms
+    _ = dawn.record(0, 0, Picture { start: now, exposure, pointing: 1, brightness: 65_535 })
+    now += exposure + 8s
+    expect dawn.next_step(0, now, 0)?.action is some(:expose(_))
+  }
+}
+
 test "darkness never gives a filter up, however long ago it was seen" {
   var dawn = new_dawn(samples.camera("a", [1.0]))
   dawn.see(0, -3h, each(0, 5, 19_999))

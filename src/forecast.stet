@@ -30,6 +30,9 @@ const least_precise_counts = 20
 // Below this one, it can put the light out by more than a twentieth, which is too much to plan by.
 const least_reliable_counts = 10
 
+// A saturated picture is guessed to have had this many times the light that would fill the sensor.
+const saturation_guess = 4
+
 // Enough for an exposure that lasts long after the light has gone.
 const settling_rounds = 20
 
@@ -100,7 +103,7 @@ fn Reading.new(camera: Camera, filter: Size, picture: Picture, twilight: Twiligh
     // could give the filter up too soon, so the picture stands for the least light that would fill
     // it.
     filled_in = match twilight {
-      :dusk => max(exposure / 4, camera.limits().min)
+      :dusk => max(exposure / saturation_guess, camera.limits().min)
       :dawn => exposure
     }
 
@@ -140,13 +143,15 @@ fn Reading.correct(self, estimate: Light) -> Light? {
 
 type CameraReadings {
   camera: Camera,
-  latest: List<Reading?>,      // One for each filter.
-  reference: Reading? = none,  // The latest that's reliable, or else that isn't saturated.
+  latest: List<Reading?>,       // One for each filter.
+  unsaturated: List<Reading?>,  // Each filter's latest that isn't saturated.
+  reference: Reading? = none,   // The latest that's reliable, or else that isn't saturated.
 }
 
 fn CameraReadings.add(edit self, reading: Reading) {
   @latest[reading.filter] = reading
   if reading.quality is :saturated { return }
+  @unsaturated[reading.filter] = reading
   has_reliable = @reference is some(held) and held.quality.is_reliable()
   if reading.quality.is_reliable() or not has_reliable { @reference = reading }
 }
@@ -167,6 +172,7 @@ pub fn Forecast.new(cameras: [Camera], twilight: Twilight = :dusk) -> Forecast {
     cameras: cameras.map(camera => CameraReadings {
       camera,
       latest: List.filled(camera.filters.size, none),
+      unsaturated: List.filled(camera.filters.size, none),
     }),
     recent,
   }
@@ -186,10 +192,10 @@ pub fn Forecast.observe(edit self, camera: Size, filter: Size, picture: Picture)
     return
   }
 
+  // At dawn, a rate that's too low saturates pictures, so it has to be measured across them.
   edit readings = @cameras[camera]
-  if readings.latest[filter] is some(earlier)
-      and earlier.quality is :precise
-      and reading.quality is :precise {
+  previous = if twilight is :dawn { readings.unsaturated[filter] } else { readings.latest[filter] }
+  if previous is some(earlier) and earlier.quality is :precise and reading.quality is :precise {
     @recent.add(Fade.between(earlier, reading, twilight))
   }
 
@@ -224,6 +230,16 @@ pub fn Forecast.light(self, camera: Size, filter: Size) -> Light? {
   }
 
   own
+}
+
+// Returns the light to choose an exposure by. Dawn can outrun a camera that goes by the least light
+// that would saturate it, so this guesses at more. The guess mustn't decide if a filter is usable.
+pub fn Forecast.catch_up(self, camera: Size, filter: Size, light: Light) -> Light {
+  if @recent.twilight is :dawn and @cameras[camera].latest[filter]?.quality is some(:saturated) {
+    return Light { ..light, log_rate: light.log_rate + F64(saturation_guess).ln() }
+  }
+
+  light
 }
 
 // Returns the filter's light if it's known well enough to plan by.

@@ -186,3 +186,13 @@ test "at dawn, a black picture can lower the forecast, but not raise it" {
   forecast.observe(0, each(0, 1), seen(-10m, 0, 1ms))
   expect forecast.rate(0, 0, -10m) == 5 and forecast.rate(0, 1, -10m) == 20
 }
+
+test "the change is measured across saturated pictures at dawn, but not at dusk" {
+  twilight = each(Twilight.all)
+  var forecast = Forecast([samples.camera("a", [1.0])], twilight)
+  for (time, brightness) in [(-10m, 1000), (-8m, 65_535), (-6m, 65_535), (-5m, 32_000)] {
+    forecast.observe(0, 0, seen(time, brightness))
+  }
+
+  expect forecast.light(0, 0)?.useful_limit() == if twilight is :dawn { 30s } else { 99.021026s }
+}

@@ -1,7 +1,7 @@
 // Chooses among one camera's filters.
 import ./light { Light, Window }
 
-// A filter that still needs pictures, and when they can be taken.
+// A filter that still needs pictures, the light to expose them for, and when they can be taken.
 pub data Chance { filter: Size, light: Light, window: Window }
 
 // Returns the usable filter whose window closes first. A tie goes to the one that's listed first.
