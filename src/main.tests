@@ -682,3 +682,44 @@ test "a camera that saturates under a fast dawn catches up, and gets its picture
     expect result.stdout.starts_with("Accepted pictures: 3 of 3 wanted")
   })
 }
+
+test "two noisy pictures from one camera don't make another quit" with scenarios {
+  source = """
+    \{"brightness": \{"min": 20000, "max": 40000}, "mount_move": 1, "cameras": [
+      \{"name": "slow", "exposure": \{"min": 5, "max": 30}, "readout": 30, "filter_change": 2,
+       "filters": [\{"name": "R", "pictures": 5, "sensitivity": 0.15}]},
+      \{"name": "fast", "exposure": \{"min": 1, "max": 30}, "readout": 1, "filter_change": 2,
+       "filters": [\{"name": "R", "pictures": 2, "sensitivity": 4}]}],
+     "simulation": \{"sky": 7000, "halving_time": 600, "noise": 0.05, "seed": {each(0..20)}}}
+    """
+
+  scenarios.run(main, autostart: false, files: [("setup.json", source)], () => {
+    result = run_command("setup.json --quiet")
+    expect result.exit_code == 0
+    expect listed(result.stdout).count(row => row.starts_with("slow ")) >= 2
+  })
+}
+
+test "a camera gets its picture under a steady sky that seemed to fade for five seconds"
+    with scenarios {
+  source = """
+    \{"brightness": \{"min": 20000, "max": 40000}, "mount_move": 0, "cameras": [
+      \{"name": "slow", "exposure": \{"min": 5, "max": 30}, "readout": 30.1, "filter_change": 0,
+       "filters": [\{"name": "R", "pictures": 1, "sensitivity": 0.15}]},
+      \{"name": "fast", "exposure": \{"min": 1, "max": 1}, "readout": 1, "filter_change": 0,
+       "filters": [\{"name": "R", "pictures": 2, "sensitivity": 4}]}],
+     "simulation": \{"sky": 6800.06, "halving_time": 86400, "noise": 0.05, "seed": 11}}
+    """
+
+  expect_results(15, source, """
+    Accepted pictures: 3 of 3 wanted (1 rejected)
+    Times count from sunset.
+    camera  filter   start  exposure  brightness  pointing
+    slow    R       +00:35    30.00s       29643         3
+    fast    R       +00:00     1.00s       26643         1
+    fast    R       +00:05     1.00s       24962         2
+
+    Pictures left for dawn: 0
+
+    """)
+}
