@@ -196,3 +196,24 @@ test "the change is measured across saturated pictures at dawn, but not at dusk"
 
   expect forecast.light(0, 0)?.useful_limit() == if twilight is :dawn { 30s } else { 99.021026s }
 }
+
+// Two pictures through one filter, which noise may have given any brightness.
+data NoisyPair { gap_tenths: u8, first: Counts, second: Counts }
+
+test "whatever pictures show in under 30 seconds, the light changes no faster than is typical" (
+  pairs: List<NoisyPair>,
+  twilight: Twilight,
+) {
+  var forecast = Forecast(pairs.map(_ => samples.camera("a", [1.0])), twilight)
+  var measured = 0s
+  for camera, pair in pairs {
+    gap = 1s + Int(pair.gap_tenths) * 100ms
+    measured += gap
+    if measured >= 30s { break }
+    forecast.observe(camera, 0, seen(0s, pair.first))
+    forecast.observe(camera, 0, seen(gap, pair.second))
+    for watcher in 0..=camera {
+      expect forecast.light(watcher, 0) is some(light) and light.useful_limit() >= 99.021026s
+    }
+  }
+}
