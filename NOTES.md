@@ -43,6 +43,9 @@ They hold in the evening, at dawn, and across the runs that share a record.
   its light would run out before the wheel got there.
 - The useful limit goes by the forecast as it stands when the exposure is chosen. The light is taken
   to halve at least once an hour, so the limit is never over 30 minutes.
+- Until a run has measured the change over 30 seconds in all, the light is taken to halve, or at
+  dawn to double, no faster than before any measurement. That adds up the times between the pictures
+  that were compared, for all the cameras, even where they overlap. Exactly 30 seconds is enough.
 - Of two filters that run out of light together, the one listed first goes first.
 - With no filter usable, a camera takes its shortest exposure through the least sensitive filter
   that it still needs, at once and then each minute. Such a test counts if it's in range, and is

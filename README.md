@@ -105,6 +105,11 @@ which is half of the time in which the light is predicted to halve, or at dawn t
 evening, a filter that would need more is left for dawn, even if nothing else is waiting. The dawn
 plan keeps the same limit. A camera whose `min` is over the limit uses just its `min`.
 
+A few seconds can't tell noise from fading. So until the cameras have measured the change over 30
+seconds in all, the light is taken to halve, or at dawn to double, in no less than about 200
+seconds. **Noise can still end a filter early,** since later noise can make the change look faster
+than it is, and a filter's light is judged by its latest picture.
+
 ### Round lengths
 
 To match a stock of dark frames, give a camera an `exposure_step`, above 0 and at most a day:

@@ -9,6 +9,9 @@ import ./twilight { Twilight }
 // How much measured fading to average over. More is steadier, but lags as the fading quickens.
 const memory = 5m
 
+// Over less time than this, noise can't be told from fast fading.
+const least_trusted_span = 30s
+
 // The sign of the change in the light.
 table direction(twilight: Twilight) -> F64 {
   :dusk => -1.0
@@ -59,12 +62,21 @@ fn Fade.between(earlier: Reading, later: Reading, twilight: Twilight) -> Fade {
 
 type RecentFades {
   twilight: Twilight,
-  fades: Deque<Fade> = Deque(),
-  span: Duration = 0s,
-  change: F64 = 0.0,
+  fades: Deque<Fade>,
+  span: Duration,
+  change: F64,
+  measured: Duration = 0s,  // The span of all the run's fades, apart from the typical one.
+}
+
+fn RecentFades.new(twilight: Twilight) -> RecentFades {
+  typical = typical_fade(twilight)
+  var fades = Deque<Fade>()
+  fades.push_back(typical)
+  RecentFades { twilight, fades, span: typical.span, change: typical.change }
 }
 
 fn RecentFades.add(edit self, fade: Fade) {
+  @measured += fade.span
   @fades.push_back(fade)
   @span += fade.span
   @change += fade.change
@@ -75,7 +87,11 @@ fn RecentFades.add(edit self, fade: Fade) {
   }
 }
 
-fn RecentFades.slope(self) -> F64 { Fade { span: @span, change: @change }.slope(@twilight) }
+fn RecentFades.slope(self) -> F64 {
+  slope = Fade { span: @span, change: @change }.slope(@twilight)
+  typical = typical_fade(@twilight).slope(@twilight)
+  if @measured < least_trusted_span and slope.abs() > typical.abs() { typical } else { slope }
+}
 
 type Quality =
   | black
@@ -166,15 +182,13 @@ fn CameraReadings.estimate(self, filter: Size) -> Reading? {
 pub type Forecast { cameras: List<CameraReadings>, recent: RecentFades }
 
 pub fn Forecast.new(cameras: [Camera], twilight: Twilight = :dusk) -> Forecast {
-  var recent = RecentFades { twilight }
-  recent.add(typical_fade(twilight))
   Forecast {
     cameras: cameras.map(camera => CameraReadings {
       camera,
       latest: List.filled(camera.filters.size, none),
       unsaturated: List.filled(camera.filters.size, none),
     }),
-    recent,
+    recent: RecentFades(twilight),
   }
 }
 

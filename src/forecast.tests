@@ -217,3 +217,20 @@ test "whatever pictures show in under 30 seconds, the light changes no faster th
     }
   }
 }
+
+test "fast fading is believed once the cameras have measured 30 seconds between them" {
+  var forecast = new_forecast()
+  rest = each(10s - 1us, 10s)
+  for camera, gap in [20s, rest] {
+    forecast.observe(camera, 0, seen(0s, 2000))
+    forecast.observe(camera, 0, seen(gap, 1000))
+  }
+
+  expect forecast.light(0, 0)?.useful_limit().seconds() == if rest == 10s { 9 } else { 99 }
+}
+
+test "slow fading is believed at once" {
+  var forecast = new_forecast()
+  for time in [0s, 10s] { forecast.observe(0, 0, seen(time, 2000)) }
+  expect forecast.light(0, 0)?.useful_limit().seconds() == 198
+}
