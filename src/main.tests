@@ -723,3 +723,80 @@ test "a camera gets its picture under a steady sky that seemed to fade for five 
 
     """)
 }
+
+test "a coarse step doesn't make a camera quit when the useful limit falls under it"
+    with scenarios {
+  with_tool(() => {
+    (others, some(narrow)) = example.cut_text(`"narrow",`) else panic("the example has that camera")
+    coarse = narrow
+      .replace(
+        `"min": 1, "max": 20 }`,
+        "\"min\": {each(1, 60)}, \"max\": 120 }, \"exposure_step\": 60",
+      )
+      .replace(`200, "noise": 0.01, "sensitivity_error": 0.1`, "150")
+    write_file("setup.json", "{others}\"narrow\",{coarse}")
+    result = run_command("setup.json --dawn 25 --quiet")
+    expect listed(result.stdout).count(row => row.starts_with("narrow ")) == 4
+  })
+}
+
+// A camera whose first step is over the useful limit.
+fn coarse_setup(readout: Int, pictures: Int, sky: F64) -> Text {
+  """
+    \{"brightness": \{"min": 20000, "max": 40000}, "mount_move": 0, "cameras": [
+      \{"name": "main", "exposure": \{"min": 1, "max": 3600}, "exposure_step": 120,
+       "readout": {readout}, "filter_change": 0,
+       "filters": [\{"name": "Ha", "pictures": {pictures}, "sensitivity": 1}]}],
+     "simulation": \{"sky": {sky}, "halving_time": 86400}}
+    """
+}
+
+test "the evening uses a first step that's over the useful limit" with scenarios {
+  expect_results(20, coarse_setup(1, 1, 250.004), """
+    Accepted pictures: 1 of 1 wanted (0 rejected)
+    Times count from sunset.
+    camera  filter   start  exposure  brightness  pointing
+    main    Ha      +00:00   120.00s       29986         1
+
+    Pictures left for dawn: 0
+
+    """)
+}
+
+test "dawn uses a first step that's over the useful limit" with scenarios {
+  scenarios.run(
+    main,
+    autostart: false,
+    files: [("setup.json", coarse_setup(1, 2, 250.003))],
+    () => {
+      expect_output(
+        "--quiet --dawn 3 --speed 20",
+        """
+          Accepted pictures: 1 of 2 wanted (0 rejected)
+          Times count from sunrise.
+          camera  filter   start  exposure  brightness  pointing
+          main    Ha      -03:00   120.00s       29971         1
+
+          Pictures still missing: 1
+          Still need 1 of main Ha.
+
+          """,
+      )
+    },
+  )
+}
+
+test "the dawn plan uses a first step that's over the useful limit" with scenarios {
+  expect_results(25, coarse_setup(60, 2, 199.564), """
+    Accepted pictures: 1 of 2 wanted (0 rejected)
+    Times count from sunset.
+    camera  filter   start  exposure  brightness  pointing
+    main    Ha      +00:00   120.00s       23936         1
+
+    Pictures left for dawn: 1
+    Times count from sunrise. They are a forecast, so measure the sky first.
+    camera  filter  pictures    from   until  exposure
+    main    Ha             1  -02:25  -00:25  120.00s
+
+    """)
+}
