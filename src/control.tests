@@ -1,5 +1,6 @@
 import sim
 import ./dawn
+import ./report
 import ./samples { camera, entry, setup_of }
 import ./setup { BrightnessRange, Camera, ExposureRange, Filter, Positive, Simulation }
 import ./simulator { SensorBank, Sensors, Simulator }
@@ -323,6 +324,27 @@ test "with steps, any evening or dawn ends by itself, and takes only whole steps
   expect not outcome.was_stopped and seen.under_way.is_empty()
   for frame in seen.frames + seen.declined_frames {
     expect samples.suits(frame.exposure, setup.cameras[frame.camera])
+  }
+}
+
+test "a camera runs, and is planned for, just as if its min were its first step" (
+  sample: samples.SteppedSample,
+  lead: samples.Level,
+) {
+  sim.set_max_delay(0ms)
+  setup = sample.setup()
+  for given in setup.cameras {
+    first_step = given.exposure.min.round_up(given.exposure_step else 1us)
+    raised = Camera { ..given, exposure: ExposureRange { ..given.exposure, min: first_step } }
+    runs = [given, raised].map(equipment => {
+      (outcome, seen) = witnessed(
+        Setup { ..setup, cameras: [equipment] },
+        dawn_lead: [none, some(1m), 20m, 3h][lead],
+      )
+      (seen.frames, outcome.end, report.results(outcome.evening))
+    })
+
+    expect runs[0] == runs[1]
   }
 }
 

@@ -67,9 +67,7 @@ type CameraPlan {
 
   // No filter that could still be given a time is left out of the choice.
   claim every filter, remainder in @remainders {
-    if remainder.light is some(light)
-        and @camera.can_expose(light.useful_limit())
-        and remainder.unscheduled() > 0 {
+    if remainder.has_forecast() and remainder.unscheduled() > 0 {
       any chance in @chances { chance.filter == filter }
     }
   }

@@ -213,7 +213,6 @@ pub fn Evening.next_step(self, camera: Size, now: Duration, loaded: Size?) -> St
   // one that runs out of light no later.
   claim every filter, tally in @tallies[camera] {
     if tally.missing() > 0
-        and @can_expose(camera)
         and @chance(camera, filter) is some(other)
         and other.window.opens <= now <= other.window.closes
         and (loaded == filter or now + equipment.filter_change <= other.window.closes)
@@ -255,12 +254,10 @@ pub fn Evening.next_step(self, camera: Size, now: Duration, loaded: Size?) -> St
   }
 
   // A camera never quits on a filter that may still have light, or on the word of an estimate, or
-  // at dawn after a picture that was too dark. That's unless sunrise is too near, or its steps
-  // leave it no exposure within the useful limit.
+  // at dawn after a picture that was too dark. That's unless sunrise is too near.
   claim every filter, tally in @tallies[camera] {
     if result is none
         and tally.missing() > 0
-        and @can_expose(camera)
         and not @is_out_of_time(camera, Situation { now, loaded, changed_by: turned }) {
       @chance(camera, filter) is some(lost) and lost.window.closes < now and match @twilight {
         :dusk => @forecast.is_measured(camera, filter)
@@ -293,7 +290,6 @@ fn Evening.choose_step(self, camera: Size, situation: Situation) -> Step? {
   // one that runs out of light no later.
   claim every filter, tally in @tallies[camera] {
     if tally.missing() > 0
-        and @can_expose(camera)
         and situation.in_readout != filter
         and @chance(camera, filter) is some(other)
         and other.window.opens <= situation.now <= other.window.closes
@@ -329,10 +325,7 @@ fn Evening.choose_step(self, camera: Size, situation: Situation) -> Step? {
   }
 
   claim every filter, tally in @tallies[camera] {
-    if result is none
-        and tally.missing() > 0
-        and @can_expose(camera)
-        and situation.in_readout != filter {
+    if result is none and tally.missing() > 0 and situation.in_readout != filter {
       @is_given_up(camera, filter, situation.now) or @is_out_of_time(camera, situation)
     }
   }
