@@ -1,12 +1,10 @@
 # Notes
 
 ## Open questions
-The ticket for `exposure_step` doesn't mention rules 5 and 7, so both are kept as they were.
-- **May a camera's first step count as its "shortest" in rule 7?** Today only its `min` does. So
-  with a `min` of 1 and a step of 120, a camera takes nothing under a useful limit of 99 seconds. A
-  `min` of 120 lets it work.
-- **Should a setup be refused if no whole number of a camera's steps is within its `exposure`?**
-  Today it is, since every exposure would break rule 5 or rule 10.
+- **Does rule 13 call for a shorter exposure just before sunrise?** With 7.8 seconds left and a step
+  of 1, an exposure of 7.6 seconds is rounded to 8, and so isn't taken, though 7 might count. Today
+  that's put down to sunrise and not to the step, since no camera's exposure is shortened to end in
+  time.
 
 ## Rules that must always hold
 They hold in the evening, at dawn, and across the runs that share a record.
@@ -21,13 +19,14 @@ They hold in the evening, at dawn, and across the runs that share a record.
 5. No camera is asked for an exposure that's shorter or longer than it can take.
 6. A camera never takes two pictures at the same pointing.
 7. No exposure, whether taken or planned for dawn, is longer than the useful limit, unless it's that
-   camera's shortest. The useful limit is half of the time in which the light is predicted to halve,
-   or at dawn to double.
+   camera's shortest: its `min`, or its first step if it has a step. The useful limit is half of the
+   time in which the light is predicted to halve, or at dawn to double.
 8. A picture in the record is never lost or changed, however a later run ends.
 9. No exposure that would end after sunrise is taken or planned. Its readout may end later.
 10. Every exposure that's taken or planned for a camera with a step is a whole number of steps.
 11. Rounding changes nothing for a camera with no step.
 12. A filter is never given up at dawn on a guess at how far a picture was saturated.
+13. A step never makes a camera quit on a filter that it still needs and could use.
 
 ## Other rules
 - Both ends of the brightness range count.
@@ -71,11 +70,8 @@ They hold in the evening, at dawn, and across the runs that share a record.
 ### A camera with a step
 - Its exposure is the whole number of steps that's nearest to the unrounded length, among those that
   rules 5 and 7 allow. Of two that are equally near, it's the longer. Rule 9 goes by that length.
-- Its first step is the least whole number of steps that's at least its `min`. It tests the sky with
-  that, and a filter isn't usable while that would be too bright. Whether a filter is too dark goes
-  by the unrounded length.
-- If its first step is over both its `min` and the useful limit, it has no exposure that it may
-  take. It then finishes without waiting for the limit to change, and gets no time in the dawn plan.
+- Its first step is the least whole number of steps that's at least its `min`, and it behaves just
+  as if that were its `min`. Whether a filter is too dark goes by the unrounded length.
 - A step is read to the microsecond, like any other time. A step of `null` is the same as none.
 
 ### A run at dawn

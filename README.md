@@ -118,17 +118,17 @@ To match a stock of dark frames, give a camera an `exposure_step`, above 0 and a
 
 Each of its exposures is then the nearest whole number of steps, or the longer of two that are
 equally near. That holds in the evening, at dawn and in the dawn plan, and for tests of the sky.
-With a step of 1, 7.3 seconds becomes 7. Rounding never goes outside the camera's `min` and `max` or
-past the useful limit, so with a step of 3 this camera uses 3 to 18 seconds. A setup is refused if
-no whole number of steps is within the `min` and `max`. The record has each length in full, while
-the progress and the results print those of a second or more to a hundredth. Pictures that are
-already in the record count whatever their length.
+With a step of 1, 7.3 seconds becomes 7. Rounding never goes outside the camera's `min` and `max`,
+so with a step of 3 this camera uses 3 to 18 seconds. The first whole step counts as the camera's
+`min`, and is the only length that may be over the useful limit. A setup is refused if no whole
+number of steps is within the `min` and `max`.
+
+The record has each length in full, while the progress and the results print those of a second or
+more to a hundredth. Pictures that are already in the record count whatever their length.
 
 **A coarse step can cost pictures.** It can put one outside the brightness range, and that's
 rejected like any other, however often it happens. The dawn plan lists such pictures too. Keep the
-step small beside the camera's usual exposures, and make its `min` and `max` whole steps. If even
-the first whole step is over both the `min` and the useful limit, the camera finishes without
-another picture, and gets no time in the dawn plan.
+step small beside the camera's usual exposures, and make its `min` and `max` whole steps.
 
 ## What's proved, and what's tested
 
@@ -161,8 +161,7 @@ Proved:
 - **No giving up early.** A camera only finishes when each filter has its pictures or is predicted
   to be out of light. At dawn, a filter is only given up if it has had a picture in that run, and
   the latest wasn't too dark. A camera may also finish if the run is cut short or sunrise is near,
-  and just how near is only tested. Neither this nor priority holds for a camera whose step allows
-  no exposure within the useful limit: it finishes at once (see [Round lengths](#round-lengths)).
+  and just how near is only tested. This and priority hold whatever the camera's step.
 - **Nothing lost (4).** For each filter, the pictures that count from the record, the newly accepted
   ones, and those left for dawn or missing add up to the number wanted.
 - **Exposure limits (5).** Every exposure that's taken or planned is within its camera's `min` and
@@ -171,7 +170,7 @@ Proved:
   camera. A picture's pointing is where the mount was, and is past every one in the record. This is
   proved of the same model as rule 2. The dawn plan's moves are only tested.
 - **The useful limit (7).** Every exposure that's taken or planned is within the useful limit, or is
-  its camera's `min`.
+  its camera's shortest: the `min`, or the first whole step.
 - **The record is kept (8).** Every save keeps all that the record held when the run began, and only
   replaces the file once the new one is wholly on the disk. Each accepted picture is handed over for
   saving once, and no other is. The rest is only tested: that a new picture reaches the file and
@@ -193,7 +192,7 @@ Also only tested:
   that no camera waits for the disk, and that a run ends.
 - That the dawn plan gives a time to the pictures that fit. On generated evenings, the devices could
   follow it, its pictures are predicted to be in range, and a camera with a usable filter only waits
-  for its own readout and wheel, or for the mount. With steps, only the first of those is checked.
+  for its own readout and wheel, or for the mount. With steps, the range isn't checked.
 - That the plan's pictures really are in range, if there's no noise and the sky fades steadily at a
   measured or typical rate. Under the simulator's own sky, many wouldn't be.
 - The options and the exit codes, and that unread progress doesn't hold up the evening.

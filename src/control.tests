@@ -334,8 +334,7 @@ test "a camera runs, and is planned for, just as if its min were its first step"
   sim.set_max_delay(0ms)
   setup = sample.setup()
   for given in setup.cameras {
-    first_step = given.exposure.min.round_up(given.exposure_step else 1us)
-    raised = Camera { ..given, exposure: ExposureRange { ..given.exposure, min: first_step } }
+    raised = Camera { ..given, exposure: samples.from_first_step(given) }
     runs = [given, raised].map(equipment => {
       (outcome, seen) = witnessed(
         Setup { ..setup, cameras: [equipment] },

@@ -50,7 +50,7 @@ type CameraPlan {
 
   claim every remainder in @remainders {
     every shot in remainder.shots {
-      shot.exposure == @camera.exposure.min
+      @camera.is_shortest(shot.exposure)
         or (remainder.light is some(light) and shot.exposure <= light.useful_limit())
     }
   }
@@ -62,7 +62,6 @@ type CameraPlan {
   claim every chance in @chances {
     chance.filter < @remainders.size
       and identical(@remainders[chance.filter].light, some(chance.light))
-      and @camera.can_expose(chance.light.useful_limit())
   }
 
   // No filter that could still be given a time is left out of the choice.
@@ -92,9 +91,7 @@ fn CameraPlan.new(evening: Evening, camera: Size) -> CameraPlan {
   for filter, tally in evening.tallies[camera] {
     forecast = evening.forecast.reliable_light(camera, filter)?.mirrored()
     made.remainders.push(Remainder { missing: tally.missing(), light: forecast })
-    if tally.missing() > 0
-        and forecast is some(light)
-        and made.camera.can_expose(light.useful_limit()) {
+    if tally.missing() > 0 and forecast is some(light) {
       window = light.window(evening.setup.brightness, made.camera.limits())
       made.chances.push(Chance { filter, light, window })
     }
@@ -212,7 +209,7 @@ pub fn plan(evening: Evening) -> List<List<Remainder>> {
   claim every camera, remainders in result {
     every filter, remainder in remainders {
       every shot in remainder.shots {
-        shot.exposure == evening.setup.cameras[camera].exposure.min
+        evening.setup.cameras[camera].is_shortest(shot.exposure)
           or (evening.forecast.reliable_light(camera, filter) is some(dusk)
             and shot.exposure <= dusk.mirrored().useful_limit())
       }

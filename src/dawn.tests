@@ -1,7 +1,7 @@
 import ./control
 import ./devices { Devices }
 import ./light { Light, Window }
-import ./samples { camera, longest_useful, setup_of, steady_light }
+import ./samples { camera, from_first_step, longest_useful, setup_of, steady_light }
 import ./setup { Counts, ExposureRange, Positive, Setup, Simulation }
 import ./simulator { Sensors, Simulator, sky_light }
 import ./sky_clock { SkyClock }
@@ -166,7 +166,7 @@ fn expect_brightest_first(evening: Evening) {
   allowed = evening.setup.brightness
   spare = F64(allowed.max - allowed.min) / 10.0 + 0.5
   for index, remainders in plan(evening) {
-    limits = evening.setup.cameras[index].exposure
+    limits = from_first_step(evening.setup.cameras[index])
     for filter, remainder in remainders {
       for shot in remainder.shots {
         chosen = mirrored_counts(evening.dusk(index, filter), shot.start, limits.min)
@@ -211,7 +211,7 @@ fn expect_no_idling(evening: Evening) {
       }
 
       light = evening.dusk(index, filter).mirrored()
-      window = light.window(setup.brightness, used.exposure)
+      window = light.window(setup.brightness, from_first_step(used))
       var free = window.opens
       for (from, until) in busy.sorted() {
         if from <= free { free = max(free, until) }
@@ -219,7 +219,7 @@ fn expect_no_idling(evening: Evening) {
 
       last_start = remainder.shots.last()?.start else window.opens
       needed_until = if remainder.unscheduled() > 0 { window.closes } else { last_start }
-      is_too_late = free + light.best_exposure(free, setup.brightness, used.exposure) > 0s
+      is_too_late = free + light.exposure_for(free, setup.brightness, used) > 0s
       expect free > needed_until or (remainder.unscheduled() > 0 and is_too_late)
     }
   }
@@ -227,7 +227,7 @@ fn expect_no_idling(evening: Evening) {
 
 fn expect_useful_exposures(evening: Evening) {
   for index, remainders in plan(evening) {
-    limits = evening.setup.cameras[index].exposure
+    limits = from_first_step(evening.setup.cameras[index])
     for filter, remainder in remainders {
       for shot in remainder.shots {
         expect shot.exposure <= longest_useful(evening.dusk(index, filter), limits)
@@ -423,16 +423,16 @@ test "a plan with a step runs from the last whole step to the first" {
   for next in 1..shots.size { expect shots[next].start == shots[next - 1].end() + 8s }
 }
 
-test "a camera whose first step is over both its min and the useful limit gets no time" {
+test "a camera whose first step is over the useful limit is planned with just that" {
   shortest = each(1s, 2m)
   var evening = Evening(setup_of([samples.stepped(2m, [0.01], shortest, 1h)]))
   evening.photograph(0, 0s, 1s)
   remainder = plan(evening)[0][0]
-  expect remainder.has_forecast() and remainder.shots.is_empty() == (shortest == 1s)
+  expect remainder.has_forecast() and not remainder.shots.is_empty()
   expect remainder.shots.all(shot => shot.exposure == 2m)
 }
 
-test "with steps, any plan can be followed, and has only whole steps within the useful limit" (
+test "with steps, any plan has only whole steps, and keeps every rule but the brightness range" (
   sample: samples.SteppedSample,
   limit: samples.Level,
 ) {
@@ -440,6 +440,8 @@ test "with steps, any plan can be followed, and has only whole steps within the 
   for evening in [watched(setup), samples.run_evening(setup, limit)] {
     expect_useful_exposures(evening)
     expect_workable(evening)
+    expect_brightest_first(evening)
+    expect_no_idling(evening)
     for index, remainders in plan(evening) {
       shots = remainders.flat_map(remainder => remainder.shots)
       expect shots.all(shot => samples.suits(shot.exposure, setup.cameras[index]))

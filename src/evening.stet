@@ -198,10 +198,6 @@ fn Evening.has_time_for(self, camera: Size, chance: Chance, start: Duration) -> 
     )
 }
 
-fn Evening.can_expose(self, camera: Size) -> Bool {
-  @setup.cameras[camera].can_expose(@forecast.useful_limit())
-}
-
 // Returns none when the camera has nothing more to do this evening.
 pub fn Evening.next_step(self, camera: Size, now: Duration, loaded: Size?) -> Step? {
   require camera < @tallies.size
@@ -240,9 +236,8 @@ pub fn Evening.next_step(self, camera: Size, now: Duration, loaded: Size?) -> St
 
   // No exposure is longer than the useful limit, unless it's the camera's shortest.
   claim if result is some(step) and step.action is :expose(exposure) | :test_sky(exposure) {
-    exposure == equipment.exposure.min
-      or exposure
-        <= (@forecast.light(camera, step.filter)?.useful_limit() else @forecast.useful_limit())
+    equipment.is_shortest(exposure)
+      or (@forecast.light(camera, step.filter) is some(light) and exposure <= light.useful_limit())
   }
 
   // No exposure through the filter that's in place would end after sunrise.
@@ -329,8 +324,6 @@ fn Evening.choose_step(self, camera: Size, situation: Situation) -> Step? {
       @is_given_up(camera, filter, situation.now) or @is_out_of_time(camera, situation)
     }
   }
-
-  if not @can_expose(camera) { return none }
 
   now = situation.now
   needed = @needed_filters(camera, situation.in_readout)

@@ -122,23 +122,20 @@ fn predicted_counts(light: Light, start: Duration, exposure: Duration) -> F64 {
   rate * (light.slope * exposure.float_seconds()).expm1() / light.slope
 }
 
-test "whatever the forecast, a filter is used for as long as a useful exposure will do" (
-  sample: samples.SetupSample,
-  limit: samples.Level,
-) {
-  evening = sample.evening(limit)
+fn expect_used_while_usable(evening: Evening) {
   allowed = evening.setup.brightness
   spare = F64(allowed.max - allowed.min) / 10.0
   (darkest, brightest) = (F64(allowed.min) + spare, F64(allowed.max) - spare)
   for index, camera in evening.setup.cameras {
+    limits = samples.from_first_step(camera)
     for filter, tally in evening.tallies[index] {
       light = evening.forecast.light(index, filter) else continue
-      longest = samples.longest_useful(light, camera.exposure)
+      longest = samples.longest_useful(light, limits)
       for tick in 0..60 {
         now = tick * 30s
         step = evening.next_step(index, now, filter)
         most = predicted_counts(light, now, longest)
-        least = predicted_counts(light, now, camera.exposure.min)
+        least = predicted_counts(light, now, limits.min)
         if tally.missing() > 0 and most > darkest + 0.5 and least < brightest - 0.5 {
           expect step?.action is some(:expose(_))
         }
@@ -153,6 +150,20 @@ test "whatever the forecast, a filter is used for as long as a useful exposure w
       }
     }
   }
+}
+
+test "whatever the forecast, a filter is used for as long as a useful exposure will do" (
+  sample: samples.SetupSample,
+  limit: samples.Level,
+) {
+  expect_used_while_usable(sample.evening(limit))
+}
+
+test "with steps too, a filter is used for as long as a useful exposure will do" (
+  sample: samples.SteppedSample,
+  limit: samples.Level,
+) {
+  expect_used_while_usable(samples.run_evening(sample.setup(), limit))
 }
 
 // The most sensitive filter is in the middle.
@@ -272,20 +283,20 @@ test "at dawn, a filter that saturates in one step gives way to the next" {
   expect dawn.next_step(0, -10m + 9s, 0) == Step { filter: 1, action: :test_sky(1s) }
 }
 
-test "a camera whose first step is over both its min and the useful limit takes nothing" {
+test "a camera tests the sky with its first step, even if that's over the useful limit" {
   twilight = each(Twilight.all)
   (step, shortest, expected) = each<(Duration, Duration, Action?)>(
     (99.021026s, 1s, :test_sky(99.021026s)),
-    (99.021027s, 1s, none),
+    (99.021027s, 1s, :test_sky(99.021027s)),
     (60s, 120s, :test_sky(120s)),
-    (50s, 120s, none),
+    (50s, 120s, :test_sky(150s)),
   )
   evening =
     Evening(samples.setup_of([samples.stepped(step, min: shortest, max: 1h)]), twilight: twilight)
   expect evening.next_step(0, -10m, 0)?.action == expected
 }
 
-test "a camera finishes once the measured useful limit is under its first step" {
+test "a camera goes on once the measured useful limit is under its first step" {
   coarse = samples.stepped(60s, max: 1h)
   var evening = Evening(samples.setup_of([coarse, samples.camera("other", [1.0])]))
   _ = evening.record(0, 0, Picture { start: 0s, exposure: 1m, pointing: 1, brightness: 39_000 })
@@ -295,7 +306,8 @@ test "a camera finishes once the measured useful limit is under its first step" 
   _ = evening.record(1, 0, Picture { start: 0s, exposure: 1s, pointing: 1, brightness: 16_000 })
   _ = evening.record(1, 0, Picture { start: 1m, exposure: 1s, pointing: 2, brightness: 10_750 })
   expect evening.chance(0, 0) is some(chance) and chance.window.contains(1m)
-  expect evening.next_step(0, 1m, 0) is none
+  expect evening.forecast.light(0, 0) is some(light) and light.useful_limit() < 1m
+  expect evening.next_step(0, 1m, 0)?.action == :expose(1m)
 }
 
 test "it's the rounded length that has to end by sunrise" {

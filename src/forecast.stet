@@ -216,11 +216,6 @@ pub fn Forecast.observe(edit self, camera: Size, filter: Size, picture: Picture)
   readings.add(reading)
 }
 
-// It's the same for every filter, and is known before any of them has a forecast.
-pub fn Forecast.useful_limit(self) -> Duration {
-  Light { time: 0s, log_rate: 0.0, slope: @recent.slope() }.useful_limit()
-}
-
 // Whether the filter's light comes from a picture of its own, and isn't an estimate.
 pub fn Forecast.is_measured(self, camera: Size, filter: Size) -> Bool {
   @cameras[camera].latest[filter] is some(reading) and reading.quality is not :saturated

@@ -85,12 +85,11 @@ test "a rounded exposure is the nearest that's allowed, as found by trying every
       continue
     }
 
-    longest = samples.longest_useful(light, camera.exposure)
+    longest = samples.longest_useful(light, samples.from_first_step(camera))
     nearest = List
       .filled_by(longest / step, index => step * (index + 1))
       .filter(length => length >= camera.exposure.min)
       .min_by(length => ((length - unrounded).abs(), -length))
-    expect camera.can_expose(light.useful_limit()) == (nearest is not none)
-    if nearest is some(length) { expect light.exposure_for(start, allowed, camera) == length }
+    expect nearest == light.exposure_for(start, allowed, camera)
   }
 }

@@ -70,6 +70,14 @@ pub fn longest_useful(light: Light, limits: ExposureRange) -> Duration {
   if limits.min > limit { limits.min } else { min(limits.max, limit) }
 }
 
+// The camera's range from its first whole step, worked out without setup.stet.
+pub fn from_first_step(equipment: Camera) -> ExposureRange {
+  step = equipment.exposure_step else return equipment.exposure
+  var first: Duration = step
+  while first < equipment.exposure.min { first += step }
+  ExposureRange { ..equipment.exposure, min: first }
+}
+
 // Whether the camera can take this exposure, and it's a whole number of any steps that it has.
 pub fn suits(exposure: Duration, equipment: Camera) -> Bool {
   equipment.exposure.min <= exposure <= equipment.exposure.max

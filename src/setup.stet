@@ -48,11 +48,16 @@ pub spec fn Camera.is_round(self, length: Duration) -> Bool {
   length.micros() % step.micros() == 0
 }
 
+// Whether this is the camera's `min`, or with a step, the first whole number of steps from there.
+pub spec fn Camera.is_shortest(self, length: Duration) -> Bool {
+  @is_round(length) and @exposure.min <= length < @exposure.min + (@exposure_step else 1us)
+}
+
 // Whether an exposure keeps all the rules on its length.
 pub spec fn Camera.allows(self, length: Duration, useful_limit: Duration) -> Bool {
   @is_round(length)
     and @exposure.min <= length <= @exposure.max
-    and (length == @exposure.min or length <= useful_limit)
+    and (@is_shortest(length) or length <= useful_limit)
 }
 
 // Any Duration is a whole number of microseconds, so that step changes nothing.
@@ -60,30 +65,15 @@ fn Camera.step(self) -> Duration { @exposure_step else 1us }
 
 // The camera's range, from its first whole number of steps.
 pub fn Camera.limits(self) -> ExposureRange {
-  claim result.max == @exposure.max and @is_round(result.min)
-  claim @exposure.min <= result.min < @exposure.min + (@exposure_step else 1us)
+  claim result.max == @exposure.max and @is_shortest(result.min)
   claim if @exposure_step is none { result == @exposure }
 
   ExposureRange { ..@exposure, min: @exposure.min.round_up(@step()) }
 }
 
-// Only a camera's own `min` may be over the useful limit, so a coarse step can leave no exposure.
-pub fn Camera.can_expose(self, useful_limit: Duration) -> Bool {
-  claim if result {
-    @allows(@limits().min, useful_limit)
-  } else {
-    every length: Duration { not @allows(length, useful_limit) }
-  }
-
-  claim if @exposure_step is none { result }
-
-  @limits().min <= max(useful_limit, @exposure.min)
-}
-
 // Returns the nearest whole number of steps that the camera's range and the useful limit allow.
 pub fn Camera.round_exposure(self, length: Duration, useful_limit: Duration) -> Duration {
-  claim @is_round(result) and @exposure.min <= result <= @exposure.max
-  claim if @can_expose(useful_limit) { @allows(result, useful_limit) }
+  claim @allows(result, useful_limit)
 
   // No allowed length is nearer, and none that's as near is longer.
   claim every other: Duration {
