@@ -1,5 +1,5 @@
 import json
-import system { FakeDisk }
+import system { FakeDisk, FileTime }
 import ./samples { entry }
 
 with Fs, Disk, FileInfo, FileControl = FakeDisk.new()
@@ -97,6 +97,16 @@ test "a record that something else has replaced or edited isn't overwritten" {
 
   expect save_one(edit file, "R") fails io.Error { reason: :changed, .. }
   expect saved_filters() == ["theirs"]
+}
+
+fn set_time(time: FileTime) { file_details.set_times("night.json", time, time) }
+
+test "saves go on after the record is touched" {
+  var file = open("night.json")
+  save_one(edit file, "R")
+  set_time(FileTime.from_seconds(2_000_000_000))
+  save_one(edit file, "G")
+  expect saved_filters() == ["R", "G"]
 }
 
 test "a save waits for a run that's still trying to create the record" {

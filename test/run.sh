@@ -48,6 +48,13 @@ expect_exit 0 "$PROGRAM" "$example" --record night.json --dawn 15
 expect_text out 'Accepted pictures: 59 of 59 wanted'
 [ "$(grep -c pointing night.json)" = 59 ] || { echo "the record is wrong: $(cat night.json)"; exit 1; }
 
+# However often the record is touched, it gets every accepted picture.
+timeout 60 sh -c 'until [ -e enough ]; do touch -c touched.json; done' > /dev/null 2>&1 &
+expect_exit 0 "$PROGRAM" "$example" --record touched.json --speed 300
+touch enough
+wait
+expect_text out "Accepted pictures: $(grep -c pointing touched.json) of 59 wanted"
+
 # With a step that fits none of the cameras' limits, a night's pictures are all whole steps.
 sed 's/"readout"/"exposure_step": 0.7, &/' "$example" > stepped.json
 expect_exit 0 "$PROGRAM" stepped.json --record round.json --speed 300
