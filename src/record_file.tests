@@ -109,6 +109,66 @@ test "saves go on after the record is touched" {
   expect saved_filters() == ["R", "G"]
 }
 
+// What another program may do to the record.
+type Meddling =
+  | touch(seconds: u8)
+  | flip_bit(at: u8)  // Doing this twice restores the bytes.
+  | rewrite
+  | grow
+  | shrink
+  | replace_with_copy
+  | remove
+
+fn Meddling.apply(self) {
+  bytes = io.read("night.json")
+  file = io.open_to_write("night.json")
+  match self {
+    :touch(seconds) => set_time(FileTime.from_seconds(seconds))
+    :flip_bit(at) => if bytes.get(at) is some(byte) { file.write_at(at, [byte ^ 1]) }
+    :rewrite => file.write_at(0, bytes)
+    :grow => file.add("\n")
+    :shrink => file.resize(max(bytes.size - 1, 0))
+    :replace_with_copy => io.save("night.json", bytes)
+    :remove => io.remove("night.json")
+  }
+}
+
+test "a save goes ahead exactly if it finds the same file, with the bytes that were last saved" (
+  rounds: List<List<Meddling>>,
+  restores_time: Bool,
+) {
+  var file = open("night.json")
+  var saved = io.read("night.json"), is_same_file = true
+  for earlier_rounds, meddlings in rounds {
+    for meddling in meddlings {
+      before = io.stat("night.json") else break
+      meddling.apply()
+      if meddling is :replace_with_copy | :remove { is_same_file = false }
+      if restores_time and meddling is not :remove { set_time(before.modified) }
+    }
+
+    found = copy Fs.files.get("night.json")
+    if is_same_file and found == saved {
+      save_one(edit file, "R")
+      expect saved_filters().size == earlier_rounds + 1
+      saved = io.read("night.json")
+    } else {
+      expect save_one(edit file, "R") fails io.Error { reason: :changed, .. }
+      expect Fs.files.get("night.json") == found
+    }
+  }
+}
+
+test "an edit that keeps the record's size and time isn't overwritten" {
+  var file = open("night.json")
+  save_one(edit file, "R")
+  before = io.stat("night.json") else panic("the record was saved")
+  io.open_to_write("night.json").write_at(0, io.read("night.json").replace(`"R"`, `"V"`))
+  set_time(before.modified)
+  expect save_one(edit file, "G") fails io.Error { reason: :changed, .. }
+  expect saved_filters() == ["V"]
+}
+
 test "a save waits for a run that's still trying to create the record" {
   var file = open("night.json")
   for _ in 0..3 { Disk.draft.answer_next(:failed(:busy)) }
