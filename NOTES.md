@@ -27,6 +27,7 @@ They hold in the evening, at dawn, and across the runs that share a record.
 11. Rounding changes nothing for a camera with no step.
 12. A filter is never given up at dawn on a guess at how far a picture was saturated.
 13. A step never makes a camera quit on a filter that it still needs and could use.
+14. A save never overwrites what something else wrote to the record.
 
 ## Other rules
 - Both ends of the brightness range count.
@@ -100,6 +101,6 @@ The evening's rules hold, mirrored, with a forecast that starts afresh and ignor
   pointing is over 10^18, which leaves room to count on from it.
 - A save that fails is tried again with the next picture, and at the end. The exit code is 3 even if
   that works, unless there was a signal.
-- If anything else changes, replaces or removes the record during a run, the run leaves it so, and
-  its later saves fail.
+- If anything else edits, replaces or removes the record during a run, the run leaves it so, and its
+  saves fail. A copy with the same bytes counts as a replacement. If an edit is undone, saves go on.
 - After Ctrl-C, the last saves get 5 seconds.

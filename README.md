@@ -85,7 +85,9 @@ takes only what the record lacks, and a picture that doesn't fit today's setup j
 file. Pictures are saved as they're accepted, so a kill can lose only the last moment's. Each save
 replaces the file, so you need to be able to write in its folder. A record that's malformed, can't
 be read or written, or is in use by another run is refused and left as it is. If a later save fails,
-the run goes on.
+the run goes on. Saves fail if something else edits, replaces or removes the record, which is then
+left alone. Touching it does no harm. Only a write in the instant between a save's last check and
+its rename can go unseen, since other programs needn't heed the run's lock.
 
 ## The setup file
 
@@ -177,6 +179,10 @@ Proved:
   stays there through the run's later saves, that the file stays valid JSON, that it's only created
   if it's missing, that other runs are kept out, and what a kill, a power cut or a failing disk
   leaves.
+- **Others' edits are kept (14).** This is checked at every save, and it's proved that no save
+  replaces the file without first reading it and finding the bytes that the run holds. That those
+  are the bytes last saved, that a file that has grown or been replaced or removed is noticed, and
+  that a touch stops nothing are only tested.
 - **Sunrise (9).** Every exposure in the dawn plan ends by sunrise. So does every one in a dawn run,
   if it starts when it was chosen. If it starts late, the simulated camera collects no light for one
   that would end after sunrise.
@@ -198,5 +204,5 @@ Also only tested:
 - The options and the exit codes, and that unread progress doesn't hold up the evening.
 
 Checked at run time: the setup's limits as it's read, that no picture is recorded for a filter that
-already has enough, the record's form as it's read, that nothing else has changed it before each
-save, and that the interlock is only released from a hold that it gave.
+already has enough, the record's form as it's read, and that the interlock is only released from a
+hold that it gave.

@@ -370,6 +370,33 @@ test "whenever a run is killed, or the power or the disk fails, no recorded pict
   })
 }
 
+test "an edit during a save is kept, unless it comes in the instant before the rename"
+    with scenarios {
+  // This run needs no pictures, so it saves just once.
+  source = brief.replace(`"pictures": 2`, `"pictures": 0`)
+  scenarios.run(main, autostart: false, files: [("setup.json", source)], () => {
+    edited = one_picture.replace("38673", "38674")
+    var lost = 0
+    for operation in 1..=60 {
+      write_file("night.json", one_picture)
+      (_, editing) = sim.pause_at_file_operation(
+        operation,
+        1m,
+        () => run_command(brief_run),
+        _ => {
+          wait(1s)
+          write_file("night.json", edited)
+        },
+      )
+
+      if operation == 60 { expect editing is none }  // So no operation was left out.
+      if editing is not none and read_file("night.json") != edited { lost += 1 }
+    }
+
+    expect lost == 3  // The file operations of `commit_unsynced`, which follows the last check.
+  })
+}
+
 test "of several runs at once, each is refused or has all its pictures recorded" with scenarios {
   scenarios.run(main, autostart: false, files: [("setup.json", brief)], () => {
     sim.set_max_delay(4s)

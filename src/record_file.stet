@@ -10,11 +10,13 @@ import file_details
 import io
 import system
 import tasks
-import unix { Metadata }
 import ./record { Contents, Entry }
 
-// The locked file, with its details from when this run read it or saved it.
-type Hold { file: io.File, details: Metadata }
+// A record that's touched without pause still has to be saved.
+const max_comparisons = 3
+
+// The locked file, and the bytes that this run last read from it or saved in it.
+type Hold { file: io.File, bytes: List<u8> }
 
 pub type RecordFile { path: Path, hold: Hold, pub readonly contents: Contents }
   claim every method { @contents.original == (old @contents).original }
@@ -37,10 +39,11 @@ pub fn open(named: Path) -> RecordFile {
 
   file = io.open_to_write(path, create: false)
   lock(path, file.handle, :exclusive)
-  hold = Hold(path, file)
-  if hold.details.kind is not :file { fail io.error(path, :not_file) }
-  contents = Contents(hold.file.read_all())
-  var opened = RecordFile { path, hold, contents }
+  lock(path, file.handle, :shared)
+  if file_details.metadata_of(file).kind is not :file { fail io.error(path, :not_file) }
+  bytes = file.read_all()
+  contents = Contents(bytes)
+  var opened = RecordFile { path, hold: Hold { file, bytes }, contents }
 
   // Only a save shows that saves will work. This one writes the bytes that were there.
   opened.save()
@@ -49,12 +52,6 @@ pub fn open(named: Path) -> RecordFile {
 
 fn lock(path: Path, handle: system.OpenFile, mode: system.Lock) {
   if Disk.lock(handle, 0, 1, mode) is :failed(reason) { fail io.error(path, reason) }
-}
-
-fn Hold.new(path: Path, take file: io.File) -> Hold {
-  lock(path, file.handle, :shared)
-  details = file_details.metadata_of(file)
-  Hold { file, details }
 }
 
 pub fn RecordFile.add(edit self, entry: Entry) { @contents.add(entry) }
@@ -67,9 +64,9 @@ pub fn RecordFile.save(edit self) {
       and from.original == (old @contents).original
   }
 
-  (path, before, bytes) = (copy @path, @hold.details, @contents.bytes())
+  (path, bytes) = (copy @path, @contents.bytes())
   {
-    @hold = cores.without_blocking(() => replace_file(path, before, bytes))
+    @hold = cores.without_blocking(() => replace_file(path, @hold, bytes))
 
     // This comes last, so that the run has its hold on the new file even if it fails.
     cores.without_blocking(() => io.sync_parent(path))
@@ -78,21 +75,26 @@ pub fn RecordFile.save(edit self) {
   }
 }
 
-fn replace_file(path: Path, before: Metadata, bytes: [u8]) -> Hold {
+fn replace_file(path: Path, held: Hold, bytes: [u8]) -> Hold {
   // The new file only takes the name once it's whole and on the disk, and the old one is as it was.
   claim before PendingFile.commit_unsynced {
     last write(_, _, written) returned _ and written == bytes and last is_unchanged returned true
   }
+
+  // The next save goes by what this one wrote, and not by what it finds afterward.
+  claim if succeeds { result.bytes == bytes }
 
   with_new_file(path, pending => {
     lock(path, pending.file, :shared)
     write(path, pending.file, bytes)
 
     // Whatever else has been put there may have pictures that this run doesn't know of.
-    if not is_unchanged(path, before) { fail io.error(path, :changed) }
+    if not is_unchanged(path, held) { fail io.error(path, :changed) }
 
     pending.commit_unsynced()
-    Hold(path, io.open_to_write(path, create: false))
+    file = io.open_to_write(path, create: false)
+    lock(path, file.handle, :shared)
+    Hold { file, bytes }
   })
 }
 
@@ -127,9 +129,20 @@ fn write(path: Path, handle: system.OpenFile, bytes: [u8]) {
   }
 }
 
-fn is_unchanged(path: Path, before: Metadata) -> Bool {
-  file_details.metadata(path, follow: false) is some(found)
-    and found.is_same_file(before)
-    and found.size == before.size
-    and found.modified == before.modified
+// Whether the path still names the held file, and that has just the held bytes. Timestamps don't
+// decide it. But if they move meanwhile, a part that was already compared may have been edited.
+fn is_unchanged(path: Path, held: Hold) -> Bool {
+  claim if succeeds and result {
+    last io.File.read_exact(_, 0, _) returned some(found) and found == held.bytes
+  }
+
+  var comparisons = 0
+  loop {
+    before = file_details.metadata_of(held.file)
+    if held.file.read_exact(0, held.bytes.size) != held.bytes { return false }
+    after = file_details.metadata(path, follow: false) else return false
+    if not after.is_same_file(before) or after.size != held.bytes.size { return false }
+    comparisons += 1
+    if after.changed == before.changed or comparisons == max_comparisons { return true }
+  }
 }
