@@ -827,3 +827,52 @@ test "the dawn plan uses a first step that's over the useful limit" with scenari
 
     """)
 }
+
+test "a fine step's length is printed in full, and other lengths as usual" with scenarios {
+  source = """
+    \{"brightness": \{"min": 20000, "max": 40000}, "mount_move": 0, "cameras": [
+      \{"name": "main", "exposure": \{"min": 1, "max": 20}, "exposure_step": 0.125, "readout": 1.3,
+       "filter_change": 0, "filters": [\{"name": "R", "pictures": 1, "sensitivity": 1}]},
+      \{"name": "side", "exposure": \{"min": 1.234, "max": 1.234}, "readout": 1,
+       "filter_change": 0, "filters": [\{"name": "L", "pictures": 1, "sensitivity": 3}]},
+      \{"name": "deep", "exposure": \{"min": 1, "max": 1}, "exposure_step": 0.125, "readout": 1,
+       "filter_change": 0, "filters": [\{"name": "V", "pictures": 1, "sensitivity": 3}]}],
+     "simulation": \{"sky": 9000.04, "halving_time": 86400}}
+    """
+
+  scenarios.run(main, autostart: false, files: [("setup.json", source)], () => {
+    result = run_command("setup.json --speed 2")
+    expect result.exit_code == 0 and result.stderr.contains("main R: shutter open for 3.375s\n")
+    expect result.stderr.contains("side L: shutter open for 1.23s\n")
+    expect result.stdout == """
+      Accepted pictures: 3 of 3 wanted (1 rejected)
+      Times count from sunset.
+      camera  filter   start  exposure  brightness  pointing
+      main    R       +00:02    3.375s       30374         2
+      side    L       +00:00     1.23s       33318         1
+      deep    V       +00:00     1.00s       27000         1
+
+      Pictures left for dawn: 0
+
+      """
+  })
+}
+
+test "the dawn plan prints a fine step's length in full" with scenarios {
+  source = """
+    \{"brightness": \{"min": 200, "max": 305}, "mount_move": 0, "cameras": [
+      \{"name": "main", "exposure": \{"min": 1, "max": 10}, "exposure_step": 0.125, "readout": 26,
+       "filter_change": 200, "filters": [\{"name": "Ha", "pictures": 5, "sensitivity": 1}]}],
+     "simulation": \{"sky": 19.03, "halving_time": 86400}}
+    """
+
+  expect_results(35, source, """
+    Accepted pictures: 0 of 5 wanted (1 rejected)
+
+    Pictures left for dawn: 5
+    Times count from sunrise. They are a forecast, so measure the sky first.
+    camera  filter  pictures    from   until  exposure
+    main    Ha             5  -02:57  -00:28  10.00s to 7.375s
+
+    """)
+}
