@@ -1,5 +1,6 @@
 import ./record { Record }
 import ./samples { camera, entry, setup_of }
+import ./setup { Camera }
 import ./tally { Picture }
 
 test clock_time {
@@ -161,4 +162,22 @@ test "for any record and any dawn, the printed results account for each filter's
   expect lines.filter(line => line.starts_with("Already")).join("\n") == already.join("\n")
   expect lines.last_items(needed.size + 1).join("\n")
     == (["Pictures still missing: {all_missing}"] + needed).join("\n")
+}
+
+type StepMicros = Int where 1 <= it <= 2_000_000
+
+test "with any step, the results and the plan print just the lengths that were taken or planned" (
+  step: StepMicros,
+) {
+  stepped = Camera { ..camera("b", [0.3], 20), exposure_step: step * 1us }
+  evening = samples.run_evening(setup_of([camera("a", [1.0]), stepped]), 2)
+  shots = dawn.plan(evening)[1][0].shots
+  var planned: List<Duration> = [shots[0].exposure, shots[shots.size - 1].exposure]
+  planned.dedup()
+  taken = evening.tallies[1][0].accepted.map(picture => picture.exposure)
+
+  rows = results(evening).lines().filter(line => line.starts_with("b ")).join(" ")
+  expect not taken.is_empty()
+  expect rows.words().filter(word => word.ends_with("s")).join(" ")
+    == (taken + planned).map(length => samples.in_full(length)).join(" ")
 }

@@ -84,6 +84,14 @@ pub fn suits(exposure: Duration, equipment: Camera) -> Bool {
     and exposure.micros() % (equipment.exposure_step?.micros() else 1) == 0
 }
 
+// How a camera with a step should print a length, worked out without report.stet.
+pub fn in_full(length: Duration) -> Text {
+  usual = if length >= 1s { 2 } else if length >= 10ms { 4 } else { 6 }
+  var decimals = (length.micros() % 1_000_000).zero_pad(6)
+  while decimals.size > usual and decimals.ends_with("0") { _ = decimals.pop() }
+  "{length.seconds()}.{decimals}s"
+}
+
 // Generated setups are made of these levels, which keep an evening short and reach the odd cases:
 // devices that take no time, a fixed exposure, one that could outlast the twilight, equal filters,
 // and a range that's one count wide.
