@@ -28,6 +28,7 @@ They hold in the evening, at dawn, and across the runs that share a record.
 12. A filter is never given up at dawn on a guess at how far a picture was saturated.
 13. A step never makes a camera quit on a filter that it still needs and could use.
 14. A save never overwrites what something else wrote to the record.
+15. Every length that's printed for a camera with a step is exactly the one taken or planned.
 
 ## Other rules
 - Both ends of the brightness range count.

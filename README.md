@@ -125,8 +125,9 @@ so with a step of 3 this camera uses 3 to 18 seconds. The first whole step count
 `min`, and is the only length that may be over the useful limit. A setup is refused if no whole
 number of steps is within the `min` and `max`.
 
-The record has each length in full, while the progress and the results print those of a second or
-more to a hundredth. Pictures that are already in the record count whatever their length.
+The progress, the results and the dawn plan add as many decimals as make such a camera's lengths
+exact: `3.375s`, but still `1.00s`. The record has every length in full. Pictures that are already
+in it count whatever their length.
 
 **A coarse step can cost pictures.** It can put one outside the brightness range, and that's
 rejected like any other, however often it happens. The dawn plan lists such pictures too. Keep the
@@ -160,7 +161,7 @@ Proved:
   that's predicted to run out of light first. It passes over any whose picture wouldn't end by
   sunrise. The camera takes the exposure that was chosen, through that filter. Each picture in the
   dawn plan also goes to the most urgent usable filter. The order of a tie is only tested.
-- **No giving up early.** A camera only finishes when each filter has its pictures or is predicted
+- **No giving up early (13).** A camera only finishes when each filter has its pictures or is predicted
   to be out of light. At dawn, a filter is only given up if it has had a picture in that run, and
   the latest wasn't too dark. A camera may also finish if the run is cut short or sunrise is near,
   and just how near is only tested. This and priority hold whatever the camera's step.
@@ -201,6 +202,12 @@ Also only tested:
   for its own readout and wheel, or for the mount. With steps, the range isn't checked.
 - That the plan's pictures really are in range, if there's no noise and the sky fades steadily at a
   measured or typical rate. Under the simulator's own sky, many wouldn't be.
+- That a camera catches up after saturated pictures at dawn, and that no filter is given up on the
+  guess (12). On generated dawns with no noise, a sky that doubles in 60 to 300 seconds and readouts
+  of up to 90, a camera that wants ten pictures misses at most six while the sky is usable.
+- That under 30 seconds of measurements can't make the light seem to change faster.
+- That a camera runs just as if its `min` were its first step, and that its lengths are printed
+  exactly (15).
 - The options and the exit codes, and that unread progress doesn't hold up the evening.
 
 Checked at run time: the setup's limits as it's read, that no picture is recorded for a filter that

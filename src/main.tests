@@ -245,7 +245,7 @@ fn as_listed(entries: [Entry]) -> List<Text> {
   entries
     .map(
       entry => "{entry.camera} {entry.filter} {report.clock_time(entry.start)} "
-        + "{report.exposure_time(entry.exposure)} {entry.brightness} {entry.pointing}"
+        + "{report.exposure_time(entry.exposure, none)} {entry.brightness} {entry.pointing}"
     )
     .sorted()
 }

@@ -3,7 +3,7 @@ import exec
 import io
 import queue
 import ./report { clock_time, exposure_time }
-import ./setup { Counts, Setup }
+import ./setup { Camera, Counts, Setup }
 import ./sky_clock { SkyClock }
 import ./tally { Verdict }
 import ./twilight { Twilight }
@@ -74,7 +74,7 @@ fn describe(event: Event, setup: Setup, twilight: Twilight) -> Text {
   match event {
     :camera(index, filter, happening) => {
       camera = setup.cameras[index]
-      "{camera.name} {camera.filters[filter].name}: {happening.words(twilight)}"
+      "{camera.name} {camera.filters[filter].name}: {happening.words(camera, twilight)}"
     }
     :camera_finished(index) => "{setup.cameras[index].name}: finished"
     :mount_moving => "mount: moving"
@@ -82,10 +82,10 @@ fn describe(event: Event, setup: Setup, twilight: Twilight) -> Text {
   }
 }
 
-fn CameraEvent.words(self, twilight: Twilight) -> Text {
+fn CameraEvent.words(self, camera: Camera, twilight: Twilight) -> Text {
   match self {
     :turning => "changing to this filter"
-    :exposing(exposure) => "shutter open for {exposure_time(exposure)}"
+    :exposing(exposure) => "shutter open for {exposure_time(exposure, camera.exposure_step)}"
     :too_late => "shutter closed, with no picture, as sunrise was too near"
     :reading_out => "shutter closed, reading out"
     :judged(brightness, verdict) => "brightness {brightness}, {verdict.words}"

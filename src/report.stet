@@ -2,6 +2,7 @@
 import unicode
 import ./dawn { Remainder }
 import ./evening { Evening }
+import ./setup { Camera }
 import ./tally { Tally }
 
 // Minutes and seconds, rounded toward the earlier second.
@@ -11,9 +12,11 @@ pub fn clock_time(time: Duration) -> Text {
   "{sign}{(seconds.abs() / 60).zero_pad(2)}:{(seconds.abs() % 60).zero_pad(2)}"
 }
 
-// Hundredths of a second are exact enough, except for a very short exposure.
-pub fn exposure_time(exposure: Duration) -> Text {
-  places = if exposure >= 1s { 2 } else if exposure >= 10ms { 4 } else { 6 }
+// Hundredths of a second are exact enough, except for a very short exposure, or for a camera with a
+// step, whose dark frames are picked by the exact length.
+pub fn exposure_time(exposure: Duration, step: Duration?) -> Text {
+  var places = if exposure >= 1s { 2 } else if exposure >= 10ms { 4 } else { 6 }
+  while step is not none and exposure.micros() % 10.pow(6 - places) != 0 { places += 1 }
   "{exposure.float_seconds().to_fixed(places)}s"
 }
 
@@ -43,7 +46,7 @@ fn accepted_pictures(evening: Evening) -> Text {
           camera.name,
           camera.filters[filter].name,
           clock_time(picture.start),
-          exposure_time(picture.exposure),
+          exposure_time(picture.exposure, camera.exposure_step),
           "{picture.brightness}",
           "{picture.pointing}",
         ])
@@ -61,7 +64,7 @@ fn accepted_pictures(evening: Evening) -> Text {
 }
 
 // One filter's pictures for dawn.
-type DawnEntry { camera: Str, filter: Str, remainder: Remainder }
+type DawnEntry { camera: read Camera, filter: Str, remainder: Remainder }
 
 fn dawn_timetable(entries: [DawnEntry]) -> Text {
   scheduled = entries.filter(entry => not entry.remainder.shots.is_empty())
@@ -71,10 +74,11 @@ fn dawn_timetable(entries: [DawnEntry]) -> Text {
   for entry in scheduled.sorted_by(entry => entry.remainder.shots[0].start) {
     shots = entry.remainder.shots
     (first, last) = (shots[0], shots[shots.size - 1])
-    var exposures = exposure_time(first.exposure)
-    if last.exposure != first.exposure { exposures.add(" to {exposure_time(last.exposure)}") }
+    step = entry.camera.exposure_step
+    var exposures = exposure_time(first.exposure, step)
+    if last.exposure != first.exposure { exposures.add(" to {exposure_time(last.exposure, step)}") }
     rows.push([
-      entry.camera,
+      entry.camera.name,
       entry.filter,
       "{shots.size}",
       clock_time(first.start),
@@ -90,7 +94,7 @@ fn dawn_timetable(entries: [DawnEntry]) -> Text {
 fn DawnEntry.shortfall(self) -> Text {
   if @remainder.unscheduled() == 0 { return "" }
   reason = if @remainder.has_forecast() { "dawn is too short" } else { "its light wasn't measured" }
-  "No time is set for {@remainder.unscheduled()} of {@camera} {@filter}: {reason}.\n"
+  "No time is set for {@remainder.unscheduled()} of {@camera.name} {@filter}: {reason}.\n"
 }
 
 fn dawn_plan(evening: Evening) -> Text {
@@ -99,11 +103,7 @@ fn dawn_plan(evening: Evening) -> Text {
     camera = evening.setup.cameras[index]
     for filter, remainder in remainders {
       missing += remainder.missing
-      entries.push(DawnEntry {
-        camera: camera.name,
-        filter: camera.filters[filter].name,
-        remainder,
-      })
+      entries.push(DawnEntry { camera, filter: camera.filters[filter].name, remainder })
     }
   }
 

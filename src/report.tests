@@ -1,6 +1,5 @@
 import ./record { Record }
 import ./samples { camera, entry, setup_of }
-import ./setup { Camera }
 import ./tally { Picture }
 
 test clock_time {
@@ -12,9 +11,13 @@ test clock_time {
 }
 
 test exposure_time {
-  12.344s => "12.34s"
-  25ms    => "0.0250s"
-  1us     => "0.000001s"
+  12.344s, none      => "12.34s"
+  25ms, none         => "0.0250s"
+  1us, none          => "0.000001s"
+  3.375s, 125ms      => "3.375s"
+  1s, 125ms          => "1.00s"
+  31.25ms, 15.625ms  => "0.03125s"
+  86399.999999s, 1us => "86399.999999s"
 }
 
 test "the results list what was accepted, and account for all the rest" {
