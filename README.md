@@ -204,7 +204,8 @@ Also only tested:
   measured or typical rate. Under the simulator's own sky, many wouldn't be.
 - That a camera catches up after saturated pictures at dawn, and that no filter is given up on the
   guess (12). On generated dawns with no noise, a sky that doubles in 60 to 300 seconds and readouts
-  of up to 90, a camera that wants ten pictures misses at most six while the sky is usable.
+  of up to 90, a camera that wants ten pictures misses at most six while the sky is usable. It may
+  miss two more if its first measurement was too brief to be believed.
 - That under 30 seconds of measurements can't make the light seem to change faster.
 - That a camera runs just as if its `min` were its first step, and that its lengths are printed
   exactly (15).

@@ -4,7 +4,7 @@ import ./report
 import ./samples { camera, entry, setup_of }
 import ./setup { BrightnessRange, Camera, ExposureRange, Filter, Positive, Simulation }
 import ./simulator { SensorBank, Sensors, Simulator }
-import ./witness { Observations, Seen, Witness }
+import ./witness { Frame, Observations, Seen, Witness }
 
 // Runs an evening in front of a witness, and compares the tallies with what the cameras really
 // took.
@@ -356,6 +356,19 @@ test "with a step that's far above the camera's min, every filter still gets its
   expect witnessed(setup, dawn_lead: each<Duration?>(none, 1h)).0.missing() == 0
 }
 
+// The time between the first two pictures that could measure the dawn's brightening.
+fn first_measured_gap(frames: [Frame]) -> Duration? {
+  unsaturated = frames.filter(frame => frame.brightness != 65_535)
+  for next in 1..unsaturated.size {
+    (earlier, later) = (unsaturated[next - 1], unsaturated[next])
+    if [earlier, later].all(frame => frame.brightness is some(20..=65_534)) {
+      return later.start - earlier.start - earlier.exposure
+    }
+  }
+
+  none
+}
+
 type Darkest = Int where 10_000 <= it <= 55_000
 type DoublingSeconds = Int where 60 <= it <= 300
 type ReadoutSeconds = Int where 0 <= it <= 90
@@ -381,7 +394,10 @@ test "at dawn, a camera misses only a few pictures while the sky really is usabl
       and frame.brightness is some(counts)
       and not (allowed.min <= counts <= allowed.max)
   )
-  expect missed <= 6
+
+  // A first measurement of under 30 seconds mustn't be believed, so it may have to catch up again.
+  was_brief = first_measured_gap(seen.frames) is some(gap) and gap < 30s
+  expect missed <= if was_brief { 8 } else { 6 }
 
   // It only stops short for sunrise, or when even its shortest exposure is near the top of the
   // range.
