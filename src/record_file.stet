@@ -66,7 +66,8 @@ pub fn RecordFile.save(edit self) {
 
   (path, bytes) = (copy @path, @contents.bytes())
   {
-    @hold = cores.without_blocking(() => replace_file(path, @hold, bytes))
+    file = cores.without_blocking(() => replace_file(path, @hold, bytes))
+    @hold = Hold { file, bytes }
 
     // This comes last, so that the run has its hold on the new file even if it fails.
     cores.without_blocking(() => io.sync_parent(path))
@@ -75,14 +76,11 @@ pub fn RecordFile.save(edit self) {
   }
 }
 
-fn replace_file(path: Path, held: Hold, bytes: [u8]) -> Hold {
+fn replace_file(path: Path, held: Hold, bytes: [u8]) -> io.File {
   // The new file only takes the name once it's whole and on the disk, and the old one is as it was.
   claim before PendingFile.commit_unsynced {
     last write(_, _, written) returned _ and written == bytes and last is_unchanged returned true
   }
-
-  // The next save goes by what this one wrote, and not by what it finds afterward.
-  claim if succeeds { result.bytes == bytes }
 
   with_new_file(path, pending => {
     lock(path, pending.file, :shared)
@@ -94,13 +92,13 @@ fn replace_file(path: Path, held: Hold, bytes: [u8]) -> Hold {
     pending.commit_unsynced()
     file = io.open_to_write(path, create: false)
     lock(path, file.handle, :shared)
-    Hold { file, bytes }
+    file
   })
 }
 
 // A run that started at the same time may still be trying to create the record. Until it finds that
 // there is one, a save can't begin, so this waits.
-fn with_new_file(path: Path, fill: fn(PendingFile) -> Hold fails io.Error) -> Hold {
+fn with_new_file(path: Path, fill: fn(PendingFile) -> io.File fails io.Error) -> io.File {
   var has_begun = false
   loop {
     return file_details.with_parent(path, (folder, name) => {
