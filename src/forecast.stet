@@ -244,7 +244,9 @@ pub fn Forecast.light(self, camera: Size, filter: Size) -> Light? {
 // Returns the light to choose an exposure by. Dawn can outrun a camera that goes by the least light
 // that would saturate it, so this guesses at more. The guess mustn't decide if a filter is usable.
 pub fn Forecast.catch_up(self, camera: Size, filter: Size, light: Light) -> Light {
-  if @recent.twilight is :dawn and @cameras[camera].latest[filter]?.quality is some(:saturated) {
+  claim if @is_measured(camera, filter) { identical(result, light) }
+
+  if @cameras[camera].latest[filter]?.quality is some(:saturated) and @recent.twilight is :dawn {
     return Light { ..light, log_rate: light.log_rate + F64(saturation_guess).ln() }
   }
 
