@@ -86,8 +86,8 @@ file. Pictures are saved as they're accepted, so a kill can lose only the last m
 replaces the file, so you need to be able to write in its folder. A record that's malformed, can't
 be read or written, or is in use by another run is refused and left as it is. If a later save fails,
 the run goes on. Saves fail if something else edits, replaces or removes the record, which is then
-left alone. Touching it does no harm. Only a write in the instant between a save's last check and
-its rename can go unseen, since other programs needn't heed the run's lock.
+left alone. Touching it does no harm. Other programs needn't heed the run's lock, so a write can still
+go unseen in the instant between a save's last reading of the file and its rename.
 
 ## The setup file
 
@@ -161,10 +161,10 @@ Proved:
   that's predicted to run out of light first. It passes over any whose picture wouldn't end by
   sunrise. The camera takes the exposure that was chosen, through that filter. Each picture in the
   dawn plan also goes to the most urgent usable filter. The order of a tie is only tested.
-- **No giving up early (13).** A camera only finishes when each filter has its pictures or is predicted
-  to be out of light. At dawn, a filter is only given up if it has had a picture in that run, and
-  the latest wasn't too dark. A camera may also finish if the run is cut short or sunrise is near,
-  and just how near is only tested. This and priority hold whatever the camera's step.
+- **No giving up early (13).** A camera only finishes when each filter has its pictures or is
+  predicted to be out of light. At dawn, a filter is only given up if it has had a picture in that
+  run, and the latest wasn't too dark. A camera may also finish if the run is cut short or sunrise
+  is near, and just how near is only tested. This and priority hold whatever the camera's step.
 - **Nothing lost (4).** For each filter, the pictures that count from the record, the newly accepted
   ones, and those left for dawn or missing add up to the number wanted.
 - **Exposure limits (5).** Every exposure that's taken or planned is within its camera's `min` and
@@ -206,7 +206,7 @@ Also only tested:
   guess (12). On generated dawns with no noise, a sky that doubles in 60 to 300 seconds and readouts
   of up to 90, a camera that wants ten pictures misses at most six while the sky is usable. It may
   miss two more if its first measurement was too brief to be believed.
-- That under 30 seconds of measurements can't make the light seem to change faster.
+- That under 30 seconds of measurements can't make the light change faster than it's first taken to.
 - That a camera runs just as if its `min` were its first step, and that its lengths are printed
   exactly (15).
 - The options and the exit codes, and that unread progress doesn't hold up the evening.
