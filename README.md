@@ -133,6 +133,15 @@ in it count whatever their length.
 rejected like any other, however often it happens. The dawn plan lists such pictures too. Keep the
 step small beside the camera's usual exposures, and make its `min` and `max` whole steps.
 
+## Limits
+- No exposure is shortened to end by sunrise, with or without a step.
+- A step is read to the microsecond.
+- Whether a filter is too dark goes by the unrounded length, so it can stay usable by a `max` that
+  its step can't reach.
+- A picture that's in the record twice counts twice.
+- A record with two hard links splits in two at the first save, and a second run isn't refused by
+  the other name.
+
 ## What's proved, and what's tested
 
 The numbers are those of the rules in [NOTES.md](NOTES.md). What's said of the planner holds in the
@@ -161,7 +170,7 @@ Proved:
   that's predicted to run out of light first. It passes over any whose picture wouldn't end by
   sunrise. The camera takes the exposure that was chosen, through that filter. Each picture in the
   dawn plan also goes to the most urgent usable filter. The order of a tie is only tested.
-- **No giving up early (13).** A camera only finishes when each filter has its pictures or is
+- **No giving up early (8).** A camera only finishes when each filter has its pictures or is
   predicted to be out of light. At dawn, a filter is only given up if it has had a picture in that
   run, and the latest wasn't too dark. A camera may also finish if the run is cut short or sunrise
   is near, and just how near is only tested. This and priority hold whatever the camera's step.
@@ -172,26 +181,26 @@ Proved:
 - **One picture at a pointing (6).** The mount finishes a move between any two pictures of one
   camera. A picture's pointing is where the mount was, and is past every one in the record. This is
   proved of the same model as rule 2. The dawn plan's moves are only tested.
-- **The useful limit (7).** Every exposure that's taken or planned is within the useful limit, or is
+- **The useful limit (5).** Every exposure that's taken or planned is within the useful limit, or is
   its camera's shortest: the `min`, or the first whole step.
-- **The record is kept (8).** Every save keeps all that the record held when the run began, and only
+- **The record is kept (9).** Every save keeps all that the record held when the run began, and only
   replaces the file once the new one is wholly on the disk. Each accepted picture is handed over for
   saving once, and no other is. The rest is only tested: that a new picture reaches the file and
   stays there through the run's later saves, that the file stays valid JSON, that it's only created
   if it's missing, that other runs are kept out, and what a kill, a power cut or a failing disk
   leaves.
-- **Others' edits are kept (14).** This is checked at every save, and it's proved that no save
+- **Others' edits are kept (9).** This is checked at every save, and it's proved that no save
   replaces the file without first reading it and finding the bytes that the run holds. That those
   are the bytes last saved, that a file that has grown or been replaced or removed is noticed, and
   that a touch stops nothing are only tested.
-- **Sunrise (9).** Every exposure in the dawn plan ends by sunrise. So does every one in a dawn run,
+- **Sunrise (7).** Every exposure in the dawn plan ends by sunrise. So does every one in a dawn run,
   if it starts when it was chosen. If it starts late, the simulated camera collects no light for one
   that would end after sunrise.
-- **Whole steps (10).** Every exposure that's taken or planned for a camera with a step is a whole
-  number of steps. Through a usable filter in a run, it's the nearest length that rules 5 and 7
-  allow, and the longer of a tie. Which whole step is used in the dawn plan or for a test of the sky
+- **Whole steps (5).** Every exposure that's taken or planned for a camera with a step is a whole
+  number of steps. Through a usable filter in a run, it's the nearest length that rule 5
+  allows, and the longer of a tie. Which whole step is used in the dawn plan or for a test of the sky
   is only tested, and so is the length that's saved.
-- **No step, no change (11).** Without a step, rounding changes neither a length nor the camera's
+- **No step, no change.** Without a step, rounding changes neither a length nor the camera's
   range.
 
 Also only tested:
@@ -203,12 +212,12 @@ Also only tested:
 - That the plan's pictures really are in range, if there's no noise and the sky fades steadily at a
   measured or typical rate. Under the simulator's own sky, many wouldn't be.
 - That a camera catches up after saturated pictures at dawn, and that no filter is given up on the
-  guess (12). On generated dawns with no noise, a sky that doubles in 60 to 300 seconds and readouts
+  guess (8). On generated dawns with no noise, a sky that doubles in 60 to 300 seconds and readouts
   of up to 90, a camera that wants ten pictures misses at most six while the sky is usable. It may
   miss two more if its first measurement was too brief to be believed.
 - That under 30 seconds of measurements can't make the light change faster than it's first taken to.
 - That a camera runs just as if its `min` were its first step, and that its lengths are printed
-  exactly (15).
+  exactly (10).
 - The options and the exit codes, and that unread progress doesn't hold up the evening.
 
 Checked at run time: the setup's limits as it's read, that no picture is recorded for a filter that
