@@ -1,8 +1,8 @@
-// Runs the evening or the dawn, with a task for each camera and one for the mount.
+// Carries out a run at dusk or at dawn, with a task for each camera and one for the mount.
 import tasks
 import ./archive { Archive }
 import ./devices { Devices }
-import ./evening { Evening, Step }
+import ./run_state { RunState, Step }
 import ./interlock { Interlock, Turns, mount_stopped, shutter_closed }
 import ./progress { Progress }
 import ./record { Record, no_record }
@@ -10,17 +10,17 @@ import ./setup { Setup }
 import ./sky_clock { SkyClock }
 import ./tally { Picture }
 
-shared port Tonight = Evening { next_step, filter_after_readout, record, snapshot }
+shared port ThisRun = RunState { next_step, filter_after_readout, record, snapshot }
 
 // A wait was canceled, or a device didn't confirm its work. Either stops all the tasks.
 type Stopped {}
 
-pub data Outcome { evening: Evening, end: Duration, was_stopped: Bool }
+pub data Outcome { run: RunState, end: Duration, was_stopped: Bool }
 
 // Takes pictures until every filter has enough of them or has run out of light, or sunrise is too
 // near.
 pub fn run(setup: Setup, clock: SkyClock, earlier: Record = no_record) -> Outcome {
-  claim before Evening.new(given, counted, twilight) {
+  claim before RunState.new(given, counted, twilight) {
     identical(given, setup) and counted == earlier and twilight == clock.twilight
   }
 
@@ -28,7 +28,7 @@ pub fn run(setup: Setup, clock: SkyClock, earlier: Record = no_record) -> Outcom
     every entry in earlier.pictures { entry.pointing <= highest_used }
   }
 
-  with Tonight = Evening(setup, earlier, clock.twilight),
+  with ThisRun = RunState(setup, earlier, clock.twilight),
       Interlock = Turns(setup.cameras.size, earlier.highest_pointing()) {
     was_stopped = {
       _ = tasks.all(
@@ -40,7 +40,7 @@ pub fn run(setup: Setup, clock: SkyClock, earlier: Record = no_record) -> Outcom
       true
     }
 
-    Outcome { evening: Tonight.snapshot(), end: clock.now(), was_stopped }
+    Outcome { run: ThisRun.snapshot(), end: clock.now(), was_stopped }
   }
 }
 
@@ -88,7 +88,7 @@ fn run_camera(camera: Size, clock: SkyClock) {
   // Each exposure is the one that the planner has just chosen, through the filter that it chose.
   claim before Devices.expose(exposed, exposure) {
     exposed == camera
-      and last Tonight.next_step(camera, _, loaded) returned some(step)
+      and last ThisRun.next_step(camera, _, loaded) returned some(step)
       and step.action is :expose(chosen) | :test_sky(chosen)
       and exposure == chosen
       and loaded == step.filter
@@ -96,25 +96,25 @@ fn run_camera(camera: Size, clock: SkyClock) {
   }
 
   // The planner is told the truth about the wheel, and no other camera's wheel is turned.
-  claim before Tonight.next_step(asking, _, loaded) {
+  claim before ThisRun.next_step(asking, _, loaded) {
     asking == camera and wheel_is_at(camera, loaded)
   }
 
   claim before Devices.change_filter(turned, _) { turned == camera }
 
   // A picture is credited to the filter that it was chosen for.
-  claim before Tonight.record(recorded, filter, _) {
+  claim before ThisRun.record(recorded, filter, _) {
     recorded == camera
-      and last Tonight.next_step(camera, _, _) returned some(step)
+      and last ThisRun.next_step(camera, _, _) returned some(step)
       and filter == step.filter
   }
 
   // The camera works until the planner has nothing more for it.
-  claim before Interlock.retire { last Tonight.next_step(camera, _, _) returned none }
+  claim before Interlock.retire { last ThisRun.next_step(camera, _, _) returned none }
   claim if succeeds { Interlock.retire.calls.size == 1 }
 
   var wheel = Wheel { camera }
-  while Tonight.next_step(camera, clock.now(), wheel.filter) is some(step) {
+  while ThisRun.next_step(camera, clock.now(), wheel.filter) is some(step) {
     invariant wheel.camera == camera and wheel_is_at(camera, wheel.filter)
 
     if wheel.filter != step.filter {
@@ -144,7 +144,7 @@ fn take_picture_or_wait(edit wheel: Wheel, step: Step, exposure: Duration, clock
   }
 
   // What's recorded is what the camera and the interlock said about this picture.
-  claim before Tonight.record(recorded, _, picture) {
+  claim before ThisRun.record(recorded, _, picture) {
     last Interlock.try_open(recorded) returned some(pointing)
       and last Devices.expose(recorded, exposed_for) returned :done(start)
       and last Devices.read_out(recorded) returned :measured(brightness)
@@ -155,20 +155,20 @@ fn take_picture_or_wait(edit wheel: Wheel, step: Step, exposure: Duration, clock
   claim before Devices.read_out(read) { last Devices.expose(read, _) returned :done(_) }
   claim before Devices.change_filter(turned, _) { last Devices.expose(turned, _) returned :done(_) }
 
-  // Every picture that's read out is recorded once, even if the evening is being stopped.
-  claim after Devices.read_out returned :measured(_) { Tonight.record called }
+  // Every picture that's read out is recorded once, even if the run is being stopped.
+  claim after Devices.read_out returned :measured(_) { ThisRun.record called }
   claim if succeeds {
-    after Devices.expose returned :done(_) { Tonight.record called }
+    after Devices.expose returned :done(_) { ThisRun.record called }
   }
 
   // The archive gets each accepted picture once, and no other.
-  claim after Tonight.record returned :accepted { Archive.keep called }
+  claim after ThisRun.record returned :accepted { Archive.keep called }
   claim before Archive.keep(kept_camera, kept_filter, kept) {
-    last Tonight.record(kept_camera, kept_filter, kept) returned :accepted
+    last ThisRun.record(kept_camera, kept_filter, kept) returned :accepted
       and not Archive.keep called
   }
 
-  claim Devices.read_out.calls.size <= 1 and Tonight.record.calls.size <= 1
+  claim Devices.read_out.calls.size <= 1 and ThisRun.record.calls.size <= 1
 
   camera = wheel.camera
   (start, pointing) = expose_if_allowed(camera, step.filter, exposure) else {
@@ -178,13 +178,13 @@ fn take_picture_or_wait(edit wheel: Wheel, step: Step, exposure: Duration, clock
 
   // The wheel turns during the readout, on the bet that this picture counts. If it doesn't, the
   // wheel has to turn back.
-  next_filter = Tonight.filter_after_readout(camera, clock.now(), step)
+  next_filter = ThisRun.filter_after_readout(camera, clock.now(), step)
   _ = tasks.all(
     () => wheel.turn_to(next_filter),
     () => {
       :measured(brightness) = Devices.read_out(camera) else fail Stopped {}
       picture = Picture { start, exposure, pointing, brightness }
-      verdict = Tonight.record(camera, step.filter, picture)
+      verdict = ThisRun.record(camera, step.filter, picture)
       if verdict is :accepted { Archive.keep(camera, step.filter, picture) }
       Progress.note(:camera(camera, step.filter, :judged(brightness, verdict)))
     },

@@ -1,12 +1,12 @@
 import sim
-import ./dawn
+import ./dawn_plan
 import ./report
 import ./samples { camera, entry, setup_of }
 import ./setup { BrightnessRange, Camera, ExposureRange, Filter, Positive, Simulation }
 import ./simulator { SensorBank, Sensors, Simulator }
 import ./witness { Frame, Observations, Seen, Witness }
 
-// Runs an evening in front of a witness, and compares the tallies with what the cameras really
+// Makes a run in front of a witness, and compares the tallies with what the cameras really
 // took.
 fn witnessed(
   setup: Setup,
@@ -26,7 +26,7 @@ fn witnessed(
   }
 
   first_pointing = (earlier.pictures.map(picture => picture.pointing).max() else 0) + 1
-  for index, tallies in outcome.evening.tallies {
+  for index, tallies in outcome.run.tallies {
     for filter, tally in tallies {
       good = seen.frames.filter(
         frame => frame.camera == index
@@ -49,7 +49,7 @@ fn witnessed(
 }
 
 fn Outcome.missing(self) -> Int {
-  @evening.tallies.sum(tallies => tallies.sum(tally => tally.missing()))
+  @run.tallies.sum(tallies => tallies.sum(tally => tally.missing()))
 }
 
 const pair = setup_of([camera("a", [2.0, 0.3, 8.0]), camera("b", [4.0, 0.5])])
@@ -80,7 +80,7 @@ test "every picture is taken, however bright the sky starts and however fast it 
 test "pictures are taken until the light runs out, and no longer" {
   setup = setup_of([camera("a", [1.0], 1000)])
   (outcome, seen) = witnessed(setup)
-  expect outcome.evening.tallies[0][0].rejected == 0
+  expect outcome.run.tallies[0][0].rejected == 0
   expect seen.frames.last() is some(frame) and frame.exposure == 20s
   expect 20_000.0 < simulator.sky_light(setup.simulation, outcome.end, 20s) < 22_500.0
 }
@@ -110,7 +110,7 @@ test "the wheel turns back when the picture that it bet on is rejected" {
   setup = setup_of([camera("a", [1.0, 1.1, 1.2], 1)])
   misstated = Simulation { ..setup.simulation, sensitivity_error: 0.5, seed: 5 }
   (outcome, seen) = witnessed(Setup { ..setup, simulation: misstated })
-  expect outcome.evening.tallies[0].map(tally => tally.rejected) == [0, 1, 0]
+  expect outcome.run.tallies[0].map(tally => tally.rejected) == [0, 1, 0]
   expect seen.turns == [0, 1, 2, 1, 2]
   expect outcome.missing() == 0
 }
@@ -162,7 +162,7 @@ test "among many filters that fade seconds apart, each turn of the wheel yields 
   (outcome, seen) = witnessed(setup_of([camera("a", crowd)]))
 
   // The last filter is usable until about 3 minutes, and a picture takes 28 s.
-  expect outcome.evening.tallies[0].sum(tally => tally.accepted.size) == 7
+  expect outcome.run.tallies[0].sum(tally => tally.accepted.size) == 7
   expect seen.turns.size <= seen.frames.size
 }
 
@@ -189,9 +189,9 @@ test "a filter that would need an hour is left for dawn, and the others get thei
   }
 
   simulation = Simulation { sky: 20_000.0, halving_time: 200s }
-  evening = witnessed(Setup { ..setup_of([main]), simulation }).0.evening
+  evening = witnessed(Setup { ..setup_of([main]), simulation }).0.run
   expect evening.tallies[0].map(tally => tally.accepted.size) == [0, 5, 5]
-  remainder = dawn.plan(evening)[0][0]
+  remainder = dawn_plan.plan(evening)[0][0]
   expect remainder.has_forecast() and remainder.unscheduled() == 3  // It's too dim until sunrise.
 }
 
@@ -212,7 +212,7 @@ test "however long a camera can expose, a dim filter doesn't cost the bright one
   exposure = ExposureRange { min: 1s, max: longest * 1s }
   cameras =
     List.filled_by(wheels.size, index => Camera { ..camera("c{index}", wheels[index]), exposure })
-  tallies = witnessed(setup_of(cameras)).0.evening.tallies[0]
+  tallies = witnessed(setup_of(cameras)).0.run.tallies[0]
   expect tallies[0].missing() == 0 and tallies[1].missing() == 0
 }
 
@@ -221,7 +221,7 @@ test "a run takes only what the record lacks, at pointings past all of the recor
     + List.filled(4, entry("a", "f1"))
     + [entry("b", "f1"), entry("b", "f2"), entry("gone", "f0", pointing: 70)]
   (outcome, seen) = witnessed(pair, Record { pictures })
-  tallies = outcome.evening.tallies
+  tallies = outcome.run.tallies
   expect tallies.map(row => row.map(tally => tally.from_record)) == [[2, 3, 0], [0, 1]]
   expect tallies.map(row => row.map(tally => tally.accepted.size)) == [[1, 0, 3], [3, 2]]
   expect not seen.frames.any(frame => frame.camera == 0 and frame.filter == 1)
@@ -253,9 +253,8 @@ test "at dawn, every picture is taken, however early the start and however fast 
 test "at dawn, pictures are taken until the sky is too bright, or until sunrise" {
   setup = setup_of([camera("a", [4.0], 1000), camera("b", [0.2], 1000)])
   (outcome, _) = witnessed(setup, dawn_lead: 30m)
-  [bright, dim] = outcome.evening.tallies.map(
-    tallies => tallies[0].accepted.last() else panic("none")
-  ) else panic("there are two cameras")
+  [bright, dim] = outcome.run.tallies.map(tallies => tallies[0].accepted.last() else panic("none"))
+    else panic("there are two cameras")
   expect bright.exposure == 1s and 36_000 < bright.brightness < 39_000
   expect -dim.exposure - 8s < dim.start + dim.exposure <= 0s
 }
@@ -340,7 +339,7 @@ test "a camera runs, and is planned for, just as if its min were its first step"
         Setup { ..setup, cameras: [equipment] },
         dawn_lead: [none, some(1m), 20m, 3h][lead],
       )
-      (seen.frames, outcome.end, report.results(outcome.evening))
+      (seen.frames, outcome.end, report.results(outcome.run))
     })
 
     expect runs[0] == runs[1]

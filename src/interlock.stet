@@ -73,7 +73,7 @@ fn Turns.close(edit self, camera: Size) {
   shutter_closed.wake_all()
 }
 
-// Notes that one camera has finished for the evening.
+// Notes that one camera has finished for this run.
 fn Turns.retire(edit self) {
   claim @is_moving == old @is_moving and @open == old @open
   claim @working_cameras == old @working_cameras - 1

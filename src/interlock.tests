@@ -24,7 +24,7 @@ test "the mount stays where it is until a picture has been taken" {
   expect not turns.try_start_move()
 }
 
-test "the evening is over when the last camera retires" {
+test "a run is over when the last camera retires" {
   var turns = Turns(2)
   turns.retire()
   expect not turns.is_over()

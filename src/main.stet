@@ -25,7 +25,7 @@ claim never uses Interlock.end_move except [control.move_if_allowed]
 // Likewise, pictures are only taken and recorded where that's proved to follow the planner.
 claim never uses control.expose_if_allowed except [control.take_picture_or_wait]
 claim never uses Devices.read_out except [control.take_picture_or_wait]
-claim never uses control.Tonight.record except [control.take_picture_or_wait]
+claim never uses control.ThisRun.record except [control.take_picture_or_wait]
 claim never uses Archive.keep except [control.take_picture_or_wait]
 claim never uses control.take_picture_or_wait except [control.run_camera]
 claim never uses Devices.change_filter except [control.run_camera]
@@ -70,11 +70,7 @@ fn run_and_save(given: Setup, clock: SkyClock, take record: RecordFile?) -> (Out
   }
 }
 
-fn simulate_evening(
-  given: Setup,
-  options: Options,
-  take record: RecordFile?,
-) -> (Outcome, io.Error?) {
+fn simulate_run(given: Setup, options: Options, take record: RecordFile?) -> (Outcome, io.Error?) {
   // An ordinary print would stop every task while its reader isn't reading, and the sky won't wait.
   claim never uses Log except [progress.print_blocking]
   claim never uses Stdout
@@ -102,12 +98,12 @@ fn simulate_evening(
 }
 
 fn print_results(outcome: Outcome) -> u8 {
-  io.write_stdout(report.results(outcome.evening)) catch e {
+  io.write_stdout(report.results(outcome.run)) catch e {
     return io.report(3, "twilight: the results were lost: {e}")
   }
 
   if not outcome.was_stopped { return 0 }
-  io.report(1, match outcome.evening.twilight {
+  io.report(1, match outcome.run.twilight {
     :dusk => "twilight: the evening was cut short"
     :dawn => "twilight: the dawn was cut short"
   })
@@ -139,7 +135,7 @@ fn main() -> u8 {
   ((outcome, save_failure), received) = sockets.until_signal(
     [:int, :term, :hup],
     grace,
-    () => simulate_evening(given, options, record.take()),
+    () => simulate_run(given, options, record.take()),
   )
   var exit_code = print_results(outcome)
   if save_failure is some(e) {

@@ -1,4 +1,4 @@
-// Tells the operator what's happening while the evening runs.
+// Tells the operator what's happening during a run.
 import exec
 import io
 import queue
@@ -43,7 +43,7 @@ pub fn empty_backlog() -> queue.Queue<Text> { queue.Queue<Text>.new(Size.max_ite
 
 pub fn end_commentary() { queue.close(backlog) }
 
-// Prints the backlog on standard error until the commentary ends. The evening doesn't depend on it,
+// Prints the backlog on standard error until the commentary ends. The run doesn't depend on it,
 // so a line that can't be written is dropped.
 pub fn print_commentary() {
   stream = Exec.standard_stream(:error)

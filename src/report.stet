@@ -1,7 +1,7 @@
 // Words a run's results for the operator.
 import unicode
-import ./dawn { Remainder }
-import ./evening { Evening }
+import ./dawn_plan { Remainder }
+import ./run_state { RunState }
 import ./setup { Camera }
 import ./tally { Tally }
 
@@ -21,10 +21,10 @@ pub fn exposure_time(exposure: Duration, step: Duration?) -> Text {
 }
 
 // A line such as "Already have 2 of wide L." for each filter whose count isn't 0.
-fn filter_counts(evening: Evening, words: Str, count: fn(Tally) -> Size) -> Text {
+fn filter_counts(run: RunState, words: Str, count: fn(Tally) -> Size) -> Text {
   var lines = ""
-  for index, camera in evening.setup.cameras {
-    for filter, tally in evening.tallies[index] {
+  for index, camera in run.setup.cameras {
+    for filter, tally in run.tallies[index] {
       if count(tally) == 0 { continue }
       lines.add("{words} {count(tally)} of {camera.name} {camera.filters[filter].name}.\n")
     }
@@ -33,11 +33,11 @@ fn filter_counts(evening: Evening, words: Str, count: fn(Tally) -> Size) -> Text
   lines
 }
 
-fn accepted_pictures(evening: Evening) -> Text {
+fn accepted_pictures(run: RunState) -> Text {
   var rows: List<List<Text>> = [["camera", "filter", "start", "exposure", "brightness", "pointing"]]
   var wanted: i128 = 0, accepted = 0, rejected = 0
-  for index, camera in evening.setup.cameras {
-    for filter, tally in evening.tallies[index] {
+  for index, camera in run.setup.cameras {
+    for filter, tally in run.tallies[index] {
       wanted += tally.wanted
       accepted += tally.from_record + tally.accepted.size
       rejected += tally.rejected
@@ -55,9 +55,9 @@ fn accepted_pictures(evening: Evening) -> Text {
   }
 
   heading = "Accepted pictures: {accepted} of {wanted} wanted ({rejected} rejected)\n"
-    + filter_counts(evening, "Already have", tally => tally.from_record)
+    + filter_counts(run, "Already have", tally => tally.from_record)
   if rows.size == 1 { return heading }
-  origin = if evening.twilight is :dusk { "sunset" } else { "sunrise" }
+  origin = if run.twilight is :dusk { "sunset" } else { "sunrise" }
   heading
     + "Times count from {origin}.\n"
     + unicode.format_table(rows, [:left, :left, :right, :right, :right, :right])
@@ -97,9 +97,9 @@ fn DawnEntry.shortfall(self) -> Text {
   "No time is set for {@remainder.unscheduled()} of {@camera.name} {@filter}: {reason}.\n"
 }
 
-fn dawn_plan(evening: Evening) -> Text {
+fn left_for_dawn(evening: RunState) -> Text {
   var entries = List<DawnEntry>(), missing: i128 = 0
-  for index, remainders in dawn.plan(evening) {
+  for index, remainders in dawn_plan.plan(evening) {
     camera = evening.setup.cameras[index]
     for filter, remainder in remainders {
       missing += remainder.missing
@@ -112,21 +112,20 @@ fn dawn_plan(evening: Evening) -> Text {
     + entries.map(entry => entry.shortfall()).join("")
 }
 
-fn still_missing(evening: Evening) -> Text {
+fn still_missing(run: RunState) -> Text {
   var missing: i128 = 0
-  for tallies in evening.tallies {
+  for tallies in run.tallies {
     for tally in tallies { missing += tally.missing() }
   }
 
-  "Pictures still missing: {missing}\n"
-    + filter_counts(evening, "Still need", tally => tally.missing())
+  "Pictures still missing: {missing}\n" + filter_counts(run, "Still need", tally => tally.missing())
 }
 
-pub fn results(evening: Evening) -> Text {
-  rest = match evening.twilight {
-    :dusk => dawn_plan(evening)
-    :dawn => still_missing(evening)
+pub fn results(run: RunState) -> Text {
+  rest = match run.twilight {
+    :dusk => left_for_dawn(run)
+    :dawn => still_missing(run)
   }
 
-  "{accepted_pictures(evening)}\n{rest}"
+  "{accepted_pictures(run)}\n{rest}"
 }

@@ -1,8 +1,8 @@
-// Setups and evenings that the tests of several modules share.
+// Setups and runs that the tests of several modules share.
 import tasks
 import ./control
 import ./devices { Devices }
-import ./evening { Evening }
+import ./run_state { RunState }
 import ./light { Light }
 import ./record { Entry, Record }
 import ./setup {
@@ -92,7 +92,7 @@ pub fn in_full(length: Duration) -> Text {
   "{length.seconds()}.{decimals}s"
 }
 
-// Generated setups are made of these levels, which keep an evening short and reach the odd cases:
+// Generated setups are made of these levels, which keep a run short and reach the odd cases:
 // devices that take no time, a fixed exposure, one that could outlast the twilight, equal filters,
 // and a range that's one count wide.
 pub type Level = Int where 0 <= it <= 3
@@ -165,24 +165,21 @@ pub fn SteppedSample.setup(self) -> Setup {
   Setup { ..plain, cameras }
 }
 
-pub fn SetupSample.evening(self, limit: Level) -> Evening { run_evening(@setup(), limit) }
+pub fn SetupSample.evening(self, limit: Level) -> RunState { run_evening(@setup(), limit) }
 
 // Runs the evening to its end if `limit` is 0, and otherwise interrupts it.
-pub fn run_evening(setup: Setup, limit: Level) -> Evening {
+pub fn run_evening(setup: Setup, limit: Level) -> RunState {
   clock = SkyClock.start(1)
   with Sensors = SensorBank(setup), Devices = Simulator { setup, clock } {
-    tasks.limit_waits([forever, 20s, 2m, 8m][limit], () => control.run(setup, clock)).evening
+    tasks.limit_waits([forever, 20s, 2m, 8m][limit], () => control.run(setup, clock)).run
   }
 }
 
 // Runs the last 10 minutes of dawn if `limit` is 0, and otherwise interrupts them.
-pub fn SetupSample.dawn(self, earlier: Record, limit: Level) -> Evening {
+pub fn SetupSample.dawn(self, earlier: Record, limit: Level) -> RunState {
   setup = @setup()
   clock = SkyClock.start_before_sunrise(10m, 1)
   with Sensors = SensorBank(setup), Devices = Simulator { setup, clock } {
-    tasks.limit_waits(
-      [forever, 20s, 2m, 8m][limit],
-      () => control.run(setup, clock, earlier),
-    ).evening
+    tasks.limit_waits([forever, 20s, 2m, 8m][limit], () => control.run(setup, clock, earlier)).run
   }
 }

@@ -96,7 +96,7 @@ pub type Cameras = List<Camera>
   where not it.is_empty() and are_distinct(it.map(camera => camera.name)),
     "needs at least one camera, and a different name for each"
 
-// The truth about the evening. Only the simulator reads it.
+// The truth about the sky and the sensors. Only the simulator reads it.
 pub data Simulation is Json {
   sky: Positive,                      // The sky's brightness at sunset.
   halving_time: Period,               // How long the sky takes to lose half its light, at sunset.

@@ -1,7 +1,8 @@
-// Plans the missing pictures for dawn, which is taken to be the evening in reverse. The plan keeps
-// the evening's rules, though a filter's chance now ends when the sky gets too bright. Times count
-// from sunrise, where the plan stops.
-import ./evening { Evening }
+// The plan for dawn that's printed after an evening. A run at dawn doesn't follow it.
+//
+// Dawn is taken to be the evening in reverse. The plan keeps the evening's rules, though a filter's
+// chance now ends when the sky gets too bright. Times count from sunrise, where the plan stops.
+import ./run_state { RunState }
 import ./light { Light }
 import ./priority { Chance, most_urgent, next_to_open }
 import ./setup { BrightnessRange, Camera }
@@ -73,7 +74,7 @@ type CameraPlan {
 
 // Whether this is a plan for that camera, by the evening's forecast, and for just the pictures that
 // the evening didn't get.
-spec fn CameraPlan.is_for(self, evening: Evening, camera: Size) -> Bool {
+spec fn CameraPlan.is_for(self, evening: RunState, camera: Size) -> Bool {
   camera < evening.tallies.size
     and @camera.exposure == evening.setup.cameras[camera].exposure
     and @camera.exposure_step == evening.setup.cameras[camera].exposure_step
@@ -84,7 +85,7 @@ spec fn CameraPlan.is_for(self, evening: Evening, camera: Size) -> Bool {
     }
 }
 
-fn CameraPlan.new(evening: Evening, camera: Size) -> CameraPlan {
+fn CameraPlan.new(evening: RunState, camera: Size) -> CameraPlan {
   claim result.is_for(evening, camera)
 
   var made = CameraPlan { camera: evening.setup.cameras[camera] }
@@ -175,7 +176,7 @@ fn plan_pointing(edit cameras: [CameraPlan], now: Duration, allowed: BrightnessR
 }
 
 // Returns the remainders by camera, and then by filter.
-pub fn plan(evening: Evening) -> List<List<Remainder>> {
+pub fn plan(evening: RunState) -> List<List<Remainder>> {
   claim result.size == evening.setup.cameras.size
   claim every camera, remainders in result {
     remainders.size == evening.setup.cameras[camera].filters.size

@@ -7,13 +7,13 @@ import ./simulator { Sensors, Simulator, sky_light }
 import ./sky_clock { SkyClock }
 import ./tally { Picture }
 
-fn Evening.see(edit self, index: Size, start: Duration, brightness: Counts) {
+fn RunState.see(edit self, index: Size, start: Duration, brightness: Counts) {
   _ = @record(index, 0, Picture { start, exposure: 1s, pointing: 1, brightness })
 }
 
 // An evening on which each camera watched the sky fade through its first filter.
-fn watched(setup: Setup) -> Evening {
-  var evening = Evening(setup)
+fn watched(setup: Setup) -> RunState {
+  var evening = RunState(setup)
   for start in [5m, 8m, 11m, 14m] {
     for index, each in setup.cameras {
       if evening.tallies[index][0].missing() == 0 { continue }
@@ -62,7 +62,7 @@ test "a camera doesn't wait for another's slow readout" {
 }
 
 test "no time is made up from black or saturated pictures" {
-  var evening = Evening(setup_of([camera("a", [1.0, 2.0]), camera("b", [1.0])]))
+  var evening = RunState(setup_of([camera("a", [1.0, 2.0]), camera("b", [1.0])]))
   evening.see(0, 0s, each(0, 65_535))
   for remainders in plan(evening) {
     expect remainders.all(
@@ -72,7 +72,7 @@ test "no time is made up from black or saturated pictures" {
 }
 
 test "no time is made up for a filter that saturated when its estimate said it wouldn't" {
-  var evening = Evening(setup_of([camera("a", [1.0, 1.1])]))
+  var evening = RunState(setup_of([camera("a", [1.0, 1.1])]))
   evening.see(0, 0s, 25_000)
   _ = evening.record(0, 1, Picture { start: 10s, exposure: 1s, pointing: 2, brightness: 65_535 })
   remainders = plan(evening)[0]
@@ -81,7 +81,7 @@ test "no time is made up for a filter that saturated when its estimate said it w
 }
 
 test "no time is made up for a filter that was black when its estimate said it wouldn't be" {
-  var evening = Evening(setup_of([camera("a", [1.0, 0.9])]))
+  var evening = RunState(setup_of([camera("a", [1.0, 0.9])]))
   evening.see(0, 0s, 25_000)
   _ = evening.record(0, 1, Picture { start: 10s, exposure: 1s, pointing: 2, brightness: 0 })
   expect plan(evening)[0].map(remainder => remainder.has_forecast()) == [true, false]
@@ -103,7 +103,7 @@ fn pointings(planned: [List<Remainder>]) -> List<Window> {
 }
 
 // The plan accounts for the missing pictures, and the devices could follow it.
-fn expect_workable(evening: Evening) {
+fn expect_workable(evening: RunState) {
   setup = evening.setup
   planned = plan(evening)
   stops = pointings(planned)
@@ -143,12 +143,12 @@ fn mirrored_counts(dusk: Light, start: Duration, exposure: Duration) -> F64 {
   (rates[1] - rates[0]) / -dusk.slope
 }
 
-fn Evening.dusk(self, index: Size, filter: Size) -> Light {
+fn RunState.dusk(self, index: Size, filter: Size) -> Light {
   @forecast.reliable_light(index, filter) else panic("a filter with a forecast has a light")
 }
 
 // Each picture is predicted to count, to within the microsecond that exposures are rounded to.
-fn expect_in_range(evening: Evening) {
+fn expect_in_range(evening: RunState) {
   allowed = evening.setup.brightness
   for index, remainders in plan(evening) {
     for filter, remainder in remainders {
@@ -162,7 +162,7 @@ fn expect_in_range(evening: Evening) {
 }
 
 // No picture is planned while a brighter filter, which dawn will saturate sooner, could take one.
-fn expect_brightest_first(evening: Evening) {
+fn expect_brightest_first(evening: RunState) {
   allowed = evening.setup.brightness
   spare = F64(allowed.max - allowed.min) / 10.0 + 0.5
   for index, remainders in plan(evening) {
@@ -187,7 +187,7 @@ fn expect_brightest_first(evening: Evening) {
 
 // While a filter is usable and needs pictures that would end by sunrise, its camera only waits for
 // its own readout and wheel, or for the mount to reach a pointing that the camera hasn't had.
-fn expect_no_idling(evening: Evening) {
+fn expect_no_idling(evening: RunState) {
   setup = evening.setup
   planned = plan(evening)
   stops = pointings(planned)
@@ -225,7 +225,7 @@ fn expect_no_idling(evening: Evening) {
   }
 }
 
-fn expect_useful_exposures(evening: Evening) {
+fn expect_useful_exposures(evening: RunState) {
   for index, remainders in plan(evening) {
     limits = from_first_step(evening.setup.cameras[index])
     for filter, remainder in remainders {
@@ -236,7 +236,7 @@ fn expect_useful_exposures(evening: Evening) {
   }
 }
 
-fn expect_good_plan(evening: Evening) {
+fn expect_good_plan(evening: RunState) {
   expect_useful_exposures(evening)
   expect_workable(evening)
   expect_in_range(evening)
@@ -283,7 +283,7 @@ test "if the sky really fades at a steady rate, every picture at dawn is in rang
   setup = Setup { ..setup_of([camera("a", [1.0, 1.0, 1.0], 500)]), simulation }
   clock = SkyClock.start(1)
   evening = with Sensors = SteadySky { simulation }, Devices = Simulator { setup, clock } {
-    control.run(setup, clock).evening
+    control.run(setup, clock).run
   }
 
   for filter, remainder in plan(evening)[0] {
@@ -297,7 +297,7 @@ test "if the sky really fades at a steady rate, every picture at dawn is in rang
 
 test "after a very long exposure, the pictures at dawn are still in range" {
   patient = Camera { ..camera("a", [0.003]), exposure: ExposureRange { min: 1s, max: 1h } }
-  var evening = Evening(setup_of([patient]))
+  var evening = RunState(setup_of([patient]))
   evening.photograph(0, 5s, 1s)
   evening.photograph(0, 14s, 1h)
   expect plan(evening)[0][0].shots.size == 2
@@ -316,17 +316,17 @@ fn quick_setup(sensitivities: [Positive]) -> Setup {
 const late = 2h
 
 // Records what the first camera would see of a steady sky, if its stated sensitivities were true.
-fn Evening.photograph(edit self, filter: Size, start: Duration, exposure: Duration) {
+fn RunState.photograph(edit self, filter: Size, start: Duration, exposure: Duration) {
   brightness = @true_counts(filter, start, exposure).round().to_int_clamped(0, 65_535)
   _ = @record(0, filter, Picture { start: late + start, exposure, pointing: 1, brightness })
 }
 
-fn Evening.true_counts(self, filter: Size, start: Duration, exposure: Duration) -> F64 {
+fn RunState.true_counts(self, filter: Size, start: Duration, exposure: Duration) -> F64 {
   sensitivity = @setup.cameras[0].filters[filter].sensitivity
   sensitivity * steady_light(@setup.simulation, start, exposure)
 }
 
-fn expect_really_in_range(evening: Evening) {
+fn expect_really_in_range(evening: RunState) {
   for filter, remainder in plan(evening)[0] {
     for shot in remainder.shots {
       expect 20_000.0 <= evening.true_counts(filter, -shot.end() - late, shot.exposure) <= 40_000.0
@@ -335,7 +335,7 @@ fn expect_really_in_range(evening: Evening) {
 }
 
 test "a picture of one count doesn't put dawn's pictures out of range" {
-  var evening = Evening(quick_setup([0.018, 1.0]))
+  var evening = RunState(quick_setup([0.018, 1.0]))
   evening.photograph(0, 5s, 1ms)
   evening.photograph(1, 18s, 1s)
   expect plan(evening)[0][0].shots.size == 3
@@ -343,14 +343,14 @@ test "a picture of one count doesn't put dawn's pictures out of range" {
 }
 
 test "a picture of one count doesn't end the evening for a filter that's still usable" {
-  var evening = Evening(quick_setup([0.049]))
+  var evening = RunState(quick_setup([0.049]))
   evening.photograph(0, 5s, 1ms)
   expect evening.true_counts(0, 13s, 20s) > 27_000.0
   expect evening.next_step(0, late + 13s, 0)?.action == :expose(20s)
 }
 
 test "a filter whose picture was black is planned from another filter's" {
-  var evening = Evening(quick_setup([0.01, 1.0]))
+  var evening = RunState(quick_setup([0.01, 1.0]))
   evening.photograph(0, 5s, 1ms)
   evening.photograph(1, 18s, 1s)
   expect plan(evening)[0][0].shots.size == 3
@@ -358,7 +358,7 @@ test "a filter whose picture was black is planned from another filter's" {
 }
 
 test "a filter whose picture was saturated, as another filter's foretold, is planned from that" {
-  var evening = Evening(quick_setup([0.2, 1.0]))
+  var evening = RunState(quick_setup([0.2, 1.0]))
   evening.photograph(1, 5s, 1s)
   evening.photograph(0, 18s, 20s)
   expect plan(evening)[0][0].shots.size == 3
@@ -373,10 +373,10 @@ type Glimpses = List<Glimpse> where 1 <= it.size <= 4
 // One picture for each filter can't measure the fading, so this sky fades at the typical rate.
 const typical_halving = 198.042s
 
-fn glimpsed(glimpses: [Glimpse]) -> Evening {
+fn glimpsed(glimpses: [Glimpse]) -> RunState {
   sensitivities = glimpses.map(glimpse => Positive(0.5.pow(F64(glimpse.dimness) / 20.0)))
   simulation = Simulation { sky: 30_000.0, halving_time: typical_halving }
-  var evening = Evening(Setup { ..quick_setup(sensitivities), simulation })
+  var evening = RunState(Setup { ..quick_setup(sensitivities), simulation })
   for filter, glimpse in glimpses {
     if [some(1ms), 30ms, 20s, none][glimpse.exposure] is some(exposure) {
       evening.photograph(filter, Int(glimpse.start) * 1s, exposure)
@@ -425,7 +425,7 @@ test "a plan with a step runs from the last whole step to the first" {
 
 test "a camera whose first step is over the useful limit is planned with just that" {
   shortest = each(1s, 2m)
-  var evening = Evening(setup_of([samples.stepped(2m, [0.01], shortest, 1h)]))
+  var evening = RunState(setup_of([samples.stepped(2m, [0.01], shortest, 1h)]))
   evening.photograph(0, 0s, 1s)
   remainder = plan(evening)[0][0]
   expect remainder.has_forecast() and not remainder.shots.is_empty()

@@ -3,11 +3,11 @@ import ./samples
 import ./setup { Camera, Counts, ExposureRange }
 
 // The least sensitive filter is in the middle, so that neither order of the list is right by luck.
-fn new_evening() -> Evening {
-  Evening(samples.setup_of([samples.camera("a", [2.0, 1.0, 4.0], 2)]))
+fn new_evening() -> RunState {
+  RunState(samples.setup_of([samples.camera("a", [2.0, 1.0, 4.0], 2)]))
 }
 
-fn Evening.see(edit self, filter: Size, start: Duration, brightness: Counts) {
+fn RunState.see(edit self, filter: Size, start: Duration, brightness: Counts) {
   _ = @record(0, filter, Picture { start, exposure: 1s, pointing: 1, brightness })
 }
 
@@ -68,11 +68,11 @@ test "each filter is tested before it's given up" {
 }
 
 test "a camera that needs no pictures does nothing" {
-  expect Evening(samples.setup_of([samples.camera("a", [1.0], 0)])).next_step(0, 0s, none) is none
+  expect RunState(samples.setup_of([samples.camera("a", [1.0], 0)])).next_step(0, 0s, none) is none
 }
 
 test "of two filters that run out of light together, the one listed first goes first" {
-  var evening = Evening(samples.setup_of([samples.camera("a", [4.0, 1.0, 1.0])]))
+  var evening = RunState(samples.setup_of([samples.camera("a", [4.0, 1.0, 1.0])]))
   evening.see(0, 0s, 20_000)
   expect evening.chance(0, 1)?.window == evening.chance(0, 2)?.window
   expect evening.next_step(0, 9s, each(0, 1, 2))?.filter == 1
@@ -80,7 +80,7 @@ test "of two filters that run out of light together, the one listed first goes f
 
 test "during a readout, the wheel isn't sent to a filter that it would reach too late" {
   slow_wheel = Camera { ..samples.camera("a", [2.0, 1.0, 4.0]), filter_change: 30s }
-  var evening = Evening(samples.setup_of([slow_wheel]))
+  var evening = RunState(samples.setup_of([slow_wheel]))
   evening.see(1, 0s, 5000)
   closes = evening.chance(0, 1)?.window.closes else panic("the filter has been measured")
   expect evening.filter_after_readout(0, closes - 30s, Step { filter: 2, action: :expose(1s) }) == 1
@@ -92,7 +92,7 @@ test "during a readout, the wheel isn't sent to a filter that it would reach too
 }
 
 test "each camera tests the sky a minute after its own latest picture" {
-  var evening = Evening(samples.setup_of([samples.camera("a", [1.0]), samples.camera("b", [1.0])]))
+  var evening = RunState(samples.setup_of([samples.camera("a", [1.0]), samples.camera("b", [1.0])]))
   for camera, start in [0s, 20s] {
     _ = evening.record(camera, 0, Picture { start, exposure: 1s, pointing: 1, brightness: 65_535 })
   }
@@ -104,7 +104,7 @@ test "each camera tests the sky a minute after its own latest picture" {
 test "the useful limit follows the fading, as any camera measures it" {
   exposure = ExposureRange { min: 1s, max: 1h }
   patient = Camera { ..samples.camera("patient", [1.0]), exposure }
-  var evening = Evening(samples.setup_of([patient, samples.camera("other", [1.0])]))
+  var evening = RunState(samples.setup_of([patient, samples.camera("other", [1.0])]))
   evening.see(0, 0s, 300)
   expect evening.next_step(0, 0s, 0)?.action == :expose(99.021026s)
 
@@ -122,7 +122,7 @@ fn predicted_counts(light: Light, start: Duration, exposure: Duration) -> F64 {
   rate * (light.slope * exposure.float_seconds()).expm1() / light.slope
 }
 
-fn expect_used_while_usable(evening: Evening) {
+fn expect_used_while_usable(evening: RunState) {
   allowed = evening.setup.brightness
   spare = F64(allowed.max - allowed.min) / 10.0
   (darkest, brightest) = (F64(allowed.min) + spare, F64(allowed.max) - spare)
@@ -167,8 +167,8 @@ test "with steps too, a filter is used for as long as a useful exposure will do"
 }
 
 // The most sensitive filter is in the middle.
-fn new_dawn(camera: Camera = samples.camera("a", [2.0, 4.0, 1.0], 2)) -> Evening {
-  Evening(samples.setup_of([camera]), twilight: :dawn)
+fn new_dawn(camera: Camera = samples.camera("a", [2.0, 4.0, 1.0], 2)) -> RunState {
+  RunState(samples.setup_of([camera]), twilight: :dawn)
 }
 
 test "dawn begins with a short test through the most sensitive filter, the first of a tie" {
@@ -268,7 +268,7 @@ test "if the wheel would reach the most urgent filter too near sunrise, the one 
 }
 
 test "a camera with a step tests the sky with its first step, and waits until that will do" {
-  var evening = Evening(samples.setup_of([samples.stepped(2s, min: 1ms)]))
+  var evening = RunState(samples.setup_of([samples.stepped(2s, min: 1ms)]))
   expect evening.next_step(0, 0s, 0)?.action == :test_sky(2s)
   _ = evening.record(0, 0, Picture { start: 0s, exposure: 2s, pointing: 1, brightness: 65_535 })
   expect evening.next_step(0, 10s, 0)?.action == :wait_until(1m)
@@ -291,14 +291,16 @@ test "a camera tests the sky with its first step, even if that's over the useful
     (60s, 120s, :test_sky(120s)),
     (50s, 120s, :test_sky(150s)),
   )
-  evening =
-    Evening(samples.setup_of([samples.stepped(step, min: shortest, max: 1h)]), twilight: twilight)
-  expect evening.next_step(0, -10m, 0)?.action == expected
+  run = RunState(
+    samples.setup_of([samples.stepped(step, min: shortest, max: 1h)]),
+    twilight: twilight,
+  )
+  expect run.next_step(0, -10m, 0)?.action == expected
 }
 
 test "a camera goes on once the measured useful limit is under its first step" {
   coarse = samples.stepped(60s, max: 1h)
-  var evening = Evening(samples.setup_of([coarse, samples.camera("other", [1.0])]))
+  var evening = RunState(samples.setup_of([coarse, samples.camera("other", [1.0])]))
   _ = evening.record(0, 0, Picture { start: 0s, exposure: 1m, pointing: 1, brightness: 39_000 })
   expect evening.next_step(0, 1m, 0)?.action == :expose(1m)
 

@@ -1,5 +1,5 @@
-// What the evening has yielded so far, and what each camera should do next. A run at dawn is an
-// evening in reverse, in which a filter runs out of light when the sky gets too bright for it.
+// What a run has yielded so far, and what each camera should do next. At dawn, a filter runs out of
+// light when the sky gets too bright for it.
 import ./forecast { Forecast }
 import ./priority { Chance, most_urgent, next_to_open }
 import ./record { Record, good_pictures, no_record }
@@ -52,7 +52,7 @@ fn Situation.most_urgent(self, chances: [Chance]) -> Chance? {
   most_urgent(chances.filter(chance => @can_reach(chance)), @now)
 }
 
-pub type Evening {
+pub type RunState {
   pub readonly setup: Setup,
   pub readonly twilight: Twilight,
   pub readonly tallies: List<List<Tally>>,  // By camera, and then by filter.
@@ -72,11 +72,11 @@ pub type Evening {
   claim @tests_due.size == @tallies.size
   claim every method { identical(@setup, old @setup) and @twilight == old @twilight }
 
-pub fn Evening.new(
+pub fn RunState.new(
   setup: Setup,
   earlier: Record = no_record,
   twilight: Twilight = :dusk,
-) -> Evening {
+) -> RunState {
   claim identical(result.setup, setup) and result.twilight == twilight
   claim every tallies in result.tallies {
     every tally in tallies { tally.accepted.is_empty() and tally.rejected == 0 }
@@ -94,7 +94,7 @@ pub fn Evening.new(
   }
 
   recorded = earlier.count_good(setup.brightness)
-  Evening {
+  RunState {
     setup,
     twilight,
     tallies: setup.cameras.map(
@@ -111,13 +111,13 @@ pub fn Evening.new(
   }
 }
 
-pub fn Evening.snapshot(self) -> Evening {
+pub fn RunState.snapshot(self) -> RunState {
   claim identical(result, self)
 
   self
 }
 
-pub fn Evening.record(edit self, camera: Size, filter: Size, picture: Picture) -> Verdict {
+pub fn RunState.record(edit self, camera: Size, filter: Size, picture: Picture) -> Verdict {
   require camera < @tallies.size, filter < @tallies[camera].size
 
   // The picture counts exactly if it's in the setup's range, and then for its own camera and
@@ -150,7 +150,7 @@ pub fn Evening.record(edit self, camera: Size, filter: Size, picture: Picture) -
 }
 
 // Returns none if there's no forecast for the filter yet.
-fn Evening.chance(self, camera: Size, filter: Size) -> Chance? {
+fn RunState.chance(self, camera: Size, filter: Size) -> Chance? {
   // The claims on priority and on giving up rest on this function, so it says whose light and
   // limits it goes by. The guess after a saturated picture has no part in the window.
   claim if @forecast.light(camera, filter) is some(light) {
@@ -168,7 +168,7 @@ fn Evening.chance(self, camera: Size, filter: Size) -> Chance? {
 }
 
 // Leaves out the filters that have no forecast yet.
-fn Evening.chances(self, camera: Size, filters: [Size]) -> List<Chance> {
+fn RunState.chances(self, camera: Size, filters: [Size]) -> List<Chance> {
   claim every filter in filters {
     if @chance(camera, filter) is some(expected) {
       any chance in result { identical(chance, expected) }
@@ -185,7 +185,7 @@ fn Evening.chances(self, camera: Size, filters: [Size]) -> List<Chance> {
 }
 
 // Whether the picture that the planner would take through this filter, from then, ends in time.
-fn Evening.has_time_for(self, camera: Size, chance: Chance, start: Duration) -> Bool {
+fn RunState.has_time_for(self, camera: Size, chance: Chance, start: Duration) -> Bool {
   spec equipment = @setup.cameras[camera]
   claim result
     == (@twilight is :dusk
@@ -198,8 +198,8 @@ fn Evening.has_time_for(self, camera: Size, chance: Chance, start: Duration) -> 
     )
 }
 
-// Returns none when the camera has nothing more to do this evening.
-pub fn Evening.next_step(self, camera: Size, now: Duration, loaded: Size?) -> Step? {
+// Returns none when the camera has nothing more to do in this run.
+pub fn RunState.next_step(self, camera: Size, now: Duration, loaded: Size?) -> Step? {
   require camera < @tallies.size
 
   spec equipment = @setup.cameras[camera]
@@ -266,7 +266,7 @@ pub fn Evening.next_step(self, camera: Size, now: Duration, loaded: Size?) -> St
 }
 
 // Whether it's too near sunrise for the camera's next test, or for a usable filter's picture.
-spec fn Evening.is_out_of_time(self, camera: Size, situation: Situation) -> Bool {
+spec fn RunState.is_out_of_time(self, camera: Size, situation: Situation) -> Bool {
   next_test = max(max(situation.now, situation.changed_by), @tests_due[camera])
   @twilight is :dawn
     and (next_test + @setup.cameras[camera].limits().min > 0s
@@ -278,7 +278,7 @@ spec fn Evening.is_out_of_time(self, camera: Size, situation: Situation) -> Bool
       })
 }
 
-fn Evening.choose_step(self, camera: Size, situation: Situation) -> Step? {
+fn RunState.choose_step(self, camera: Size, situation: Situation) -> Step? {
   require camera < @tallies.size, camera < @setup.cameras.size
 
   // While a needed filter is usable, and its picture would end in time, the camera exposes it or
@@ -350,7 +350,7 @@ fn Evening.choose_step(self, camera: Size, situation: Situation) -> Step? {
   Step { filter, action: :test_sky(limits.min) }
 }
 
-fn Evening.usable_in_time(
+fn RunState.usable_in_time(
   self,
   camera: Size,
   situation: Situation,
@@ -377,7 +377,7 @@ fn Evening.usable_in_time(
 }
 
 // Returns the filter that the camera is likely to want once the picture of `taken` is read out.
-pub fn Evening.filter_after_readout(self, camera: Size, now: Duration, taken: Step) -> Size {
+pub fn RunState.filter_after_readout(self, camera: Size, now: Duration, taken: Step) -> Size {
   if taken.action is :test_sky(_) { return taken.filter }
   after_readout = Situation {
     now: now + @setup.cameras[camera].readout,
@@ -389,7 +389,7 @@ pub fn Evening.filter_after_readout(self, camera: Size, now: Duration, taken: St
   @choose_step(camera, after_readout)?.filter else taken.filter
 }
 
-fn Evening.needed_filters(self, camera: Size, in_readout: Size?) -> List<Size> {
+fn RunState.needed_filters(self, camera: Size, in_readout: Size?) -> List<Size> {
   claim every filter in result {
     filter < @tallies[camera].size and @tallies[camera][filter].missing() > 0
   }
@@ -408,7 +408,7 @@ fn Evening.needed_filters(self, camera: Size, in_readout: Size?) -> List<Size> {
 }
 
 // The first filter to become usable is the least sensitive at dusk, and the most sensitive at dawn.
-fn Evening.filter_to_watch(self, camera: Size, needed: [Size], now: Duration) -> Size? {
+fn RunState.filter_to_watch(self, camera: Size, needed: [Size], now: Duration) -> Size? {
   claim if result is some(filter) { needed.has(filter) }
   claim every filter in needed {
     if result is none { @is_given_up(camera, filter, now) }
@@ -432,7 +432,7 @@ fn Evening.filter_to_watch(self, camera: Size, needed: [Size], now: Duration) ->
 
 // A stated sensitivity may be wrong, so a filter is only given up after a picture of its own. At
 // dawn there's no later chance, so one that was last seen too dark is tried again first.
-fn Evening.is_given_up(self, camera: Size, filter: Size, now: Duration) -> Bool {
+fn RunState.is_given_up(self, camera: Size, filter: Size, now: Duration) -> Bool {
   has_evidence = match @twilight {
     :dusk => @forecast.is_measured(camera, filter)
     :dawn => @tallies[camera][filter].latest is some(:accepted | :too_bright)
