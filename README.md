@@ -220,6 +220,6 @@ Also only tested:
   exactly (10).
 - The options and the exit codes, and that unread progress doesn't hold up the evening.
 
-Checked at run time: the setup's limits as it's read, that no picture is recorded for a filter that
+Checked at run time: the setup's limits as it's read, that no picture is judged for a filter that
 already has enough, the record's form as it's read, and that the interlock is only released from a
 hold that it gave.

@@ -10,7 +10,7 @@ import ./setup { Setup }
 import ./sky_clock { SkyClock }
 import ./tally { Picture }
 
-shared port ThisRun = RunState { next_step, filter_after_readout, record, snapshot }
+shared port ThisRun = RunState { next_step, filter_after_readout, judge, snapshot }
 
 // A wait was canceled, or a device didn't confirm its work. Either stops all the tasks.
 type Stopped {}
@@ -103,8 +103,8 @@ fn run_camera(camera: Size, clock: SkyClock) {
   claim before Devices.change_filter(turned, _) { turned == camera }
 
   // A picture is credited to the filter that it was chosen for.
-  claim before ThisRun.record(recorded, filter, _) {
-    recorded == camera
+  claim before ThisRun.judge(judged, filter, _) {
+    judged == camera
       and last ThisRun.next_step(camera, _, _) returned some(step)
       and filter == step.filter
   }
@@ -143,11 +143,11 @@ fn take_picture_or_wait(edit wheel: Wheel, step: Step, exposure: Duration, clock
     Interlock.try_open.calls.size == 1 and not Devices.expose called
   }
 
-  // What's recorded is what the camera and the interlock said about this picture.
-  claim before ThisRun.record(recorded, _, picture) {
-    last Interlock.try_open(recorded) returned some(pointing)
-      and last Devices.expose(recorded, exposed_for) returned :done(start)
-      and last Devices.read_out(recorded) returned :measured(brightness)
+  // What's judged is what the camera and the interlock said about this picture.
+  claim before ThisRun.judge(judged, _, picture) {
+    last Interlock.try_open(judged) returned some(pointing)
+      and last Devices.expose(judged, exposed_for) returned :done(start)
+      and last Devices.read_out(judged) returned :measured(brightness)
       and picture == Picture { start, exposure: exposed_for, pointing, brightness }
   }
 
@@ -155,20 +155,20 @@ fn take_picture_or_wait(edit wheel: Wheel, step: Step, exposure: Duration, clock
   claim before Devices.read_out(read) { last Devices.expose(read, _) returned :done(_) }
   claim before Devices.change_filter(turned, _) { last Devices.expose(turned, _) returned :done(_) }
 
-  // Every picture that's read out is recorded once, even if the run is being stopped.
-  claim after Devices.read_out returned :measured(_) { ThisRun.record called }
+  // Every picture that's read out is judged once, even if the run is being stopped.
+  claim after Devices.read_out returned :measured(_) { ThisRun.judge called }
   claim if succeeds {
-    after Devices.expose returned :done(_) { ThisRun.record called }
+    after Devices.expose returned :done(_) { ThisRun.judge called }
   }
 
   // The archive gets each accepted picture once, and no other.
-  claim after ThisRun.record returned :accepted { Archive.keep called }
+  claim after ThisRun.judge returned :accepted { Archive.keep called }
   claim before Archive.keep(kept_camera, kept_filter, kept) {
-    last ThisRun.record(kept_camera, kept_filter, kept) returned :accepted
+    last ThisRun.judge(kept_camera, kept_filter, kept) returned :accepted
       and not Archive.keep called
   }
 
-  claim Devices.read_out.calls.size <= 1 and ThisRun.record.calls.size <= 1
+  claim Devices.read_out.calls.size <= 1 and ThisRun.judge.calls.size <= 1
 
   camera = wheel.camera
   (start, pointing) = expose_if_allowed(camera, step.filter, exposure) else {
@@ -184,7 +184,7 @@ fn take_picture_or_wait(edit wheel: Wheel, step: Step, exposure: Duration, clock
     () => {
       :measured(brightness) = Devices.read_out(camera) else fail Stopped {}
       picture = Picture { start, exposure, pointing, brightness }
-      verdict = ThisRun.record(camera, step.filter, picture)
+      verdict = ThisRun.judge(camera, step.filter, picture)
       if verdict is :accepted { Archive.keep(camera, step.filter, picture) }
       Progress.note(:camera(camera, step.filter, :judged(brightness, verdict)))
     },

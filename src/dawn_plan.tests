@@ -8,7 +8,7 @@ import ./sky_clock { SkyClock }
 import ./tally { Picture }
 
 fn RunState.see(edit self, index: Size, start: Duration, brightness: Counts) {
-  _ = @record(index, 0, Picture { start, exposure: 1s, pointing: 1, brightness })
+  _ = @judge(index, 0, Picture { start, exposure: 1s, pointing: 1, brightness })
 }
 
 // An evening on which each camera watched the sky fade through its first filter.
@@ -74,7 +74,7 @@ test "no time is made up from black or saturated pictures" {
 test "no time is made up for a filter that saturated when its estimate said it wouldn't" {
   var evening = RunState(setup_of([camera("a", [1.0, 1.1])]))
   evening.see(0, 0s, 25_000)
-  _ = evening.record(0, 1, Picture { start: 10s, exposure: 1s, pointing: 2, brightness: 65_535 })
+  _ = evening.judge(0, 1, Picture { start: 10s, exposure: 1s, pointing: 2, brightness: 65_535 })
   remainders = plan(evening)[0]
   expect remainders.map(remainder => remainder.has_forecast()) == [true, false]
   expect remainders.map(remainder => remainder.unscheduled()) == [0, 3]
@@ -83,7 +83,7 @@ test "no time is made up for a filter that saturated when its estimate said it w
 test "no time is made up for a filter that was black when its estimate said it wouldn't be" {
   var evening = RunState(setup_of([camera("a", [1.0, 0.9])]))
   evening.see(0, 0s, 25_000)
-  _ = evening.record(0, 1, Picture { start: 10s, exposure: 1s, pointing: 2, brightness: 0 })
+  _ = evening.judge(0, 1, Picture { start: 10s, exposure: 1s, pointing: 2, brightness: 0 })
   expect plan(evening)[0].map(remainder => remainder.has_forecast()) == [true, false]
 }
 
@@ -315,10 +315,10 @@ fn quick_setup(sensitivities: [Positive]) -> Setup {
 // the dimmest of their filters.
 const late = 2h
 
-// Records what the first camera would see of a steady sky, if its stated sensitivities were true.
+// Judges what the first camera would see of a steady sky, if its stated sensitivities were true.
 fn RunState.photograph(edit self, filter: Size, start: Duration, exposure: Duration) {
   brightness = @true_counts(filter, start, exposure).round().to_int_clamped(0, 65_535)
-  _ = @record(0, filter, Picture { start: late + start, exposure, pointing: 1, brightness })
+  _ = @judge(0, filter, Picture { start: late + start, exposure, pointing: 1, brightness })
 }
 
 fn RunState.true_counts(self, filter: Size, start: Duration, exposure: Duration) -> F64 {

@@ -22,10 +22,10 @@ claim never uses Interlock.close except [control.expose_if_allowed]
 claim never uses Devices.move_mount except [control.move_if_allowed]
 claim never uses Interlock.end_move except [control.move_if_allowed]
 
-// Likewise, pictures are only taken and recorded where that's proved to follow the planner.
+// Likewise, pictures are only taken and judged where that's proved to follow the planner.
 claim never uses control.expose_if_allowed except [control.take_picture_or_wait]
 claim never uses Devices.read_out except [control.take_picture_or_wait]
-claim never uses control.ThisRun.record except [control.take_picture_or_wait]
+claim never uses control.ThisRun.judge except [control.take_picture_or_wait]
 claim never uses Archive.keep except [control.take_picture_or_wait]
 claim never uses control.take_picture_or_wait except [control.run_camera]
 claim never uses Devices.change_filter except [control.run_camera]

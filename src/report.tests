@@ -23,8 +23,8 @@ test exposure_time {
 test "the results list what was accepted, and account for all the rest" {
   var evening =
     RunState(setup_of([camera("a", [1.0, 4.0], 2), camera("b", [0.1], 99), camera("c", [1.0], 1)]))
-  _ = evening.record(0, 0, Picture { start: 65s, exposure: 2s, pointing: 4, brightness: 30_000 })
-  _ = evening.record(1, 0, Picture { start: 65s, exposure: 1s, pointing: 4, brightness: 1500 })
+  _ = evening.judge(0, 0, Picture { start: 65s, exposure: 2s, pointing: 4, brightness: 30_000 })
+  _ = evening.judge(1, 0, Picture { start: 65s, exposure: 1s, pointing: 4, brightness: 1500 })
   expect results(evening) == """
     Accepted pictures: 1 of 104 wanted (1 rejected)
     Times count from sunset.
@@ -71,7 +71,7 @@ test "recorded pictures are counted in the setup's order, and aren't in the tabl
 
     """
 
-  _ = evening.record(0, 0, Picture { start: 65s, exposure: 2s, pointing: 4, brightness: 30_000 })
+  _ = evening.judge(0, 0, Picture { start: 65s, exposure: 2s, pointing: 4, brightness: 30_000 })
   expect accepted_pictures(evening) == """
     Accepted pictures: 4 of 5 wanted (0 rejected)
     Already have 2 of a f1.

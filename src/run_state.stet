@@ -117,7 +117,7 @@ pub fn RunState.snapshot(self) -> RunState {
   self
 }
 
-pub fn RunState.record(edit self, camera: Size, filter: Size, picture: Picture) -> Verdict {
+pub fn RunState.judge(edit self, camera: Size, filter: Size, picture: Picture) -> Verdict {
   require camera < @tallies.size, filter < @tallies[camera].size
 
   // The picture counts exactly if it's in the setup's range, and then for its own camera and
@@ -146,7 +146,7 @@ pub fn RunState.record(edit self, camera: Size, filter: Size, picture: Picture) 
 
   @forecast.observe(camera, filter, picture)
   @tests_due[camera] = picture.start + test_interval
-  @tallies[camera][filter].record(picture)
+  @tallies[camera][filter].judge(picture)
 }
 
 // Returns none if there's no forecast for the filter yet.

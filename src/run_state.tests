@@ -8,7 +8,7 @@ fn new_evening() -> RunState {
 }
 
 fn RunState.see(edit self, filter: Size, start: Duration, brightness: Counts) {
-  _ = @record(0, filter, Picture { start, exposure: 1s, pointing: 1, brightness })
+  _ = @judge(0, filter, Picture { start, exposure: 1s, pointing: 1, brightness })
 }
 
 test "the evening begins with a short test through the least sensitive filter" {
@@ -94,7 +94,7 @@ test "during a readout, the wheel isn't sent to a filter that it would reach too
 test "each camera tests the sky a minute after its own latest picture" {
   var evening = RunState(samples.setup_of([samples.camera("a", [1.0]), samples.camera("b", [1.0])]))
   for camera, start in [0s, 20s] {
-    _ = evening.record(camera, 0, Picture { start, exposure: 1s, pointing: 1, brightness: 65_535 })
+    _ = evening.judge(camera, 0, Picture { start, exposure: 1s, pointing: 1, brightness: 65_535 })
   }
 
   expect evening.next_step(0, 30s, 0)?.action == :wait_until(60s)
@@ -109,10 +109,10 @@ test "the useful limit follows the fading, as any camera measures it" {
   expect evening.next_step(0, 0s, 0)?.action == :expose(99.021026s)
 
   // The light now halves in 10 minutes, and then in 100 seconds.
-  _ = evening.record(1, 0, Picture { start: 0s, exposure: 1s, pointing: 1, brightness: 16_000 })
-  _ = evening.record(1, 0, Picture { start: 10m, exposure: 1s, pointing: 2, brightness: 8000 })
+  _ = evening.judge(1, 0, Picture { start: 0s, exposure: 1s, pointing: 1, brightness: 16_000 })
+  _ = evening.judge(1, 0, Picture { start: 10m, exposure: 1s, pointing: 2, brightness: 8000 })
   expect evening.next_step(0, 16m, 0)?.action == :expose(300s)
-  _ = evening.record(1, 0, Picture { start: 1000s, exposure: 1s, pointing: 3, brightness: 500 })
+  _ = evening.judge(1, 0, Picture { start: 1000s, exposure: 1s, pointing: 3, brightness: 500 })
   expect evening.next_step(0, 0s, 0) is none
 }
 
@@ -203,7 +203,7 @@ test "at dawn, each filter is tested before it's given up" {
 
 test "at dawn, a long exposure that saturates is followed by a shorter one" {
   var dawn = new_dawn(samples.camera("a", [1.0]))
-  _ = dawn.record(0, 0, Picture { start: -10m, exposure: 3s, pointing: 1, brightness: 65_535 })
+  _ = dawn.judge(0, 0, Picture { start: -10m, exposure: 3s, pointing: 1, brightness: 65_535 })
   expect dawn.next_step(0, -10m + 11s, 0)?.action is some(:expose(exposure)) and exposure < 1.4s
 }
 
@@ -212,7 +212,7 @@ test "at dawn, a saturated picture is taken for four times the light, until one 
   var dawn = new_dawn(Camera { ..samples.camera("a", [1.0]), exposure: limits })
   var exposure = 1s
   for (brightness, aim) in [(65_535, 7500.0), (65_535, 7500.0), (9000, 30_000.0)] {
-    _ = dawn.record(0, 0, Picture { start: -10m, exposure, pointing: 1, brightness })
+    _ = dawn.judge(0, 0, Picture { start: -10m, exposure, pointing: 1, brightness })
     some(:expose(next)) = dawn.next_step(0, -10m, 0)?.action else panic("the filter is usable")
     expect (F64(brightness) * next.float_seconds() / exposure.float_seconds()).is_near(aim, 20.0)
     exposure = next
@@ -227,7 +227,7 @@ test "at dawn, no number of saturated pictures gives up a filter that a shorter 
   for extra in extra_tenths.first_items(200) {
     // If two seconds only just saturate, one second is in range.
     exposure = 2s + Int(extra) * 100ms
-    _ = dawn.record(0, 0, Picture { start: now, exposure, pointing: 1, brightness: 65_535 })
+    _ = dawn.judge(0, 0, Picture { start: now, exposure, pointing: 1, brightness: 65_535 })
     now += exposure + 8s
     expect dawn.next_step(0, now, 0)?.action is some(:expose(_))
   }
@@ -270,7 +270,7 @@ test "if the wheel would reach the most urgent filter too near sunrise, the one 
 test "a camera with a step tests the sky with its first step, and waits until that will do" {
   var evening = RunState(samples.setup_of([samples.stepped(2s, min: 1ms)]))
   expect evening.next_step(0, 0s, 0)?.action == :test_sky(2s)
-  _ = evening.record(0, 0, Picture { start: 0s, exposure: 2s, pointing: 1, brightness: 65_535 })
+  _ = evening.judge(0, 0, Picture { start: 0s, exposure: 2s, pointing: 1, brightness: 65_535 })
   expect evening.next_step(0, 10s, 0)?.action == :wait_until(1m)
 
   // A saturated picture is never taken to have filled in less than the first step.
@@ -301,12 +301,12 @@ test "a camera tests the sky with its first step, even if that's over the useful
 test "a camera goes on once the measured useful limit is under its first step" {
   coarse = samples.stepped(60s, max: 1h)
   var evening = RunState(samples.setup_of([coarse, samples.camera("other", [1.0])]))
-  _ = evening.record(0, 0, Picture { start: 0s, exposure: 1m, pointing: 1, brightness: 39_000 })
+  _ = evening.judge(0, 0, Picture { start: 0s, exposure: 1m, pointing: 1, brightness: 39_000 })
   expect evening.next_step(0, 1m, 0)?.action == :expose(1m)
 
   // The light halves in 115 seconds.
-  _ = evening.record(1, 0, Picture { start: 0s, exposure: 1s, pointing: 1, brightness: 16_000 })
-  _ = evening.record(1, 0, Picture { start: 1m, exposure: 1s, pointing: 2, brightness: 10_750 })
+  _ = evening.judge(1, 0, Picture { start: 0s, exposure: 1s, pointing: 1, brightness: 16_000 })
+  _ = evening.judge(1, 0, Picture { start: 1m, exposure: 1s, pointing: 2, brightness: 10_750 })
   expect evening.chance(0, 0) is some(chance) and chance.window.contains(1m)
   expect evening.forecast.light(0, 0) is some(light) and light.useful_limit() < 1m
   expect evening.next_step(0, 1m, 0)?.action == :expose(1m)

@@ -39,7 +39,8 @@ pub fn Tally.missing(self) -> Size {
   @wanted - @from_record - @accepted.size
 }
 
-pub fn Tally.record(edit self, picture: Picture) -> Verdict {
+// Accepts or rejects a picture, and counts it either way.
+pub fn Tally.judge(edit self, picture: Picture) -> Verdict {
   require @missing() > 0
 
   // A good picture is never thrown away, and none that was accepted earlier is lost.
@@ -50,13 +51,13 @@ pub fn Tally.record(edit self, picture: Picture) -> Verdict {
 
   claim @latest == result and (result is :too_dark) == (picture.brightness < @allowed.min)
 
-  verdict = judge(picture.brightness, @allowed)
+  verdict = verdict_on(picture.brightness, @allowed)
   @latest = verdict
   if verdict is :accepted { @accepted.push(picture) } else { @rejected += 1 }
   verdict
 }
 
-fn judge(brightness: Counts, allowed: BrightnessRange) -> Verdict {
+fn verdict_on(brightness: Counts, allowed: BrightnessRange) -> Verdict {
   if brightness < allowed.min { return :too_dark }
   if brightness > allowed.max { return :too_bright }
   :accepted
