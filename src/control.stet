@@ -5,7 +5,7 @@ import ./devices { Devices }
 import ./run_state { RunState, Step }
 import ./interlock { Interlock, Turns, mount_stopped, shutter_closed }
 import ./progress { Progress }
-import ./record { Record, no_record }
+import ./record { Record }
 import ./setup { Setup }
 import ./sky_clock { SkyClock }
 import ./tally { Picture }
@@ -19,7 +19,7 @@ pub data Outcome { run: RunState, end: Duration, was_stopped: Bool }
 
 // Takes pictures until every filter has enough of them or has run out of light, or sunrise is too
 // near.
-pub fn run(setup: Setup, clock: SkyClock, earlier: Record = no_record) -> Outcome {
+pub fn run(setup: Setup, clock: SkyClock, earlier: Record) -> Outcome {
   claim before RunState.new(given, counted, twilight) {
     identical(given, setup) and counted == earlier and twilight == clock.twilight
   }

@@ -1,5 +1,6 @@
 import sim
 import ./dawn_plan
+import ./record { no_record }
 import ./report
 import ./samples { camera, entry, setup_of }
 import ./setup { BrightnessRange, Camera, ExposureRange, Filter, Positive, Simulation }
@@ -306,7 +307,7 @@ test "an exposure that a delay would take past sunrise isn't taken, and the run 
   clock = SkyClock.start_before_sunrise(7s, 1)
   with Seen = Observations {}, Sensors = SensorBank(setup), Devices = Simulator { setup, clock } {
     outcome = with Devices = SlowShutter {} {
-      with Devices = Witness { clock } { run(setup, clock) }
+      with Devices = Witness { clock } { run(setup, clock, no_record) }
     }
 
     expect not outcome.was_stopped and outcome.missing() == 3

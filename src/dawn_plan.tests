@@ -1,7 +1,8 @@
 import ./control
 import ./devices { Devices }
 import ./light { Light, Window }
-import ./samples { camera, from_first_step, longest_useful, setup_of, steady_light }
+import ./record { no_record }
+import ./samples { at_sunset, camera, from_first_step, longest_useful, setup_of, steady_light }
 import ./setup { Counts, ExposureRange, Positive, Setup, Simulation }
 import ./simulator { Sensors, Simulator, sky_light }
 import ./sky_clock { SkyClock }
@@ -13,7 +14,7 @@ fn RunState.see(edit self, index: Size, start: Duration, brightness: Counts) {
 
 // An evening on which each camera watched the sky fade through its first filter.
 fn watched(setup: Setup) -> RunState {
-  var evening = RunState(setup)
+  var evening = at_sunset(setup)
   for start in [5m, 8m, 11m, 14m] {
     for index, each in setup.cameras {
       if evening.tallies[index][0].missing() == 0 { continue }
@@ -62,7 +63,7 @@ test "a camera doesn't wait for another's slow readout" {
 }
 
 test "no time is made up from black or saturated pictures" {
-  var evening = RunState(setup_of([camera("a", [1.0, 2.0]), camera("b", [1.0])]))
+  var evening = at_sunset(setup_of([camera("a", [1.0, 2.0]), camera("b", [1.0])]))
   evening.see(0, 0s, each(0, 65_535))
   for remainders in plan(evening) {
     expect remainders.all(
@@ -72,7 +73,7 @@ test "no time is made up from black or saturated pictures" {
 }
 
 test "no time is made up for a filter that saturated when its estimate said it wouldn't" {
-  var evening = RunState(setup_of([camera("a", [1.0, 1.1])]))
+  var evening = at_sunset(setup_of([camera("a", [1.0, 1.1])]))
   evening.see(0, 0s, 25_000)
   _ = evening.judge(0, 1, Picture { start: 10s, exposure: 1s, pointing: 2, brightness: 65_535 })
   remainders = plan(evening)[0]
@@ -81,7 +82,7 @@ test "no time is made up for a filter that saturated when its estimate said it w
 }
 
 test "no time is made up for a filter that was black when its estimate said it wouldn't be" {
-  var evening = RunState(setup_of([camera("a", [1.0, 0.9])]))
+  var evening = at_sunset(setup_of([camera("a", [1.0, 0.9])]))
   evening.see(0, 0s, 25_000)
   _ = evening.judge(0, 1, Picture { start: 10s, exposure: 1s, pointing: 2, brightness: 0 })
   expect plan(evening)[0].map(remainder => remainder.has_forecast()) == [true, false]
@@ -283,7 +284,7 @@ test "if the sky really fades at a steady rate, every picture at dawn is in rang
   setup = Setup { ..setup_of([camera("a", [1.0, 1.0, 1.0], 500)]), simulation }
   clock = SkyClock.start(1)
   evening = with Sensors = SteadySky { simulation }, Devices = Simulator { setup, clock } {
-    control.run(setup, clock).run
+    control.run(setup, clock, no_record).run
   }
 
   for filter, remainder in plan(evening)[0] {
@@ -297,7 +298,7 @@ test "if the sky really fades at a steady rate, every picture at dawn is in rang
 
 test "after a very long exposure, the pictures at dawn are still in range" {
   patient = Camera { ..camera("a", [0.003]), exposure: ExposureRange { min: 1s, max: 1h } }
-  var evening = RunState(setup_of([patient]))
+  var evening = at_sunset(setup_of([patient]))
   evening.photograph(0, 5s, 1s)
   evening.photograph(0, 14s, 1h)
   expect plan(evening)[0][0].shots.size == 2
@@ -335,7 +336,7 @@ fn expect_really_in_range(evening: RunState) {
 }
 
 test "a picture of one count doesn't put dawn's pictures out of range" {
-  var evening = RunState(quick_setup([0.018, 1.0]))
+  var evening = at_sunset(quick_setup([0.018, 1.0]))
   evening.photograph(0, 5s, 1ms)
   evening.photograph(1, 18s, 1s)
   expect plan(evening)[0][0].shots.size == 3
@@ -343,14 +344,14 @@ test "a picture of one count doesn't put dawn's pictures out of range" {
 }
 
 test "a picture of one count doesn't end the evening for a filter that's still usable" {
-  var evening = RunState(quick_setup([0.049]))
+  var evening = at_sunset(quick_setup([0.049]))
   evening.photograph(0, 5s, 1ms)
   expect evening.true_counts(0, 13s, 20s) > 27_000.0
   expect evening.next_step(0, late + 13s, 0)?.action == :expose(20s)
 }
 
 test "a filter whose picture was black is planned from another filter's" {
-  var evening = RunState(quick_setup([0.01, 1.0]))
+  var evening = at_sunset(quick_setup([0.01, 1.0]))
   evening.photograph(0, 5s, 1ms)
   evening.photograph(1, 18s, 1s)
   expect plan(evening)[0][0].shots.size == 3
@@ -358,7 +359,7 @@ test "a filter whose picture was black is planned from another filter's" {
 }
 
 test "a filter whose picture was saturated, as another filter's foretold, is planned from that" {
-  var evening = RunState(quick_setup([0.2, 1.0]))
+  var evening = at_sunset(quick_setup([0.2, 1.0]))
   evening.photograph(1, 5s, 1s)
   evening.photograph(0, 18s, 20s)
   expect plan(evening)[0][0].shots.size == 3
@@ -376,7 +377,7 @@ const typical_halving = 198.042s
 fn glimpsed(glimpses: [Glimpse]) -> RunState {
   sensitivities = glimpses.map(glimpse => Positive(0.5.pow(F64(glimpse.dimness) / 20.0)))
   simulation = Simulation { sky: 30_000.0, halving_time: typical_halving }
-  var evening = RunState(Setup { ..quick_setup(sensitivities), simulation })
+  var evening = at_sunset(Setup { ..quick_setup(sensitivities), simulation })
   for filter, glimpse in glimpses {
     if [some(1ms), 30ms, 20s, none][glimpse.exposure] is some(exposure) {
       evening.photograph(filter, Int(glimpse.start) * 1s, exposure)
@@ -425,7 +426,7 @@ test "a plan with a step runs from the last whole step to the first" {
 
 test "a camera whose first step is over the useful limit is planned with just that" {
   shortest = each(1s, 2m)
-  var evening = RunState(setup_of([samples.stepped(2m, [0.01], shortest, 1h)]))
+  var evening = at_sunset(setup_of([samples.stepped(2m, [0.01], shortest, 1h)]))
   evening.photograph(0, 0s, 1s)
   remainder = plan(evening)[0][0]
   expect remainder.has_forecast() and not remainder.shots.is_empty()

@@ -181,7 +181,7 @@ fn CameraReadings.estimate(self, filter: Size) -> Reading? {
 
 pub type Forecast { cameras: List<CameraReadings>, recent: RecentFades }
 
-pub fn Forecast.new(cameras: [Camera], twilight: Twilight = :dusk) -> Forecast {
+pub fn Forecast.new(cameras: [Camera], twilight: Twilight) -> Forecast {
   Forecast {
     cameras: cameras.map(camera => CameraReadings {
       camera,

@@ -2,7 +2,7 @@ import ./samples
 import ./setup { Counts, Simulation }
 
 fn new_forecast() -> Forecast {
-  Forecast([samples.camera("a", [1.0, 4.0]), samples.camera("b", [1.0])])
+  Forecast([samples.camera("a", [1.0, 4.0]), samples.camera("b", [1.0])], :dusk)
 }
 
 // A picture that's halfway through its exposure at `time`.
@@ -106,7 +106,7 @@ test "a dim picture isn't enough to plan by" {
 
 test "an estimate is held to what a dim picture allows" {
   (other, planned) = each((1000, 1500.0), (1600, 1600.0), (9000, 2500.0))
-  var forecast = Forecast([samples.camera("a", [1.0, 1.0])])
+  var forecast = Forecast([samples.camera("a", [1.0, 1.0])], :dusk)
   forecast.observe(0, 1, seen(0s, other))
   forecast.observe(0, 0, seen(0s, 2, 1ms))
   expect forecast.reliable_light(0, 0)?.log_rate.exp().round() == planned

@@ -91,7 +91,7 @@ pub type Observatory {
     }
   }
 
-pub fn Observatory.new(cameras: Size, earlier_moves: Int = 0) -> Observatory {
+pub fn Observatory.new(cameras: Size, earlier_moves: Int) -> Observatory {
   Observatory { turns: Turns(cameras, earlier_moves), earlier_moves, moves: earlier_moves }
 }
 

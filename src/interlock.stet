@@ -40,7 +40,7 @@ pub unique type Turns {
     @is_moving == old @is_moving and @open == old @open
   }
 
-pub fn Turns.new(cameras: Size, highest_used: Int = 0) -> Turns {
+pub fn Turns.new(cameras: Size, highest_used: Int) -> Turns {
   claim result.pointing == highest_used + 1
 
   Turns { working_cameras: cameras, pointing: highest_used + 1 }

@@ -1,5 +1,5 @@
 test "the mount waits for the last shutter, and the shutters wait for the mount" {
-  var turns = Turns(3)
+  var turns = Turns(3, 0)
   expect turns.try_open(0) == 1
   expect turns.try_open(1) == 1
   turns.close(0)
@@ -12,7 +12,7 @@ test "the mount waits for the last shutter, and the shutters wait for the mount"
 }
 
 test "a quick camera can't hold the mount by taking a second picture" {
-  var turns = Turns(2)
+  var turns = Turns(2, 0)
   expect turns.try_open(0) == 1
   expect turns.try_open(1) == 1
   turns.close(0)
@@ -20,12 +20,12 @@ test "a quick camera can't hold the mount by taking a second picture" {
 }
 
 test "the mount stays where it is until a picture has been taken" {
-  var turns = Turns(1)
+  var turns = Turns(1, 0)
   expect not turns.try_start_move()
 }
 
 test "a run is over when the last camera retires" {
-  var turns = Turns(2)
+  var turns = Turns(2, 0)
   turns.retire()
   expect not turns.is_over()
   turns.retire()
@@ -33,7 +33,7 @@ test "a run is over when the last camera retires" {
 }
 
 test "a camera gets its next turn only after a move, at a new pointing" {
-  var turns = Turns(2)
+  var turns = Turns(2, 0)
   for pointing in 1..=3 {
     expect turns.try_open(0) == pointing
     turns.close(0)
@@ -46,7 +46,7 @@ test "a camera gets its next turn only after a move, at a new pointing" {
 
 // A model whose jobs never started would keep its claims too.
 test "in the model of the tasks, exposures overlap, and a move follows once they've ended" {
-  var observatory = Observatory(2)
+  var observatory = Observatory(2, 0)
   observatory.ask_to_expose(0)
   observatory.ask_to_expose(1)
   for job in [0, 1] { observatory.advance(job) }

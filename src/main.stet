@@ -9,6 +9,7 @@ import ./control { Outcome }
 import ./devices { Devices }
 import ./interlock { Interlock }
 import ./progress { Backlog, Commentary, Progress }
+import ./record { no_record }
 import ./record_file { RecordFile }
 import ./report
 import ./setup { Setup }
@@ -54,7 +55,7 @@ Options is cli.Cli {
 
 // Also returns why a save failed, if one did.
 fn run_and_save(given: Setup, clock: SkyClock, take record: RecordFile?) -> (Outcome, io.Error?) {
-  var file = take record else return (control.run(given, clock), none)
+  var file = take record else return (control.run(given, clock, no_record), none)
   earlier = copy file.contents.record
   with Unsaved = archive.nothing_unsaved(),
       Archive = Clerk { setup: given, twilight: clock.twilight } {

@@ -5,8 +5,8 @@ import unix
 import server/scenarios {
   CommandResult, read_file, run_command, set_disk_fault, start_command, wait, write_file,
 }
-import ./run_state { RunState }
 import ./record { Entry }
+import ./samples
 
 const example: Str = embed "../examples/three-cameras.json"
 
@@ -101,7 +101,7 @@ test "results that can't be written have their own exit code" with scenarios {
 
 test "if a device didn't answer, the results are still printed, with exit code 1"
     with Stdout = FakeStdout.new(), Log = FakeLog.new() {
-  outcome = Outcome { run: RunState(setup.parse(example)), end: 0s, was_stopped: true }
+  outcome = Outcome { run: samples.at_sunset(setup.parse(example)), end: 0s, was_stopped: true }
   expect print_results(outcome) == 1
   expect Stdout.out.starts_with("Accepted pictures: 0 of 59 wanted")
 }

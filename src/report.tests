@@ -1,5 +1,5 @@
 import ./record { Record }
-import ./samples { camera, entry, setup_of }
+import ./samples { at_sunset, camera, entry, setup_of }
 import ./tally { Picture }
 
 test clock_time {
@@ -22,7 +22,7 @@ test exposure_time {
 
 test "the results list what was accepted, and account for all the rest" {
   var evening =
-    RunState(setup_of([camera("a", [1.0, 4.0], 2), camera("b", [0.1], 99), camera("c", [1.0], 1)]))
+    at_sunset(setup_of([camera("a", [1.0, 4.0], 2), camera("b", [0.1], 99), camera("c", [1.0], 1)]))
   _ = evening.judge(0, 0, Picture { start: 65s, exposure: 2s, pointing: 4, brightness: 30_000 })
   _ = evening.judge(1, 0, Picture { start: 65s, exposure: 1s, pointing: 4, brightness: 1500 })
   expect results(evening) == """
@@ -44,12 +44,12 @@ test "the results list what was accepted, and account for all the rest" {
 }
 
 test "there are no empty tables" {
-  expect results(RunState(setup_of([camera("a", [1.0], 0)])))
+  expect results(at_sunset(setup_of([camera("a", [1.0], 0)])))
     == "Accepted pictures: 0 of 0 wanted (0 rejected)\n\nPictures left for dawn: 0\n"
 }
 
 test "the warning about dawn's times is only printed above a timetable" {
-  expect results(RunState(setup_of([camera("a", [1.0])]))) == """
+  expect results(at_sunset(setup_of([camera("a", [1.0])]))) == """
     Accepted pictures: 0 of 3 wanted (0 rejected)
 
     Pictures left for dawn: 3
@@ -60,7 +60,8 @@ test "the warning about dawn's times is only printed above a timetable" {
 
 test "recorded pictures are counted in the setup's order, and aren't in the table" {
   earlier = Record { pictures: [entry("b", "f0"), entry("a", "f1"), entry("a", "f1")] }
-  var evening = RunState(setup_of([camera("a", [1.0, 4.0], 2), camera("b", [1.0], 1)]), earlier)
+  var evening =
+    RunState(setup_of([camera("a", [1.0, 4.0], 2), camera("b", [1.0], 1)]), earlier, :dusk)
   expect results(evening) == """
     Accepted pictures: 3 of 5 wanted (0 rejected)
     Already have 2 of a f1.

@@ -2,7 +2,7 @@
 // light when the sky gets too bright for it.
 import ./forecast { Forecast }
 import ./priority { Chance, most_urgent, next_to_open }
-import ./record { Record, good_pictures, no_record }
+import ./record { Record, good_pictures }
 import ./setup { Setup }
 import ./tally { Picture, Tally, Verdict }
 import ./twilight { Twilight }
@@ -72,11 +72,7 @@ pub type RunState {
   claim @tests_due.size == @tallies.size
   claim every method { identical(@setup, old @setup) and @twilight == old @twilight }
 
-pub fn RunState.new(
-  setup: Setup,
-  earlier: Record = no_record,
-  twilight: Twilight = :dusk,
-) -> RunState {
+pub fn RunState.new(setup: Setup, earlier: Record, twilight: Twilight) -> RunState {
   claim identical(result.setup, setup) and result.twilight == twilight
   claim every tallies in result.tallies {
     every tally in tallies { tally.accepted.is_empty() and tally.rejected == 0 }

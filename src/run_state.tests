@@ -1,10 +1,11 @@
 import ./light { Light }
+import ./record { no_record }
 import ./samples
 import ./setup { Camera, Counts, ExposureRange }
 
 // The least sensitive filter is in the middle, so that neither order of the list is right by luck.
 fn new_evening() -> RunState {
-  RunState(samples.setup_of([samples.camera("a", [2.0, 1.0, 4.0], 2)]))
+  samples.at_sunset(samples.setup_of([samples.camera("a", [2.0, 1.0, 4.0], 2)]))
 }
 
 fn RunState.see(edit self, filter: Size, start: Duration, brightness: Counts) {
@@ -68,11 +69,12 @@ test "each filter is tested before it's given up" {
 }
 
 test "a camera that needs no pictures does nothing" {
-  expect RunState(samples.setup_of([samples.camera("a", [1.0], 0)])).next_step(0, 0s, none) is none
+  expect samples.at_sunset(samples.setup_of([samples.camera("a", [1.0], 0)])).next_step(0, 0s, none)
+    is none
 }
 
 test "of two filters that run out of light together, the one listed first goes first" {
-  var evening = RunState(samples.setup_of([samples.camera("a", [4.0, 1.0, 1.0])]))
+  var evening = samples.at_sunset(samples.setup_of([samples.camera("a", [4.0, 1.0, 1.0])]))
   evening.see(0, 0s, 20_000)
   expect evening.chance(0, 1)?.window == evening.chance(0, 2)?.window
   expect evening.next_step(0, 9s, each(0, 1, 2))?.filter == 1
@@ -80,7 +82,7 @@ test "of two filters that run out of light together, the one listed first goes f
 
 test "during a readout, the wheel isn't sent to a filter that it would reach too late" {
   slow_wheel = Camera { ..samples.camera("a", [2.0, 1.0, 4.0]), filter_change: 30s }
-  var evening = RunState(samples.setup_of([slow_wheel]))
+  var evening = samples.at_sunset(samples.setup_of([slow_wheel]))
   evening.see(1, 0s, 5000)
   closes = evening.chance(0, 1)?.window.closes else panic("the filter has been measured")
   expect evening.filter_after_readout(0, closes - 30s, Step { filter: 2, action: :expose(1s) }) == 1
@@ -92,7 +94,8 @@ test "during a readout, the wheel isn't sent to a filter that it would reach too
 }
 
 test "each camera tests the sky a minute after its own latest picture" {
-  var evening = RunState(samples.setup_of([samples.camera("a", [1.0]), samples.camera("b", [1.0])]))
+  var evening =
+    samples.at_sunset(samples.setup_of([samples.camera("a", [1.0]), samples.camera("b", [1.0])]))
   for camera, start in [0s, 20s] {
     _ = evening.judge(camera, 0, Picture { start, exposure: 1s, pointing: 1, brightness: 65_535 })
   }
@@ -104,7 +107,7 @@ test "each camera tests the sky a minute after its own latest picture" {
 test "the useful limit follows the fading, as any camera measures it" {
   exposure = ExposureRange { min: 1s, max: 1h }
   patient = Camera { ..samples.camera("patient", [1.0]), exposure }
-  var evening = RunState(samples.setup_of([patient, samples.camera("other", [1.0])]))
+  var evening = samples.at_sunset(samples.setup_of([patient, samples.camera("other", [1.0])]))
   evening.see(0, 0s, 300)
   expect evening.next_step(0, 0s, 0)?.action == :expose(99.021026s)
 
@@ -168,7 +171,7 @@ test "with steps too, a filter is used for as long as a useful exposure will do"
 
 // The most sensitive filter is in the middle.
 fn new_dawn(camera: Camera = samples.camera("a", [2.0, 4.0, 1.0], 2)) -> RunState {
-  RunState(samples.setup_of([camera]), twilight: :dawn)
+  RunState(samples.setup_of([camera]), no_record, :dawn)
 }
 
 test "dawn begins with a short test through the most sensitive filter, the first of a tie" {
@@ -268,7 +271,7 @@ test "if the wheel would reach the most urgent filter too near sunrise, the one 
 }
 
 test "a camera with a step tests the sky with its first step, and waits until that will do" {
-  var evening = RunState(samples.setup_of([samples.stepped(2s, min: 1ms)]))
+  var evening = samples.at_sunset(samples.setup_of([samples.stepped(2s, min: 1ms)]))
   expect evening.next_step(0, 0s, 0)?.action == :test_sky(2s)
   _ = evening.judge(0, 0, Picture { start: 0s, exposure: 2s, pointing: 1, brightness: 65_535 })
   expect evening.next_step(0, 10s, 0)?.action == :wait_until(1m)
@@ -293,14 +296,15 @@ test "a camera tests the sky with its first step, even if that's over the useful
   )
   run = RunState(
     samples.setup_of([samples.stepped(step, min: shortest, max: 1h)]),
-    twilight: twilight,
+    no_record,
+    twilight,
   )
   expect run.next_step(0, -10m, 0)?.action == expected
 }
 
 test "a camera goes on once the measured useful limit is under its first step" {
   coarse = samples.stepped(60s, max: 1h)
-  var evening = RunState(samples.setup_of([coarse, samples.camera("other", [1.0])]))
+  var evening = samples.at_sunset(samples.setup_of([coarse, samples.camera("other", [1.0])]))
   _ = evening.judge(0, 0, Picture { start: 0s, exposure: 1m, pointing: 1, brightness: 39_000 })
   expect evening.next_step(0, 1m, 0)?.action == :expose(1m)
 

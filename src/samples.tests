@@ -4,7 +4,7 @@ import ./control
 import ./devices { Devices }
 import ./run_state { RunState }
 import ./light { Light }
-import ./record { Entry, Record }
+import ./record { Entry, Record, no_record }
 import ./setup {
   BrightnessRange, Camera, ExposureRange, Filter, Period, Positive, Cameras, Setup, Simulation,
 }
@@ -43,6 +43,9 @@ pub fn setup_of(cameras: Cameras) -> Setup {
     simulation: Simulation { sky: 30_000.0, halving_time: 200s },
   }
 }
+
+// An evening with no record, before its first picture.
+pub fn at_sunset(setup: Setup) -> RunState { RunState(setup, no_record, :dusk) }
 
 pub fn entry(camera_name: Str, filter: Str, brightness: Int = 30_000, pointing: Int = 1) -> Entry {
   Entry {
@@ -171,7 +174,7 @@ pub fn SetupSample.evening(self, limit: Level) -> RunState { run_evening(@setup(
 pub fn run_evening(setup: Setup, limit: Level) -> RunState {
   clock = SkyClock.start(1)
   with Sensors = SensorBank(setup), Devices = Simulator { setup, clock } {
-    tasks.limit_waits([forever, 20s, 2m, 8m][limit], () => control.run(setup, clock)).run
+    tasks.limit_waits([forever, 20s, 2m, 8m][limit], () => control.run(setup, clock, no_record)).run
   }
 }
 

@@ -29,7 +29,7 @@ pub type Tally {
   claim every picture in @accepted { 0 < picture.brightness < 65_535 }
   claim @from_record + @accepted.size <= @wanted
 
-pub fn Tally.new(allowed: BrightnessRange, wanted: Size, recorded: Size = 0) -> Tally {
+pub fn Tally.new(allowed: BrightnessRange, wanted: Size, recorded: Size) -> Tally {
   Tally { allowed, wanted, from_record: min(recorded, wanted) }
 }
 

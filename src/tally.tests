@@ -14,7 +14,7 @@ test verdict_on {
 }
 
 test "a rejected picture is still missing" {
-  var tally = Tally(allowed, 3)
+  var tally = Tally(allowed, 3, 0)
   expect tally.judge(picture_of(50_000)) == :too_bright
   expect tally.judge(picture_of(30_000)) == :accepted
   expect tally.judge(picture_of(10_000)) == :too_dark
