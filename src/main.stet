@@ -53,13 +53,17 @@ Options is cli.Cli {
   setup as "SETUP", record as "--record FILE", dawn as "--dawn MINUTES", quiet as "-q --quiet"
 }
 
-// Also returns why a save failed, if one did.
-fn run_and_save(given: Setup, clock: SkyClock, take record: RecordFile?) -> (Outcome, io.Error?) {
-  var file = take record else return (control.run(given, clock, no_record), none)
+// How the run ended, and why a save of the record failed, if one did.
+type Ending { outcome: Outcome, save_failure: io.Error? }
+
+fn run_and_save(given: Setup, clock: SkyClock, take record: RecordFile?) -> Ending {
+  var file = take record
+    else return Ending { outcome: control.run(given, clock, no_record), save_failure: none }
+
   earlier = copy file.contents.record
   with Unsaved = archive.nothing_unsaved(),
       Archive = Clerk { setup: given, twilight: clock.twilight } {
-    (failure, outcome) = tasks.all(
+    (save_failure, outcome) = tasks.all(
       () => archive.keep_saving(edit file),
       () => {
         ended = control.run(given, clock, earlier)
@@ -67,11 +71,11 @@ fn run_and_save(given: Setup, clock: SkyClock, take record: RecordFile?) -> (Out
         ended
       },
     )
-    (outcome, failure)
+    Ending { outcome, save_failure }
   }
 }
 
-fn simulate_run(given: Setup, options: Options, take record: RecordFile?) -> (Outcome, io.Error?) {
+fn simulate_run(given: Setup, options: Options, take record: RecordFile?) -> Ending {
   // An ordinary print would stop every task while its reader isn't reading, and the sky won't wait.
   claim never uses Log except [progress.print_blocking]
   claim never uses Stdout
@@ -85,7 +89,7 @@ fn simulate_run(given: Setup, options: Options, take record: RecordFile?) -> (Ou
   with Sensors = SensorBank(given), Devices = Simulator { setup: given, clock } {
     if options.quiet { return run_and_save(given, clock, record) }
     with Backlog = progress.empty_backlog(), Progress = Commentary { setup: given, clock } {
-      (outcome, _) = tasks.all(
+      (ending, _) = tasks.all(
         () => {
           ended = run_and_save(given, clock, record.take())
           progress.end_commentary()
@@ -93,7 +97,7 @@ fn simulate_run(given: Setup, options: Options, take record: RecordFile?) -> (Ou
         },
         () => progress.print_commentary(),
       )
-      outcome
+      ending
     }
   }
 }
@@ -133,13 +137,13 @@ fn main() -> u8 {
 
   // After a signal, the last saves may take 5 seconds of their own.
   grace = if record is none { 5s } else { 10s }
-  ((outcome, save_failure), received) = sockets.until_signal(
+  (ending, received) = sockets.until_signal(
     [:int, :term, :hup],
     grace,
     () => simulate_run(given, options, record.take()),
   )
-  var exit_code = print_results(outcome)
-  if save_failure is some(e) {
+  var exit_code = print_results(ending.outcome)
+  if ending.save_failure is some(e) {
     exit_code = io.report(3, "twilight: a save of the record failed: {e}")
   }
 
