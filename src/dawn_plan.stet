@@ -93,7 +93,7 @@ fn CameraPlan.new(evening: RunState, camera: Size) -> CameraPlan {
     forecast = evening.forecast.reliable_light(camera, filter)?.mirrored()
     made.remainders.push(Remainder { missing: tally.missing(), light: forecast })
     if tally.missing() > 0 and forecast is some(light) {
-      window = light.window(evening.setup.brightness, made.camera.limits())
+      window = light.window(evening.setup.brightness, made.camera)
       made.chances.push(Chance { filter, light, window })
     }
   }

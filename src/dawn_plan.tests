@@ -212,7 +212,7 @@ fn expect_no_idling(evening: RunState) {
       }
 
       light = evening.dusk(index, filter).mirrored()
-      window = light.window(setup.brightness, from_first_step(used))
+      window = light.window(setup.brightness, samples.unstepped(from_first_step(used)))
       var free = window.opens
       for (from, until) in busy.sorted() {
         if from <= free { free = max(free, until) }

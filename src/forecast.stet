@@ -119,7 +119,7 @@ fn Reading.new(camera: Camera, filter: Size, picture: Picture, twilight: Twiligh
     // could give the filter up too soon, so the picture stands for the least light that would fill
     // it.
     filled_in = match twilight {
-      :dusk => max(exposure / saturation_guess, camera.limits().min)
+      :dusk => max(exposure / saturation_guess, camera.shortest_exposure())
       :dawn => exposure
     }
 

@@ -1,7 +1,7 @@
 // Works out exposures for light that fades or brightens exponentially. A time is a Duration after
 // sunset, or at dawn a negative one that counts up to sunrise. Amounts of light are kept as natural
 // logarithms, in which twilight is a straight line and can't overflow.
-import ./setup { BrightnessRange, Camera, ExposureRange }
+import ./setup { BrightnessRange, Camera }
 
 // The part of the brightness range that's kept free at each end, since predictions aren't exact.
 const margin = 0.1
@@ -43,11 +43,6 @@ fn Light.time_to_change(self, change: F64) -> Duration {
 // too much of the twilight for one picture.
 pub fn Light.useful_limit(self) -> Duration { @time_to_change(2.0.ln() / 2.0).abs() }
 
-// The longest exposure that the planner may use. The camera's shortest outranks the useful limit.
-fn Light.longest_exposure(self, limits: ExposureRange) -> Duration {
-  @useful_limit().clamp(limits.min, limits.max)
-}
-
 // The brightness of a picture, allowing for the change in the light while the shutter is open.
 fn Light.log_counts(self, start: Duration, exposure: Duration) -> F64 {
   change = @slope * exposure.float_seconds()
@@ -60,33 +55,35 @@ fn Light.start_for(self, counts: F64, exposure: Duration) -> Duration {
   @time + @time_to_change(counts.ln() - @log_counts(@time, exposure))
 }
 
-pub fn Light.window(self, allowed: BrightnessRange, limits: ExposureRange) -> Window {
+// The dark end goes by the unrounded length, even if the camera's step can't reach that.
+pub fn Light.window(self, allowed: BrightnessRange, camera: Camera) -> Window {
   room = F64(allowed.max - allowed.min) * margin
-  bright_end = @start_for(F64(allowed.max) - room, limits.min)
-  dark_end = @start_for(F64(allowed.min) + room, @longest_exposure(limits))
+  bright_end = @start_for(F64(allowed.max) - room, camera.shortest_exposure())
+  dark_end = @start_for(F64(allowed.min) + room, camera.longest_unrounded(@useful_limit()))
   Window { opens: min(bright_end, dark_end), closes: max(bright_end, dark_end) }
 }
 
-// Returns the exposure that comes closest to the middle of the brightness range.
+// Returns the exposure that comes closest to the middle of the brightness range, before rounding.
 pub fn Light.best_exposure(
   self,
   start: Duration,
   allowed: BrightnessRange,
-  limits: ExposureRange,
+  camera: Camera,
 ) -> Duration {
-  claim limits.min <= result <= limits.max
-  claim result == limits.min or result <= @useful_limit()
+  claim camera.shortest_exposure() <= result <= camera.exposure.max
+  claim result == camera.shortest_exposure() or result <= @useful_limit()
 
+  shortest = camera.shortest_exposure()
   aim = F64(allowed.min + allowed.max) / 2.0
   target = aim.ln()
-  var low: Duration = limits.min, high = @longest_exposure(limits)
+  var low = shortest, high = camera.longest_unrounded(@useful_limit())
   while low < high {
     middle = low + (high - low) / 2
     if @log_counts(start, middle) < target { low = middle + 1us } else { high = middle }
   }
 
   // For the shortest exposures, one microsecond too many is enough to miss the range.
-  if low == limits.min { return low }
+  if low == shortest { return low }
   shortfall = aim - @log_counts(start, low - 1us).exp()
   excess = @log_counts(start, low).exp() - aim
   if shortfall < excess { low - 1us } else { low }
@@ -99,9 +96,9 @@ pub fn Light.exposure_for(
   allowed: BrightnessRange,
   camera: Camera,
 ) -> Duration {
-  spec unrounded = @best_exposure(start, allowed, camera.exposure)
+  spec unrounded = @best_exposure(start, allowed, camera)
   claim result == camera.round_exposure(unrounded, @useful_limit())
   claim if camera.exposure_step is none { result == unrounded }
 
-  camera.round_exposure(@best_exposure(start, allowed, camera.exposure), @useful_limit())
+  camera.round_exposure(@best_exposure(start, allowed, camera), @useful_limit())
 }

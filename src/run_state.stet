@@ -153,13 +153,13 @@ fn RunState.chance(self, camera: Size, filter: Size) -> Chance? {
     result is some(chance)
       and chance.filter == filter
       and identical(chance.light, @forecast.catch_up(camera, filter, light))
-      and chance.window == light.window(@setup.brightness, @setup.cameras[camera].limits())
+      and chance.window == light.window(@setup.brightness, @setup.cameras[camera])
   } else {
     result is none
   }
 
   light = try @forecast.light(camera, filter)
-  window = light.window(@setup.brightness, @setup.cameras[camera].limits())
+  window = light.window(@setup.brightness, @setup.cameras[camera])
   Chance { filter, light: @forecast.catch_up(camera, filter, light), window }
 }
 
@@ -265,7 +265,7 @@ pub fn RunState.next_step(self, camera: Size, now: Duration, loaded: Size?) -> S
 spec fn RunState.is_out_of_time(self, camera: Size, situation: Situation) -> Bool {
   next_test = max(max(situation.now, situation.changed_by), @tests_due[camera])
   @twilight is :dawn
-    and (next_test + @setup.cameras[camera].limits().min > 0s
+    and (next_test + @setup.cameras[camera].shortest_exposure() > 0s
       or any filter, tally in @tallies[camera] {
         tally.missing() > 0
           and @chance(camera, filter) is some(usable)
@@ -324,7 +324,7 @@ fn RunState.choose_step(self, camera: Size, situation: Situation) -> Step? {
   now = situation.now
   needed = @needed_filters(camera, situation.in_readout)
   chances = @chances(camera, needed)
-  limits = @setup.cameras[camera].limits()
+  shortest = @setup.cameras[camera].shortest_exposure()
   in_time = @usable_in_time(camera, situation, chances)
   if situation.most_urgent(in_time) is some(urgent) {
     exposure = urgent.light.exposure_for(now, @setup.brightness, @setup.cameras[camera])
@@ -336,14 +336,14 @@ fn RunState.choose_step(self, camera: Size, situation: Situation) -> Step? {
   if situation.most_urgent(chances) is not none { return none }
 
   filter = try @filter_to_watch(camera, needed, now)
-  if not @twilight.has_time_for(situation.ready_time(filter), limits.min) { return none }
+  if not @twilight.has_time_for(situation.ready_time(filter), shortest) { return none }
   if now < @tests_due[camera] and next_to_open(chances, now) is some(next) {
     until = min(next.window.opens, @tests_due[camera])
-    if not @twilight.has_time_for(until, limits.min) { return none }
+    if not @twilight.has_time_for(until, shortest) { return none }
     return Step { filter, action: :wait_until(until) }
   }
 
-  Step { filter, action: :test_sky(limits.min) }
+  Step { filter, action: :test_sky(shortest) }
 }
 
 fn RunState.usable_in_time(

@@ -35,6 +35,9 @@ pub fn stepped(
   Camera { ..camera("a", sensitivities), exposure: ExposureRange { min, max }, exposure_step: step }
 }
 
+// A camera with this range and no step.
+pub fn unstepped(exposure: ExposureRange) -> Camera { Camera { ..camera("a", [1.0]), exposure } }
+
 pub fn setup_of(cameras: Cameras) -> Setup {
   Setup {
     brightness: BrightnessRange { min: 20_000, max: 40_000 },

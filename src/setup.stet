@@ -1,4 +1,6 @@
 // The operator's description of the equipment and of the pictures that are wanted.
+part lengths
+
 import json { Json }
 import time
 
@@ -22,7 +24,8 @@ pub type Fraction = F64 where 0.0 <= it <= 1.0, "must be from 0 to 1"
 pub data BrightnessRange is Json { min: Counts, max: Counts }
   where 0 < min <= max < saturation, "needs 0 < min <= max < 65535"
 
-// The exposures that a camera can take, including both ends.
+// A camera's range as the operator states it, including both ends. With a step, `min` may not be a
+// length that it can take, so plan by `Camera.shortest_exposure`.
 pub data ExposureRange is Json { min: Period, max: Period } where min <= max, "needs min <= max"
 
 pub data Filter is Json {
@@ -41,52 +44,6 @@ pub data Camera is Json {
 }
   where exposure.min.round_up(exposure_step else 1us) <= exposure.max,
     "needs a multiple of its exposure_step from its exposure's min to its max"
-
-// Whether this is a whole number of steps, if the camera has a step.
-pub spec fn Camera.is_round(self, length: Duration) -> Bool {
-  step = @exposure_step else return true
-  length.micros() % step.micros() == 0
-}
-
-// Whether this is the camera's `min`, or with a step, the first whole number of steps from there.
-pub spec fn Camera.is_shortest(self, length: Duration) -> Bool {
-  @is_round(length) and @exposure.min <= length < @exposure.min + (@exposure_step else 1us)
-}
-
-// Whether an exposure keeps all the rules on its length.
-pub spec fn Camera.allows(self, length: Duration, useful_limit: Duration) -> Bool {
-  @is_round(length)
-    and @exposure.min <= length <= @exposure.max
-    and (@is_shortest(length) or length <= useful_limit)
-}
-
-// Any Duration is a whole number of microseconds, so that step changes nothing.
-fn Camera.step(self) -> Duration { @exposure_step else 1us }
-
-// The camera's range, from its first whole number of steps.
-pub fn Camera.limits(self) -> ExposureRange {
-  claim result.max == @exposure.max and @is_shortest(result.min)
-  claim if @exposure_step is none { result == @exposure }
-
-  ExposureRange { ..@exposure, min: @exposure.min.round_up(@step()) }
-}
-
-// Returns the nearest whole number of steps that the camera's range and the useful limit allow.
-pub fn Camera.round_exposure(self, length: Duration, useful_limit: Duration) -> Duration {
-  claim @allows(result, useful_limit)
-
-  // No allowed length is nearer, and none that's as near is longer.
-  claim every other: Duration {
-    if 0s <= length <= 24h and @allows(other, useful_limit) {
-      (result - length).abs() < (other - length).abs()
-        or ((result - length).abs() == (other - length).abs() and result >= other)
-    }
-  }
-
-  (step, limits) = (@step(), @limits())
-  longest = useful_limit.clamp(limits.min, limits.max).round_down(step)
-  (length + step / 2).round_down(step).clamp(limits.min, longest)
-}
 
 pub type Filters = List<Filter>
   where not it.is_empty() and are_distinct(it.map(filter => filter.name)),
