@@ -1,6 +1,8 @@
 // Predicts each filter's light from the pictures so far. How bright it is comes from the latest
 // picture. How fast it fades comes from all the cameras together, since they share one sky. At
 // dawn the light fades in reverse, so the change in its logarithm is positive.
+part saturated
+
 import ./light { Light }
 import ./setup { Camera, saturation }
 import ./tally { Picture }
@@ -33,9 +35,6 @@ const least_precise_counts = 20
 // Below this one, it can put the light out by more than a twentieth, which is too much to plan by.
 const least_reliable_counts = 10
 
-// A saturated picture is guessed to have had this many times the light that would fill the sensor.
-const saturation_guess = 4
-
 // Enough for an exposure that lasts long after the light has gone.
 const settling_rounds = 20
 
@@ -61,7 +60,6 @@ fn Fade.between(earlier: Reading, later: Reading, twilight: Twilight) -> Fade {
 }
 
 type RecentFades {
-  twilight: Twilight,
   fades: Deque<Fade>,
   span: Duration,
   change: F64,
@@ -72,7 +70,7 @@ fn RecentFades.new(twilight: Twilight) -> RecentFades {
   typical = typical_fade(twilight)
   var fades = Deque<Fade>()
   fades.push_back(typical)
-  RecentFades { twilight, fades, span: typical.span, change: typical.change }
+  RecentFades { fades, span: typical.span, change: typical.change }
 }
 
 fn RecentFades.add(edit self, fade: Fade) {
@@ -87,9 +85,9 @@ fn RecentFades.add(edit self, fade: Fade) {
   }
 }
 
-fn RecentFades.slope(self) -> F64 {
-  slope = Fade { span: @span, change: @change }.slope(@twilight)
-  typical = typical_fade(@twilight).slope(@twilight)
+fn RecentFades.slope(self, twilight: Twilight) -> F64 {
+  slope = Fade { span: @span, change: @change }.slope(twilight)
+  typical = typical_fade(twilight).slope(twilight)
   if @measured < least_trusted_span and slope.abs() > typical.abs() { typical } else { slope }
 }
 
@@ -98,7 +96,7 @@ type Quality =
   | dim(spread: F64)  // The light's logarithm may be lower than the reading's by this much.
   | faint
   | precise
-  | saturated
+  | saturated  // The reading is the least light that would fill the sensor.
 
 fn Quality.is_reliable(self) -> Bool { self is :faint | :precise }
 
@@ -111,22 +109,7 @@ type Reading {
   quality: Quality,
 }
 
-fn Reading.new(camera: Camera, filter: Size, picture: Picture, twilight: Twilight) -> Reading {
-  (start, exposure) = (picture.start, picture.exposure)
-  if picture.brightness == saturation {
-    // Guessing that the sensor filled early finds a good exposure in fewer tries. The guess stops
-    // at the shortest exposure, so that it never has the camera wait for no reason. At dawn a guess
-    // could give the filter up too soon, so the picture stands for the least light that would fill
-    // it.
-    filled_in = match twilight {
-      :dusk => max(exposure / saturation_guess, camera.shortest_exposure())
-      :dawn => exposure
-    }
-
-    log_rate = (F64(saturation) / filled_in.float_seconds()).ln()
-    return Reading { filter, start, exposure, log_rate, quality: :saturated }
-  }
-
+fn Reading.new(filter: Size, picture: Picture) -> Reading {
   // A black or a dim picture stands for the most light that would be rounded to its brightness, so
   // that no filter is given up too soon.
   shown = F64(picture.brightness)
@@ -135,10 +118,12 @@ fn Reading.new(camera: Camera, filter: Size, picture: Picture, twilight: Twiligh
     dim if dim < least_reliable_counts =>
       (shown + 0.5, Quality.dim(((shown + 0.5) / (shown - 0.5)).ln()))
     faint if faint < least_precise_counts => (shown, Quality.faint)
-    else => (shown, Quality.precise)
+    precise if precise < saturation => (shown, Quality.precise)
+    else => (shown, Quality.saturated)
   }
 
-  Reading { filter, start, exposure, log_rate: (counts / exposure.float_seconds()).ln(), quality }
+  log_rate = (counts / picture.exposure.float_seconds()).ln()
+  Reading { filter, start: picture.start, exposure: picture.exposure, log_rate, quality }
 }
 
 fn Reading.light(self, slope: F64) -> Light { Light.from_mean(@log_rate, @start, @exposure, slope) }
@@ -159,15 +144,19 @@ fn Reading.correct(self, estimate: Light) -> Light? {
 
 type CameraReadings {
   camera: Camera,
-  latest: List<Reading?>,       // One for each filter.
-  unsaturated: List<Reading?>,  // Each filter's latest that isn't saturated.
-  reference: Reading? = none,   // The latest that's reliable, or else that isn't saturated.
+  latest: List<Reading?>,      // One for each filter.
+  baselines: List<Reading?>,   // What each filter's next reading is compared with, for the fading.
+  reference: Reading? = none,  // The latest that's reliable, or else that isn't saturated.
 }
 
-fn CameraReadings.add(edit self, reading: Reading) {
+fn CameraReadings.add(edit self, reading: Reading, twilight: Twilight) {
   @latest[reading.filter] = reading
-  if reading.quality is :saturated { return }
-  @unsaturated[reading.filter] = reading
+  if reading.quality is :saturated {
+    if not measures_across_saturation(twilight) { @baselines[reading.filter] = none }
+    return
+  }
+
+  @baselines[reading.filter] = reading
   has_reliable = @reference is some(held) and held.quality.is_reliable()
   if reading.quality.is_reliable() or not has_reliable { @reference = reading }
 }
@@ -179,41 +168,50 @@ fn CameraReadings.estimate(self, filter: Size) -> Reading? {
   Reading { ..other, filter, log_rate: other.log_rate + gain }
 }
 
-pub type Forecast { cameras: List<CameraReadings>, recent: RecentFades }
+// What's expected of one filter's light. The two only differ after a saturated picture at dawn.
+pub data Prediction {
+  light: Light,           // This decides when the filter is usable.
+  exposure_light: Light,  // This decides how long its next exposure is.
+}
+
+fn Prediction.of(light: Light) -> Prediction { Prediction { light, exposure_light: light } }
+
+pub type Forecast { twilight: Twilight, cameras: List<CameraReadings>, recent: RecentFades }
 
 pub fn Forecast.new(cameras: [Camera], twilight: Twilight) -> Forecast {
   Forecast {
+    twilight,
     cameras: cameras.map(camera => CameraReadings {
       camera,
       latest: List.filled(camera.filters.size, none),
-      unsaturated: List.filled(camera.filters.size, none),
+      baselines: List.filled(camera.filters.size, none),
     }),
     recent: RecentFades(twilight),
   }
 }
 
+fn Forecast.slope(self) -> F64 { @recent.slope(@twilight) }
+
 // Learns from a picture, whether or not it was accepted.
 pub fn Forecast.observe(edit self, camera: Size, filter: Size, picture: Picture) {
-  twilight = @recent.twilight
-  reading = Reading(@cameras[camera].camera, filter, picture, twilight)
-
-  // A black picture only sets a ceiling. If each test of a dark sky raised the forecast to that, a
-  // long exposure could follow each one, and hold up the mount for nothing.
-  if twilight is :dawn
-      and reading.quality is :black
-      and @light(camera, filter) is some(expected)
-      and reading.correct(expected) is not none {
-    return
+  reading = Reading(filter, picture)
+  if @ignores(camera, reading) { return }
+  if @cameras[camera].baselines[filter] is some(earlier)
+      and earlier.quality is :precise
+      and reading.quality is :precise {
+    @recent.add(Fade.between(earlier, reading, @twilight))
   }
 
-  // At dawn, a rate that's too low saturates pictures, so it has to be measured across them.
-  edit readings = @cameras[camera]
-  previous = if twilight is :dawn { readings.unsaturated[filter] } else { readings.latest[filter] }
-  if previous is some(earlier) and earlier.quality is :precise and reading.quality is :precise {
-    @recent.add(Fade.between(earlier, reading, twilight))
-  }
+  @cameras[camera].add(reading, @twilight)
+}
 
-  readings.add(reading)
+// A black picture only sets a ceiling. If each test of a dark dawn raised the forecast to that, a
+// long exposure could follow each one, and hold up the mount for nothing.
+fn Forecast.ignores(self, camera: Size, reading: Reading) -> Bool {
+  @twilight is :dawn
+    and reading.quality is :black
+    and @predict(camera, reading.filter) is some(expected)
+    and reading.correct(expected.light) is not none
 }
 
 // Whether the filter's light comes from a picture of its own, and isn't an estimate.
@@ -222,35 +220,22 @@ pub fn Forecast.is_measured(self, camera: Size, filter: Size) -> Bool {
 }
 
 // Returns none if the camera's pictures say nothing about this filter yet. The light may be only a
-// bound, which will do for choosing the next try but not for planning ahead.
-pub fn Forecast.light(self, camera: Size, filter: Size) -> Light? {
+// bound or a guess, which will do for choosing the next try but not for planning ahead.
+pub fn Forecast.predict(self, camera: Size, filter: Size) -> Prediction? {
+  claim if @is_measured(camera, filter) {
+    result is some(predicted) and identical(predicted.exposure_light, predicted.light)
+  }
+
   readings = @cameras[camera]
-  slope = @recent.slope()
-  reading = readings.latest[filter] else return readings.estimate(filter)?.light(slope)
-  own = reading.light(slope)
+  slope = @slope()
+  reading =
+    readings.latest[filter] else return Prediction.of((try readings.estimate(filter)).light(slope))
 
-  // A saturated picture doesn't show how much brighter the light may be. But at dawn, going by a
-  // brighter estimate could give the filter up.
-  if @recent.twilight is :dusk
-      and reading.quality is :saturated
-      and readings.estimate(filter)?.light(slope) is some(estimate)
-      and estimate.log_rate_at(own.time) > own.log_rate {
-    return estimate
+  if reading.quality is :saturated {
+    return readings.predict_after_saturation(reading, slope, @twilight)
   }
 
-  own
-}
-
-// Returns the light to choose an exposure by. Dawn can outrun a camera that goes by the least light
-// that would saturate it, so this guesses at more. The guess mustn't decide if a filter is usable.
-pub fn Forecast.catch_up(self, camera: Size, filter: Size, light: Light) -> Light {
-  claim if @is_measured(camera, filter) { identical(result, light) }
-
-  if @cameras[camera].latest[filter]?.quality is some(:saturated) and @recent.twilight is :dawn {
-    return Light { ..light, log_rate: light.log_rate + F64(saturation_guess).ln() }
-  }
-
-  light
+  Prediction.of(reading.light(slope))
 }
 
 // Returns the filter's light if it's known well enough to plan by.
@@ -258,7 +243,7 @@ pub fn Forecast.reliable_light(self, camera: Size, filter: Size) -> Light? {
   readings = @cameras[camera]
   estimate = try readings.estimate(filter)
   if not estimate.quality.is_reliable() { return none }
-  estimated = estimate.light(@recent.slope())
+  estimated = estimate.light(@slope())
   own = readings.latest[filter] else return estimated
   own.correct(estimated)
 }

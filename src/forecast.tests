@@ -10,6 +10,8 @@ fn seen(time: Duration, brightness: Counts, exposure: Duration = 1s) -> Picture 
   Picture { start: time - exposure / 2, exposure, pointing: 1, brightness }
 }
 
+fn Forecast.light(self, camera: Size, filter: Size) -> Light? { @predict(camera, filter)?.light }
+
 fn Forecast.rate(self, camera: Size, filter: Size, time: Duration) -> Int? {
   (try @light(camera, filter)).log_rate_at(time).exp().round().to_int()
 }
@@ -51,14 +53,14 @@ test "a filter's own picture overrules its stated sensitivity" {
   expect forecast.rate(0, 1, 0s) == 4000 and not forecast.is_measured(0, 1)
   forecast.observe(0, 1, seen(10s, 9000))
   expect forecast.rate(0, 1, 10s) == 9000 and forecast.is_measured(0, 1)
-  expect forecast.recent.slope() == new_forecast().recent.slope()
+  expect forecast.slope() == new_forecast().slope()
 }
 
 test "saturated and nearly black pictures don't measure the fading" {
   var forecast = new_forecast()
   brightness: Counts = each(0, 3, 65_535)
   for minute in 0..9 { forecast.observe(0, 0, seen(minute * 1m, brightness)) }
-  expect forecast.recent.slope() == new_forecast().recent.slope()
+  expect forecast.slope() == new_forecast().slope()
 }
 
 test "a saturated picture gives way to a brighter estimate" {
@@ -88,7 +90,7 @@ test "the fading isn't measured between a good picture and a saturated or nearly
   poor: Counts = each(0, 19, 65_535)
   pictures = each([poor, 1000], [1000, poor])
   for minute, brightness in pictures { forecast.observe(0, 0, seen(minute * 1m, brightness)) }
-  expect forecast.recent.slope() == new_forecast().recent.slope()
+  expect forecast.slope() == new_forecast().slope()
 }
 
 test "a faint picture is enough to plan by, for the other filters too" {

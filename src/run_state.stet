@@ -149,18 +149,18 @@ pub fn RunState.judge(edit self, camera: Size, filter: Size, picture: Picture) -
 fn RunState.chance(self, camera: Size, filter: Size) -> Chance? {
   // The claims on priority and on giving up rest on this function, so it says whose light and
   // limits it goes by. The guess after a saturated picture has no part in the window.
-  claim if @forecast.light(camera, filter) is some(light) {
+  claim if @forecast.predict(camera, filter) is some(predicted) {
     result is some(chance)
       and chance.filter == filter
-      and identical(chance.light, @forecast.catch_up(camera, filter, light))
-      and chance.window == light.window(@setup.brightness, @setup.cameras[camera])
+      and identical(chance.light, predicted.exposure_light)
+      and chance.window == predicted.light.window(@setup.brightness, @setup.cameras[camera])
   } else {
     result is none
   }
 
-  light = try @forecast.light(camera, filter)
-  window = light.window(@setup.brightness, @setup.cameras[camera])
-  Chance { filter, light: @forecast.catch_up(camera, filter, light), window }
+  predicted = try @forecast.predict(camera, filter)
+  window = predicted.light.window(@setup.brightness, @setup.cameras[camera])
+  Chance { filter, light: predicted.exposure_light, window }
 }
 
 // Leaves out the filters that have no forecast yet.
@@ -233,7 +233,8 @@ pub fn RunState.next_step(self, camera: Size, now: Duration, loaded: Size?) -> S
   // No exposure is longer than the useful limit, unless it's the camera's shortest.
   claim if result is some(step) and step.action is :expose(exposure) | :test_sky(exposure) {
     equipment.is_shortest(exposure)
-      or (@forecast.light(camera, step.filter) is some(light) and exposure <= light.useful_limit())
+      or (@forecast.predict(camera, step.filter)?.light is some(light)
+        and exposure <= light.useful_limit())
   }
 
   // No exposure through the filter that's in place would end after sunrise.

@@ -132,7 +132,7 @@ fn expect_used_while_usable(evening: RunState) {
   for index, camera in evening.setup.cameras {
     limits = samples.from_first_step(camera)
     for filter, tally in evening.tallies[index] {
-      light = evening.forecast.light(index, filter) else continue
+      light = evening.forecast.predict(index, filter)?.light else continue
       longest = samples.longest_useful(light, limits)
       for tick in 0..60 {
         now = tick * 30s
@@ -312,7 +312,7 @@ test "a camera goes on once the measured useful limit is under its first step" {
   _ = evening.judge(1, 0, Picture { start: 0s, exposure: 1s, pointing: 1, brightness: 16_000 })
   _ = evening.judge(1, 0, Picture { start: 1m, exposure: 1s, pointing: 2, brightness: 10_750 })
   expect evening.chance(0, 0) is some(chance) and chance.window.contains(1m)
-  expect evening.forecast.light(0, 0) is some(light) and light.useful_limit() < 1m
+  expect evening.forecast.predict(0, 0)?.light is some(light) and light.useful_limit() < 1m
   expect evening.next_step(0, 1m, 0)?.action == :expose(1m)
 }
 
