@@ -2,15 +2,16 @@
 import tasks
 import ./archive { Archive }
 import ./devices { Devices }
-import ./run_state { RunState, Step }
+import ./run_state { RunState }
 import ./interlock { Interlock, Turns, mount_stopped, shutter_closed }
+import ./planner { Planner, Step }
 import ./progress { Progress }
 import ./record { Record }
 import ./setup { Setup }
 import ./sky_clock { SkyClock }
 import ./tally { Picture }
 
-shared port ThisRun = RunState { next_step, filter_after_readout, judge, snapshot }
+shared port ThisRun = Planner { next_step, filter_after_readout, judge, snapshot }
 
 // A wait was canceled, or a device didn't confirm its work. Either stops all the tasks.
 type Stopped {}
@@ -28,7 +29,7 @@ pub fn run(setup: Setup, clock: SkyClock, earlier: Record) -> Outcome {
     every entry in earlier.pictures { entry.pointing <= highest_used }
   }
 
-  with ThisRun = RunState(setup, earlier, clock.twilight),
+  with ThisRun = Planner(RunState(setup, earlier, clock.twilight)),
       Interlock = Turns(setup.cameras.size, earlier.highest_pointing()) {
     was_stopped = {
       _ = tasks.all(

@@ -1,6 +1,7 @@
 import ./control
 import ./devices { Devices }
 import ./light { Light, Window }
+import ./planner { Planner }
 import ./record { no_record }
 import ./samples { at_sunset, camera, from_first_step, longest_useful, setup_of, steady_light }
 import ./setup { Counts, ExposureRange, Positive, Setup, Simulation }
@@ -347,7 +348,7 @@ test "a picture of one count doesn't end the evening for a filter that's still u
   var evening = at_sunset(quick_setup([0.049]))
   evening.photograph(0, 5s, 1ms)
   expect evening.true_counts(0, 13s, 20s) > 27_000.0
-  expect evening.next_step(0, late + 13s, 0)?.action == :expose(20s)
+  expect Planner(evening).next_step(0, late + 13s, 0)?.action == :expose(20s)
 }
 
 test "a filter whose picture was black is planned from another filter's" {
@@ -410,7 +411,7 @@ test "whatever its pictures, a camera doesn't finish while a filter really is us
     for now in 0..180 {
       // A filter is usable down to 22,000, and a faint picture may be out by a twentieth.
       if evening.true_counts(filter, now * 10s, 20s) < 23_200.0 { break }
-      expect evening.next_step(0, late + now * 10s, filter) is not none
+      expect Planner(evening).next_step(0, late + now * 10s, filter) is not none
     }
   }
 }

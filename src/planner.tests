@@ -1,14 +1,15 @@
 import ./light { Light }
 import ./record { no_record }
 import ./samples
-import ./setup { Camera, Counts, ExposureRange }
+import ./setup { Camera, Cameras, Counts, ExposureRange }
+import ./twilight { Twilight }
 
 // The least sensitive filter is in the middle, so that neither order of the list is right by luck.
-fn new_evening() -> RunState {
-  samples.at_sunset(samples.setup_of([samples.camera("a", [2.0, 1.0, 4.0], 2)]))
+fn new_evening(cameras: Cameras = [samples.camera("a", [2.0, 1.0, 4.0], 2)]) -> Planner {
+  Planner(samples.at_sunset(samples.setup_of(cameras)))
 }
 
-fn RunState.see(edit self, filter: Size, start: Duration, brightness: Counts) {
+fn Planner.see(edit self, filter: Size, start: Duration, brightness: Counts) {
   _ = @judge(0, filter, Picture { start, exposure: 1s, pointing: 1, brightness })
 }
 
@@ -69,12 +70,11 @@ test "each filter is tested before it's given up" {
 }
 
 test "a camera that needs no pictures does nothing" {
-  expect samples.at_sunset(samples.setup_of([samples.camera("a", [1.0], 0)])).next_step(0, 0s, none)
-    is none
+  expect new_evening([samples.camera("a", [1.0], 0)]).next_step(0, 0s, none) is none
 }
 
 test "of two filters that run out of light together, the one listed first goes first" {
-  var evening = samples.at_sunset(samples.setup_of([samples.camera("a", [4.0, 1.0, 1.0])]))
+  var evening = new_evening([samples.camera("a", [4.0, 1.0, 1.0])])
   evening.see(0, 0s, 20_000)
   expect evening.chance(0, 1)?.window == evening.chance(0, 2)?.window
   expect evening.next_step(0, 9s, each(0, 1, 2))?.filter == 1
@@ -82,7 +82,7 @@ test "of two filters that run out of light together, the one listed first goes f
 
 test "during a readout, the wheel isn't sent to a filter that it would reach too late" {
   slow_wheel = Camera { ..samples.camera("a", [2.0, 1.0, 4.0]), filter_change: 30s }
-  var evening = samples.at_sunset(samples.setup_of([slow_wheel]))
+  var evening = new_evening([slow_wheel])
   evening.see(1, 0s, 5000)
   closes = evening.chance(0, 1)?.window.closes else panic("the filter has been measured")
   expect evening.filter_after_readout(0, closes - 30s, Step { filter: 2, action: :expose(1s) }) == 1
@@ -94,8 +94,7 @@ test "during a readout, the wheel isn't sent to a filter that it would reach too
 }
 
 test "each camera tests the sky a minute after its own latest picture" {
-  var evening =
-    samples.at_sunset(samples.setup_of([samples.camera("a", [1.0]), samples.camera("b", [1.0])]))
+  var evening = new_evening([samples.camera("a", [1.0]), samples.camera("b", [1.0])])
   for camera, start in [0s, 20s] {
     _ = evening.judge(camera, 0, Picture { start, exposure: 1s, pointing: 1, brightness: 65_535 })
   }
@@ -107,7 +106,7 @@ test "each camera tests the sky a minute after its own latest picture" {
 test "the useful limit follows the fading, as any camera measures it" {
   exposure = ExposureRange { min: 1s, max: 1h }
   patient = Camera { ..samples.camera("patient", [1.0]), exposure }
-  var evening = samples.at_sunset(samples.setup_of([patient, samples.camera("other", [1.0])]))
+  var evening = new_evening([patient, samples.camera("other", [1.0])])
   evening.see(0, 0s, 300)
   expect evening.next_step(0, 0s, 0)?.action == :expose(99.021026s)
 
@@ -126,6 +125,7 @@ fn predicted_counts(light: Light, start: Duration, exposure: Duration) -> F64 {
 }
 
 fn expect_used_while_usable(evening: RunState) {
+  planner = Planner(evening)
   allowed = evening.setup.brightness
   spare = F64(allowed.max - allowed.min) / 10.0
   (darkest, brightest) = (F64(allowed.min) + spare, F64(allowed.max) - spare)
@@ -136,7 +136,7 @@ fn expect_used_while_usable(evening: RunState) {
       longest = samples.longest_useful(light, limits)
       for tick in 0..60 {
         now = tick * 30s
-        step = evening.next_step(index, now, filter)
+        step = planner.next_step(index, now, filter)
         most = predicted_counts(light, now, longest)
         least = predicted_counts(light, now, limits.min)
         if tally.missing() > 0 and most > darkest + 0.5 and least < brightest - 0.5 {
@@ -170,8 +170,8 @@ test "with steps too, a filter is used for as long as a useful exposure will do"
 }
 
 // The most sensitive filter is in the middle.
-fn new_dawn(camera: Camera = samples.camera("a", [2.0, 4.0, 1.0], 2)) -> RunState {
-  RunState(samples.setup_of([camera]), no_record, :dawn)
+fn new_dawn(camera: Camera = samples.camera("a", [2.0, 4.0, 1.0], 2)) -> Planner {
+  Planner(RunState(samples.setup_of([camera]), no_record, :dawn))
 }
 
 test "dawn begins with a short test through the most sensitive filter, the first of a tie" {
@@ -271,7 +271,7 @@ test "if the wheel would reach the most urgent filter too near sunrise, the one 
 }
 
 test "a camera with a step tests the sky with its first step, and waits until that will do" {
-  var evening = samples.at_sunset(samples.setup_of([samples.stepped(2s, min: 1ms)]))
+  var evening = new_evening([samples.stepped(2s, min: 1ms)])
   expect evening.next_step(0, 0s, 0)?.action == :test_sky(2s)
   _ = evening.judge(0, 0, Picture { start: 0s, exposure: 2s, pointing: 1, brightness: 65_535 })
   expect evening.next_step(0, 10s, 0)?.action == :wait_until(1m)
@@ -299,12 +299,12 @@ test "a camera tests the sky with its first step, even if that's over the useful
     no_record,
     twilight,
   )
-  expect run.next_step(0, -10m, 0)?.action == expected
+  expect Planner(run).next_step(0, -10m, 0)?.action == expected
 }
 
 test "a camera goes on once the measured useful limit is under its first step" {
   coarse = samples.stepped(60s, max: 1h)
-  var evening = samples.at_sunset(samples.setup_of([coarse, samples.camera("other", [1.0])]))
+  var evening = new_evening([coarse, samples.camera("other", [1.0])])
   _ = evening.judge(0, 0, Picture { start: 0s, exposure: 1m, pointing: 1, brightness: 39_000 })
   expect evening.next_step(0, 1m, 0)?.action == :expose(1m)
 
@@ -312,7 +312,7 @@ test "a camera goes on once the measured useful limit is under its first step" {
   _ = evening.judge(1, 0, Picture { start: 0s, exposure: 1s, pointing: 1, brightness: 16_000 })
   _ = evening.judge(1, 0, Picture { start: 1m, exposure: 1s, pointing: 2, brightness: 10_750 })
   expect evening.chance(0, 0) is some(chance) and chance.window.contains(1m)
-  expect evening.forecast.predict(0, 0)?.light is some(light) and light.useful_limit() < 1m
+  expect evening.run.forecast.predict(0, 0)?.light is some(light) and light.useful_limit() < 1m
   expect evening.next_step(0, 1m, 0)?.action == :expose(1m)
 }
 
