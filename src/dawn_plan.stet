@@ -44,15 +44,7 @@ type CameraPlan {
 }
   claim every remainder in @remainders {
     every shot in remainder.shots {
-      @camera.exposure.min <= shot.exposure <= @camera.exposure.max
-        and @camera.is_round(shot.exposure)
-    }
-  }
-
-  claim every remainder in @remainders {
-    every shot in remainder.shots {
-      @camera.is_shortest(shot.exposure)
-        or (remainder.light is some(light) and shot.exposure <= light.useful_limit())
+      @camera.allows(shot.exposure, remainder.light?.useful_limit())
     }
   }
 
@@ -191,28 +183,12 @@ pub fn plan(evening: RunState) -> List<List<Remainder>> {
     }
   }
 
-  // No camera is asked for an exposure that it can't take.
-  claim every camera, remainders in result {
-    limits = evening.setup.cameras[camera].exposure
-    every remainder in remainders {
-      every shot in remainder.shots { limits.min <= shot.exposure <= limits.max }
-    }
-  }
-
-  // A camera with a step is only asked for a whole number of steps.
-  claim every camera, remainders in result {
-    every remainder in remainders {
-      every shot in remainder.shots { evening.setup.cameras[camera].is_round(shot.exposure) }
-    }
-  }
-
-  // No exposure is longer than the useful limit, unless it's the camera's shortest.
+  // Every exposure keeps the rules on its length.
   claim every camera, remainders in result {
     every filter, remainder in remainders {
       every shot in remainder.shots {
-        evening.setup.cameras[camera].is_shortest(shot.exposure)
-          or (evening.forecast.reliable_light(camera, filter) is some(dusk)
-            and shot.exposure <= dusk.mirrored().useful_limit())
+        light = evening.forecast.reliable_light(camera, filter)?.mirrored()
+        evening.setup.cameras[camera].allows(shot.exposure, light?.useful_limit())
       }
     }
   }

@@ -13,11 +13,12 @@ pub spec fn Camera.is_shortest(self, length: Duration) -> Bool {
   @is_round(length) and @exposure.min <= length < @exposure.min + (@exposure_step else 1us)
 }
 
-// Whether an exposure keeps all the rules on its length.
-pub spec fn Camera.allows(self, length: Duration, useful_limit: Duration) -> Bool {
+// Whether an exposure keeps all the rules on its length. With no forecast there's no useful limit
+// to go by, and so only the shortest will do.
+pub spec fn Camera.allows(self, length: Duration, useful_limit: Duration?) -> Bool {
   @is_round(length)
     and @exposure.min <= length <= @exposure.max
-    and (@is_shortest(length) or length <= useful_limit)
+    and (@is_shortest(length) or (useful_limit is some(limit) and length <= limit))
 }
 
 // Any Duration is a whole number of microseconds, so that step changes nothing.

@@ -1,5 +1,7 @@
 // Decides what each camera should do next. At dawn, a filter runs out of light when the sky gets
 // too bright for it.
+part planner_rules
+
 import ./priority { Chance, most_urgent, next_to_open }
 import ./run_state { RunState }
 import ./tally { Picture, Verdict }
@@ -21,32 +23,6 @@ type Situation {
   loaded: Size?,             // The filter that's in place.
   changed_by: Duration,      // When any other filter could be in place.
   in_readout: Size? = none,  // The filter of a picture that isn't judged yet, but should count.
-}
-
-// Without this test, a wheel could chase one fading filter after another, and be late for each.
-fn Situation.can_reach(self, chance: Chance) -> Bool {
-  @loaded == chance.filter or @changed_by <= chance.window.closes
-}
-
-// The soonest that a shutter could open through this filter.
-fn Situation.ready_time(self, filter: Size) -> Duration {
-  if @loaded == filter { @now } else { max(@now, @changed_by) }
-}
-
-fn Situation.most_urgent(self, chances: [Chance]) -> Chance? {
-  claim if result is some(chosen) {
-    chosen.window.contains(@now)
-      and @can_reach(chosen)
-      and any chance in chances { identical(chance, chosen) }
-  }
-
-  claim every other in chances {
-    if other.window.contains(@now) and @can_reach(other) {
-      result is some(chosen) and chosen.window.closes <= other.window.closes
-    }
-  }
-
-  most_urgent(chances.filter(chance => @can_reach(chance)), @now)
 }
 
 pub type Planner {
@@ -79,6 +55,94 @@ pub fn Planner.judge(edit self, camera: Size, filter: Size, picture: Picture) ->
 
   @tests_due[camera] = picture.start + test_interval
   @run.judge(camera, filter, picture)
+}
+
+// Returns none when the camera has nothing more to do in this run.
+pub fn Planner.next_step(self, camera: Size, now: Duration, loaded: Size?) -> Step? {
+  require camera < @run.tallies.size
+
+  // This makes the rules of `choose_step` hold here too, for a wheel that starts to turn now.
+  spec turned = now + @run.setup.cameras[camera].filter_change
+  claim result == @choose_step(camera, Situation { now, loaded, changed_by: turned })
+
+  changed_by = now + @run.setup.cameras[camera].filter_change
+  @choose_step(camera, Situation { now, loaded, changed_by })
+}
+
+// Returns the filter that the camera is likely to want once the picture of `taken` is read out.
+pub fn Planner.filter_after_readout(self, camera: Size, now: Duration, taken: Step) -> Size {
+  if taken.action is :test_sky(_) { return taken.filter }
+  after_readout = Situation {
+    now: now + @run.setup.cameras[camera].readout,
+    loaded: taken.filter,
+    changed_by: now + @run.setup.cameras[camera].filter_change,
+    in_readout: taken.filter,
+  }
+
+  @choose_step(camera, after_readout)?.filter else taken.filter
+}
+
+// Makes every decision, both for now and for the end of a readout. The rules that it claims to keep
+// are written out in planner_rules.stet.
+fn Planner.choose_step(self, camera: Size, situation: Situation) -> Step? {
+  require camera < @run.tallies.size
+
+  claim @keeps_priority(camera, situation, result)
+  claim if result is some(step) { @is_needed(camera, step.filter) }
+  claim if result is some(step) { @exposes_only_usable(camera, situation, step) }
+  claim if result is some(step) { @has_allowed_length(camera, step) }
+  claim if result is some(step) { @ends_by_sunrise(situation, step) }
+  claim if result is none { @may_finish(camera, situation) }
+
+  now = situation.now
+  needed = @needed_filters(camera, situation.in_readout)
+  chances = @chances(camera, needed)
+  shortest = @run.setup.cameras[camera].shortest_exposure()
+  in_time = @usable_in_time(camera, situation, chances)
+  if situation.most_urgent(in_time) is some(urgent) {
+    exposure = urgent.light.exposure_for(now, @run.setup.brightness, @run.setup.cameras[camera])
+    return Step { filter: urgent.filter, action: :expose(exposure) }
+  }
+
+  // If sunrise is too near for a usable filter's picture, the camera doesn't wait for a shorter
+  // one.
+  if situation.most_urgent(chances) is not none { return none }
+
+  filter = try @filter_to_watch(camera, needed, now)
+  if not @run.twilight.has_time_for(situation.ready_time(filter), shortest) { return none }
+  if now < @tests_due[camera] and next_to_open(chances, now) is some(next) {
+    until = min(next.window.opens, @tests_due[camera])
+    if not @run.twilight.has_time_for(until, shortest) { return none }
+    return Step { filter, action: :wait_until(until) }
+  }
+
+  Step { filter, action: :test_sky(shortest) }
+}
+
+// Without this test, a wheel could chase one fading filter after another, and be late for each.
+fn Situation.can_reach(self, chance: Chance) -> Bool {
+  @loaded == chance.filter or @changed_by <= chance.window.closes
+}
+
+// The soonest that a shutter could open through this filter.
+fn Situation.ready_time(self, filter: Size) -> Duration {
+  if @loaded == filter { @now } else { max(@now, @changed_by) }
+}
+
+fn Situation.most_urgent(self, chances: [Chance]) -> Chance? {
+  claim if result is some(chosen) {
+    chosen.window.contains(@now)
+      and @can_reach(chosen)
+      and any chance in chances { identical(chance, chosen) }
+  }
+
+  claim every other in chances {
+    if other.window.contains(@now) and @can_reach(other) {
+      result is some(chosen) and chosen.window.closes <= other.window.closes
+    }
+  }
+
+  most_urgent(chances.filter(chance => @can_reach(chance)), @now)
 }
 
 // Returns none if there's no forecast for the filter yet.
@@ -130,162 +194,6 @@ fn Planner.has_time_for(self, camera: Size, chance: Chance, start: Duration) -> 
     )
 }
 
-// Returns none when the camera has nothing more to do in this run.
-pub fn Planner.next_step(self, camera: Size, now: Duration, loaded: Size?) -> Step? {
-  require camera < @run.tallies.size
-
-  spec equipment = @run.setup.cameras[camera]
-  spec turned = now + equipment.filter_change
-
-  // While a needed filter is usable, and its picture would end in time, the camera exposes it or
-  // one that runs out of light no later.
-  claim every filter, tally in @run.tallies[camera] {
-    if tally.missing() > 0
-        and @chance(camera, filter) is some(other)
-        and other.window.opens <= now <= other.window.closes
-        and (loaded == filter or now + equipment.filter_change <= other.window.closes)
-        and @has_time_for(camera, other, if loaded == filter { now } else { turned }) {
-      result is some(step)
-        and step.action is :expose(_)
-        and @chance(camera, step.filter) is some(chosen)
-        and chosen.window.closes <= other.window.closes
-    }
-  }
-
-  // What it exposes is usable too, and doesn't run out of light while the wheel turns.
-  claim if result is some(step) and step.action is :expose(exposure) {
-    @chance(camera, step.filter) is some(chosen)
-      and chosen.window.opens <= now <= chosen.window.closes
-      and (loaded == step.filter or now + equipment.filter_change <= chosen.window.closes)
-      and exposure == chosen.light.exposure_for(now, @run.setup.brightness, equipment)
-  }
-
-  // No light is spent on a filter that has its pictures.
-  claim if result is some(step) { @run.tallies[camera][step.filter].missing() > 0 }
-  claim if result is some(step) and step.action is :expose(exposure) | :test_sky(exposure) {
-    equipment.exposure.min <= exposure <= equipment.exposure.max and equipment.is_round(exposure)
-  }
-
-  // No exposure is longer than the useful limit, unless it's the camera's shortest.
-  claim if result is some(step) and step.action is :expose(exposure) | :test_sky(exposure) {
-    equipment.is_shortest(exposure)
-      or (@run.forecast.predict(camera, step.filter)?.light is some(light)
-        and exposure <= light.useful_limit())
-  }
-
-  // No exposure through the filter that's in place would end after sunrise.
-  claim if @run.twilight is :dawn
-      and result is some(step)
-      and loaded == step.filter
-      and step.action is :expose(exposure) | :test_sky(exposure) {
-    now + exposure <= 0s
-  }
-
-  // A camera never quits on a filter that may still have light, or on the word of an estimate, or
-  // at dawn after a picture that was too dark. That's unless sunrise is too near.
-  claim every filter, tally in @run.tallies[camera] {
-    if result is none
-        and tally.missing() > 0
-        and not @is_out_of_time(camera, Situation { now, loaded, changed_by: turned }) {
-      @chance(camera, filter) is some(lost) and lost.window.closes < now and match @run.twilight {
-        :dusk => @run.forecast.is_measured(camera, filter)
-        :dawn => tally.latest is some(:accepted | :too_bright)
-      }
-    }
-  }
-
-  changed_by = now + @run.setup.cameras[camera].filter_change
-  @choose_step(camera, Situation { now, loaded, changed_by })
-}
-
-// Whether it's too near sunrise for the camera's next test, or for a usable filter's picture.
-spec fn Planner.is_out_of_time(self, camera: Size, situation: Situation) -> Bool {
-  next_test = max(max(situation.now, situation.changed_by), @tests_due[camera])
-  @run.twilight is :dawn
-    and (next_test + @run.setup.cameras[camera].shortest_exposure() > 0s
-      or any filter, tally in @run.tallies[camera] {
-        tally.missing() > 0
-          and @chance(camera, filter) is some(usable)
-          and usable.window.contains(situation.now)
-          and not @has_time_for(camera, usable, situation.ready_time(filter))
-      })
-}
-
-fn Planner.choose_step(self, camera: Size, situation: Situation) -> Step? {
-  require camera < @run.tallies.size, camera < @run.setup.cameras.size
-
-  // While a needed filter is usable, and its picture would end in time, the camera exposes it or
-  // one that runs out of light no later.
-  claim every filter, tally in @run.tallies[camera] {
-    if tally.missing() > 0
-        and situation.in_readout != filter
-        and @chance(camera, filter) is some(other)
-        and other.window.opens <= situation.now <= other.window.closes
-        and (situation.loaded == filter or situation.changed_by <= other.window.closes)
-        and @has_time_for(camera, other, situation.ready_time(filter)) {
-      result is some(step)
-        and step.action is :expose(_)
-        and @chance(camera, step.filter) is some(chosen)
-        and chosen.window.opens <= situation.now <= chosen.window.closes <= other.window.closes
-    }
-  }
-
-  claim if result is some(step) and step.action is :expose(exposure) {
-    @chance(camera, step.filter) is some(chosen)
-      and chosen.window.contains(situation.now)
-      and situation.can_reach(chosen)
-      and exposure == chosen.light.exposure_for(
-        situation.now,
-        @run.setup.brightness,
-        @run.setup.cameras[camera],
-      )
-  }
-
-  claim if result is some(step) {
-    step.filter < @run.tallies[camera].size and @run.tallies[camera][step.filter].missing() > 0
-  }
-
-  claim if result is some(step) and step.action is :expose(exposure) | :test_sky(exposure) {
-    @run.setup.cameras[camera].exposure.min <= exposure <= @run.setup.cameras[camera].exposure.max
-  }
-
-  claim if result is some(step)
-      and situation.loaded == step.filter
-      and step.action is :expose(exposure) | :test_sky(exposure) {
-    @run.twilight.has_time_for(situation.now, exposure)
-  }
-
-  claim every filter, tally in @run.tallies[camera] {
-    if result is none and tally.missing() > 0 and situation.in_readout != filter {
-      @is_given_up(camera, filter, situation.now) or @is_out_of_time(camera, situation)
-    }
-  }
-
-  now = situation.now
-  needed = @needed_filters(camera, situation.in_readout)
-  chances = @chances(camera, needed)
-  shortest = @run.setup.cameras[camera].shortest_exposure()
-  in_time = @usable_in_time(camera, situation, chances)
-  if situation.most_urgent(in_time) is some(urgent) {
-    exposure = urgent.light.exposure_for(now, @run.setup.brightness, @run.setup.cameras[camera])
-    return Step { filter: urgent.filter, action: :expose(exposure) }
-  }
-
-  // If sunrise is too near for a usable filter's picture, the camera doesn't wait for a shorter
-  // one.
-  if situation.most_urgent(chances) is not none { return none }
-
-  filter = try @filter_to_watch(camera, needed, now)
-  if not @run.twilight.has_time_for(situation.ready_time(filter), shortest) { return none }
-  if now < @tests_due[camera] and next_to_open(chances, now) is some(next) {
-    until = min(next.window.opens, @tests_due[camera])
-    if not @run.twilight.has_time_for(until, shortest) { return none }
-    return Step { filter, action: :wait_until(until) }
-  }
-
-  Step { filter, action: :test_sky(shortest) }
-}
-
 fn Planner.usable_in_time(
   self,
   camera: Size,
@@ -310,19 +218,6 @@ fn Planner.usable_in_time(
     chance => chance.window.contains(situation.now)
       and @has_time_for(camera, chance, situation.ready_time(chance.filter))
   )
-}
-
-// Returns the filter that the camera is likely to want once the picture of `taken` is read out.
-pub fn Planner.filter_after_readout(self, camera: Size, now: Duration, taken: Step) -> Size {
-  if taken.action is :test_sky(_) { return taken.filter }
-  after_readout = Situation {
-    now: now + @run.setup.cameras[camera].readout,
-    loaded: taken.filter,
-    changed_by: now + @run.setup.cameras[camera].filter_change,
-    in_readout: taken.filter,
-  }
-
-  @choose_step(camera, after_readout)?.filter else taken.filter
 }
 
 fn Planner.needed_filters(self, camera: Size, in_readout: Size?) -> List<Size> {
