@@ -5,49 +5,7 @@ import ./report
 import ./samples { camera, entry, setup_of }
 import ./setup { BrightnessRange, Camera, ExposureRange, Filter, Positive, Simulation }
 import ./simulator { SensorBank, Sensors, Simulator }
-import ./witness { Frame, Observations, Seen, Witness }
-
-// Makes a run in front of a witness, and compares the tallies with what the cameras really
-// took.
-fn witnessed(
-  setup: Setup,
-  earlier: Record = no_record,
-  dawn_lead: Duration? = none,
-) -> (Outcome, Observations) {
-  clock = if dawn_lead is some(lead) {
-    SkyClock.start_before_sunrise(lead, 1)
-  } else {
-    SkyClock.start(1)
-  }
-
-  (outcome, seen) = with Seen = Observations {},
-      Sensors = SensorBank(setup),
-      Devices = Simulator { setup, clock } {
-    with Devices = Witness { clock } { (run(setup, clock, earlier), Seen.all()) }
-  }
-
-  first_pointing = (earlier.pictures.map(picture => picture.pointing).max() else 0) + 1
-  for index, tallies in outcome.run.tallies {
-    for filter, tally in tallies {
-      good = seen.frames.filter(
-        frame => frame.camera == index
-          and frame.filter == filter
-          and frame.brightness is some(counts)
-          and setup.brightness.min <= counts <= setup.brightness.max
-      )
-      expect tally.accepted.map(
-        picture => (picture.exposure, picture.pointing, some(picture.brightness))
-      )
-        == good.map(
-          frame => (frame.exposure, first_pointing + frame.moves_before, frame.brightness)
-        )
-      expect tally.from_record + good.size + tally.missing()
-        == setup.cameras[index].filters[filter].pictures
-    }
-  }
-
-  (outcome, seen)
-}
+import ./witness { Frame, Observations, Seen, Witness, witnessed }
 
 fn Outcome.missing(self) -> Int {
   @run.tallies.sum(tallies => tallies.sum(tally => tally.missing()))

@@ -3,15 +3,12 @@ import ./devices { Devices }
 import ./light { Light, Window }
 import ./planner { Planner }
 import ./record { no_record }
-import ./samples { at_sunset, camera, from_first_step, longest_useful, setup_of, steady_light }
+import ./samples {
+  at_sunset, camera, from_first_step, longest_useful, picture, setup_of, steady_light,
+}
 import ./setup { Counts, ExposureRange, Positive, Setup, Simulation }
 import ./simulator { Sensors, Simulator, sky_light }
 import ./sky_clock { SkyClock }
-import ./tally { Picture }
-
-fn RunState.see(edit self, index: Size, start: Duration, brightness: Counts) {
-  _ = @judge(index, 0, Picture { start, exposure: 1s, pointing: 1, brightness })
-}
 
 // An evening on which each camera watched the sky fade through its first filter.
 fn watched(setup: Setup) -> RunState {
@@ -20,7 +17,7 @@ fn watched(setup: Setup) -> RunState {
     for index, each in setup.cameras {
       if evening.tallies[index][0].missing() == 0 { continue }
       counts = each.filters[0].sensitivity * sky_light(setup.simulation, start, 1s)
-      evening.see(index, start, counts.to_int_clamped(0, 65_535))
+      _ = evening.judge(index, 0, picture(start, counts.to_int_clamped(0, 65_535)))
     }
   }
 
@@ -65,7 +62,7 @@ test "a camera doesn't wait for another's slow readout" {
 
 test "no time is made up from black or saturated pictures" {
   var evening = at_sunset(setup_of([camera("a", [1.0, 2.0]), camera("b", [1.0])]))
-  evening.see(0, 0s, each(0, 65_535))
+  _ = evening.judge(0, 0, picture(0s, each(0, 65_535)))
   for remainders in plan(evening) {
     expect remainders.all(
       remainder => not remainder.has_forecast() and remainder.unscheduled() == 3
@@ -75,8 +72,8 @@ test "no time is made up from black or saturated pictures" {
 
 test "no time is made up for a filter that saturated when its estimate said it wouldn't" {
   var evening = at_sunset(setup_of([camera("a", [1.0, 1.1])]))
-  evening.see(0, 0s, 25_000)
-  _ = evening.judge(0, 1, Picture { start: 10s, exposure: 1s, pointing: 2, brightness: 65_535 })
+  _ = evening.judge(0, 0, picture(0s, 25_000))
+  _ = evening.judge(0, 1, picture(10s, 65_535))
   remainders = plan(evening)[0]
   expect remainders.map(remainder => remainder.has_forecast()) == [true, false]
   expect remainders.map(remainder => remainder.unscheduled()) == [0, 3]
@@ -84,8 +81,8 @@ test "no time is made up for a filter that saturated when its estimate said it w
 
 test "no time is made up for a filter that was black when its estimate said it wouldn't be" {
   var evening = at_sunset(setup_of([camera("a", [1.0, 0.9])]))
-  evening.see(0, 0s, 25_000)
-  _ = evening.judge(0, 1, Picture { start: 10s, exposure: 1s, pointing: 2, brightness: 0 })
+  _ = evening.judge(0, 0, picture(0s, 25_000))
+  _ = evening.judge(0, 1, picture(10s, 0))
   expect plan(evening)[0].map(remainder => remainder.has_forecast()) == [true, false]
 }
 
@@ -256,7 +253,7 @@ test "any plan keeps the rules, after a whole evening or an interrupted one" (
   sample: samples.SetupSample,
   limit: samples.Level,
 ) {
-  expect_good_plan(sample.evening(limit))
+  expect_good_plan(samples.after_run(sample.setup(), limit))
 }
 
 // One camera's sensor under a sky that fades at a steady rate, as the plan supposes. The
@@ -320,7 +317,7 @@ const late = 2h
 // Judges what the first camera would see of a steady sky, if its stated sensitivities were true.
 fn RunState.photograph(edit self, filter: Size, start: Duration, exposure: Duration) {
   brightness = @true_counts(filter, start, exposure).round().to_int_clamped(0, 65_535)
-  _ = @judge(0, filter, Picture { start: late + start, exposure, pointing: 1, brightness })
+  _ = @judge(0, filter, picture(late + start, brightness, exposure))
 }
 
 fn RunState.true_counts(self, filter: Size, start: Duration, exposure: Duration) -> F64 {
@@ -439,7 +436,7 @@ test "with steps, any plan has only whole steps, and keeps every rule but the br
   limit: samples.Level,
 ) {
   setup = sample.setup()
-  for evening in [watched(setup), samples.run_evening(setup, limit)] {
+  for evening in [watched(setup), samples.after_run(setup, limit)] {
     expect_useful_exposures(evening)
     expect_workable(evening)
     expect_brightest_first(evening)

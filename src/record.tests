@@ -3,7 +3,7 @@ import ./samples
 const example = `{"pictures":[{"twilight":"dusk","camera":"wide","filter":"L",`
   + `"start":674.2,"exposure":1,"brightness":38673,"pointing":40}]}`
 
-test "the ticket's record is read" {
+test "every field of a recorded picture is read" {
   entry = Entry {
     twilight: :dusk,
     camera: "wide",

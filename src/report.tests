@@ -90,7 +90,7 @@ test "for any evening, the printed results account for each filter's pictures on
   sample: samples.SetupSample,
   limit: samples.Level,
 ) {
-  evening = sample.evening(limit)
+  evening = samples.after_run(sample.setup(), limit)
   printed = results(evening)
   (dusk, some(morning)) = printed.cut_text("\n\n") else panic("there are two sections")
   var all_accepted = 0, all_wanted = 0
@@ -131,7 +131,7 @@ test "for any record and any dawn, the printed results account for each filter's
   limit: samples.Level,
 ) {
   pictures = earlier.map(each => entry("c{each.camera}", "f{each.filter}", each.brightness))
-  morning = sample.dawn(Record { pictures }, limit)
+  morning = samples.after_run(sample.setup(), limit, Record { pictures }, dawn_lead: 10m)
   allowed = morning.setup.brightness
   lines = results(morning).lines()
   var already = List<Text>(), needed = List<Text>(), all_missing = 0, all_wanted = 0
@@ -174,7 +174,7 @@ test "with any step, the results and the plan print just the lengths that were t
   step: StepMicros,
 ) {
   stepped = Camera { ..camera("b", [0.3], 20), exposure_step: step * 1us }
-  evening = samples.run_evening(setup_of([camera("a", [1.0]), stepped]), 2)
+  evening = samples.after_run(setup_of([camera("a", [1.0]), stepped]), 2)
   shots = dawn_plan.plan(evening)[1][0].shots
   var planned: List<Duration> = [shots[0].exposure, shots[shots.size - 1].exposure]
   planned.dedup()

@@ -1,15 +1,14 @@
 // Setups and runs that the tests of several modules share.
 import tasks
-import ./control
-import ./devices { Devices }
-import ./run_state { RunState }
 import ./light { Light }
 import ./record { Entry, Record, no_record }
+import ./run_state { RunState }
 import ./setup {
-  BrightnessRange, Camera, ExposureRange, Filter, Period, Positive, Cameras, Setup, Simulation,
+  BrightnessRange, Camera, Cameras, Counts, ExposureRange, Filter, Period, Positive, Setup,
+  Simulation,
 }
-import ./simulator { SensorBank, Sensors, Simulator }
-import ./sky_clock { SkyClock }
+import ./tally { Picture }
+import ./witness { witnessed }
 
 // A camera whose filters f0, f1 and so on have these sensitivities.
 pub fn camera(name: Str, sensitivities: [Positive], pictures: Size = 3) -> Camera {
@@ -49,6 +48,10 @@ pub fn setup_of(cameras: Cameras) -> Setup {
 
 // An evening with no record, before its first picture.
 pub fn at_sunset(setup: Setup) -> RunState { RunState(setup, no_record, :dusk) }
+
+pub fn picture(start: Duration, brightness: Counts, exposure: Duration = 1s) -> Picture {
+  Picture { start, exposure, pointing: 1, brightness }
+}
 
 pub fn entry(camera_name: Str, filter: Str, brightness: Int = 30_000, pointing: Int = 1) -> Entry {
   Entry {
@@ -156,7 +159,8 @@ pub fn SetupSample.setup(self) -> Setup {
   }
 }
 
-pub data SteppedSample { base: SetupSample, steps: [ExposureLevel; 3] }
+pub type StepLevel = Int where 0 <= it <= 5
+pub data SteppedSample { base: SetupSample, steps: [StepLevel; 3] }
 
 // A camera gets no step if the setup would be refused with it.
 pub fn SteppedSample.setup(self) -> Setup {
@@ -171,21 +175,14 @@ pub fn SteppedSample.setup(self) -> Setup {
   Setup { ..plain, cameras }
 }
 
-pub fn SetupSample.evening(self, limit: Level) -> RunState { run_evening(@setup(), limit) }
-
-// Runs the evening to its end if `limit` is 0, and otherwise interrupts it.
-pub fn run_evening(setup: Setup, limit: Level) -> RunState {
-  clock = SkyClock.start(1)
-  with Sensors = SensorBank(setup), Devices = Simulator { setup, clock } {
-    tasks.limit_waits([forever, 20s, 2m, 8m][limit], () => control.run(setup, clock, no_record)).run
-  }
-}
-
-// Runs the last 10 minutes of dawn if `limit` is 0, and otherwise interrupts them.
-pub fn SetupSample.dawn(self, earlier: Record, limit: Level) -> RunState {
-  setup = @setup()
-  clock = SkyClock.start_before_sunrise(10m, 1)
-  with Sensors = SensorBank(setup), Devices = Simulator { setup, clock } {
-    tasks.limit_waits([forever, 20s, 2m, 8m][limit], () => control.run(setup, clock, earlier)).run
-  }
+// What a witnessed run has found by its end if `limit` is 0, and otherwise when it's interrupted.
+pub fn after_run(
+  setup: Setup,
+  limit: Level,
+  earlier: Record = no_record,
+  dawn_lead: Duration? = none,
+) -> RunState {
+  time = [forever, 20s, 2m, 8m][limit]
+  (outcome, _) = tasks.limit_waits(time, () => witnessed(setup, earlier, dawn_lead))
+  outcome.run
 }

@@ -1,7 +1,10 @@
 // Stands between the control tasks and the simulator. It fails the test at any call that would
 // misuse a real telescope, and notes what each device really did.
+import ./control { Outcome }
 import ./devices { Devices }
-import ./setup { Counts }
+import ./record { Record, no_record }
+import ./setup { Counts, Setup }
+import ./simulator { SensorBank, Sensors, Simulator }
 import ./sky_clock { SkyClock }
 
 pub type Work = moving | exposing(Size) | reading(Size) | turning(Size)
@@ -109,4 +112,46 @@ pub Witness is Devices {
     Seen.end(:moving)
     :done
   }
+}
+
+// Makes a whole run on the simulator in front of a witness, and compares the tallies with what the
+// cameras really took. It's an evening, unless it starts `dawn_lead` before sunrise.
+pub fn witnessed(
+  setup: Setup,
+  earlier: Record = no_record,
+  dawn_lead: Duration? = none,
+) -> (Outcome, Observations) {
+  clock = if dawn_lead is some(lead) {
+    SkyClock.start_before_sunrise(lead, 1)
+  } else {
+    SkyClock.start(1)
+  }
+
+  (outcome, seen) = with Seen = Observations {},
+      Sensors = SensorBank(setup),
+      Devices = Simulator { setup, clock } {
+    with Devices = Witness { clock } { (control.run(setup, clock, earlier), Seen.all()) }
+  }
+
+  first_pointing = (earlier.pictures.map(picture => picture.pointing).max() else 0) + 1
+  for index, tallies in outcome.run.tallies {
+    for filter, tally in tallies {
+      good = seen.frames.filter(
+        frame => frame.camera == index
+          and frame.filter == filter
+          and frame.brightness is some(counts)
+          and setup.brightness.min <= counts <= setup.brightness.max
+      )
+      expect tally.accepted.map(
+        picture => (picture.exposure, picture.pointing, some(picture.brightness))
+      )
+        == good.map(
+          frame => (frame.exposure, first_pointing + frame.moves_before, frame.brightness)
+        )
+      expect tally.from_record + good.size + tally.missing()
+        == setup.cameras[index].filters[filter].pictures
+    }
+  }
+
+  (outcome, seen)
 }
