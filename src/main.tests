@@ -7,38 +7,37 @@ import server/scenarios {
 }
 import ./record { Entry }
 import ./samples
+import ./setup_files { camera, filter, setup_file }
 
 const example: Str = embed "../examples/three-cameras.json"
 
-fn with_tool(scene: fn()) {
-  scenarios.run(
-    main,
-    autostart: false,
-    files: [("setup.json", example), ("empty.json", "\{}")],
-    scene,
-  )
+// Plays the scene on a machine where `source` is in setup.json.
+fn with_setup(source: Str, scene: fn()) {
+  scenarios.run(main, autostart: false, files: [("setup.json", source)], scene)
 }
 
+// A command that prints just this, and nothing on standard error.
+fn success(stdout: Str) -> CommandResult { CommandResult { exit_code: 0, stdout } }
+
 test "a setup that's missing or wrong is refused" with scenarios {
-  with_tool(() => {
+  with_setup("\{}", () => {
     expect run_command("x")
       == CommandResult { exit_code: 2, stderr: "twilight: \"x\": no such file or folder\n" }
-    expect run_command("empty.json")
+    expect run_command("setup.json")
       == CommandResult { exit_code: 2, stderr: "twilight: \"brightness\": is needed\n" }
   })
 }
 
 test "a wrong step is refused by name" with scenarios {
-  with_tool(() => {
-    step = each(0, 86_401, 21)
-    write_file("setup.json", example.replace(`"wide",`, "\"wide\", \"exposure_step\": {step},"))
+  step = each(0, 86_401, 21)
+  with_setup(example.replace(`"wide",`, "\"wide\", \"exposure_step\": {step},"), () => {
     result = run_command("setup.json --quiet")
     expect result.exit_code == 2 and result.stdout == "" and result.stderr.contains("exposure_step")
   })
 }
 
 test "a wrong option is refused" with scenarios {
-  with_tool(() => {
+  with_setup(example, () => {
     result = run_command(
       each(
         "",
@@ -56,7 +55,7 @@ test "a wrong option is refused" with scenarios {
 }
 
 test "in the example, only the narrow camera has pictures left for dawn" with scenarios {
-  with_tool(() => {
+  with_setup(example, () => {
     result = run_command("setup.json --speed 10")
     (evening, some(dawn)) = result.stdout.cut_text("\n\n") else panic("there are two sections")
     expect result.exit_code == 0
@@ -69,7 +68,7 @@ test "in the example, only the narrow camera has pictures left for dawn" with sc
 }
 
 test "progress goes to standard error, unless it's turned off" with scenarios {
-  with_tool(() => {
+  with_setup(example, () => {
     commentary = run_command("setup.json --speed 10").stderr
     expect commentary.count(", accepted\n") == 47 and commentary.count(": finished\n") == 3
     expect commentary.contains("+00:06 deep U: shutter open for 2.00s\n")
@@ -79,7 +78,7 @@ test "progress goes to standard error, unless it's turned off" with scenarios {
 
 test "after a signal, the pictures so far are listed and the rest are left for dawn"
     with scenarios {
-  with_tool(() => {
+  with_setup(example, () => {
     (signal, exit_code) = each((unix.SignalKind.int, 130), (:term, 143), (:hup, 129))
     process = start_command("setup.json --speed 1 --quiet")
     wait(45s)
@@ -92,7 +91,7 @@ test "after a signal, the pictures so far are listed and the rest are left for d
 }
 
 test "results that can't be written have their own exit code" with scenarios {
-  with_tool(() => {
+  with_setup(example, () => {
     process = start_command("setup.json --quiet")
     process.close_output()
     expect process.wait_for_exit(1m) == 3
@@ -106,126 +105,105 @@ test "if a device didn't answer, the results are still printed, with exit code 1
   expect Stdout.out.starts_with("Accepted pictures: 0 of 59 wanted")
 }
 
-fn expect_results(speed: Int, source: Str, expected: Str) {
-  scenarios.run(main, autostart: false, files: [("setup.json", source)], () => {
-    expect run_command("setup.json --quiet --speed {speed}")
-      == CommandResult { exit_code: 0, stdout: expected }
+test "until fading is measured, an exposure stops at 99.02 seconds" with scenarios {
+  equipment = camera("main", 1s, 1h, [filter("Ha", 1)])
+  source = setup_file([equipment], sky: 15.003, brightness: (1000, 3000))
+  with_setup(source, () => {
+    expect run_command("setup.json --quiet --speed 20") == success("""
+      Accepted pictures: 1 of 1 wanted (1 rejected)
+      Times count from sunset.
+      camera  filter   start  exposure  brightness  pointing
+      main    Ha      +00:02    99.02s        1485         2
+
+      Pictures left for dawn: 0
+
+      """)
   })
 }
 
-test "until fading is measured, an exposure stops at 99.02 seconds" with scenarios {
-  source = """
-    \{"brightness": \{"min": 1000, "max": 3000}, "mount_move": 0, "cameras": [
-      \{"name": "main", "exposure": \{"min": 1, "max": 3600}, "readout": 1, "filter_change": 0,
-       "filters": [\{"name": "Ha", "pictures": 1, "sensitivity": 1}]}],
-     "simulation": \{"sky": 15.003, "halving_time": 86400}}
-    """
-
-  expect_results(20, source, """
-    Accepted pictures: 1 of 1 wanted (1 rejected)
-    Times count from sunset.
-    camera  filter   start  exposure  brightness  pointing
-    main    Ha      +00:02    99.02s        1485         2
-
-    Pictures left for dawn: 0
-
-    """)
-}
-
 test "a filter that needs more than the useful limit until sunrise gets no time" with scenarios {
-  source = """
-    \{"brightness": \{"min": 2000, "max": 4000}, "mount_move": 3, "cameras": [
-      \{"name": "main", "exposure": \{"min": 1, "max": 3600}, "readout": 1, "filter_change": 0,
-       "filters": [\{"name": "Ha", "pictures": 3, "sensitivity": 1}]}],
-     "simulation": \{"sky": 15, "halving_time": 200}}
-    """
+  equipment = camera("main", 1s, 1h, [filter("Ha", 3)])
+  source =
+    setup_file([equipment], sky: 15.0, halving_time: 200s, brightness: (2000, 4000), mount_move: 3s)
+  with_setup(source, () => {
+    expect run_command("setup.json --quiet --speed 2") == success("""
+      Accepted pictures: 0 of 3 wanted (1 rejected)
 
-  expect_results(2, source, """
-    Accepted pictures: 0 of 3 wanted (1 rejected)
+      Pictures left for dawn: 3
+      No time is set for 3 of main Ha: dawn is too short.
 
-    Pictures left for dawn: 3
-    No time is set for 3 of main Ha: dawn is too short.
-
-    """)
+      """)
+  })
 }
 
 test "no camera gets a time after sunrise, whatever its longest exposure" with scenarios {
-  source = """
-    \{"brightness": \{"min": 20000, "max": 40000}, "mount_move": 3, "cameras": [
-      \{"name": "main", "exposure": \{"min": 1, "max": 3600}, "readout": 2, "filter_change": 0,
-       "filters": [\{"name": "Ha", "pictures": 2, "sensitivity": 1}]},
-      \{"name": "side", "exposure": \{"min": 1, "max": 20}, "readout": 2, "filter_change": 0,
-       "filters": [\{"name": "OIII", "pictures": 2, "sensitivity": 1}]}],
-     "simulation": \{"sky": 12, "halving_time": 200}}
-    """
+  cameras = [
+    camera("main", 1s, 1h, [filter("Ha", 2)], readout: 2s),
+    camera("side", 1s, 20s, [filter("OIII", 2)], readout: 2s),
+  ]
 
-  expect_results(2, source, """
-    Accepted pictures: 0 of 4 wanted (2 rejected)
+  source = setup_file(cameras, sky: 12.0, halving_time: 200s, mount_move: 3s)
+  with_setup(source, () => {
+    expect run_command("setup.json --quiet --speed 2") == success("""
+      Accepted pictures: 0 of 4 wanted (2 rejected)
 
-    Pictures left for dawn: 4
-    No time is set for 2 of main Ha: dawn is too short.
-    No time is set for 2 of side OIII: dawn is too short.
+      Pictures left for dawn: 4
+      No time is set for 2 of main Ha: dawn is too short.
+      No time is set for 2 of side OIII: dawn is too short.
 
-    """)
+      """)
+  })
 }
 
 test "a camera whose shortest exposure is over the useful limit uses just that" with scenarios {
-  source = """
-    \{"brightness": \{"min": 20000, "max": 40000}, "mount_move": 3, "cameras": [
-      \{"name": "main", "exposure": \{"min": 120, "max": 3600}, "readout": 1, "filter_change": 0,
-       "filters": [\{"name": "Ha", "pictures": 2, "sensitivity": 1}]}],
-     "simulation": \{"sky": 99.8, "halving_time": 86400}}
-    """
+  source = setup_file([camera("main", 120s, 1h, [filter("Ha", 2)])], sky: 99.8, mount_move: 3s)
+  with_setup(source, () => {
+    expect run_command("setup.json --quiet --speed 25") == success("""
+      Accepted pictures: 0 of 2 wanted (1 rejected)
 
-  expect_results(25, source, """
-    Accepted pictures: 0 of 2 wanted (1 rejected)
+      Pictures left for dawn: 2
+      No time is set for 2 of main Ha: dawn is too short.
 
-    Pictures left for dawn: 2
-    No time is set for 2 of main Ha: dawn is too short.
-
-    """)
+      """)
+  })
 }
 
 test "a longest exposure that's within the useful limit is used in full" with scenarios {
-  source = """
-    \{"brightness": \{"min": 1000, "max": 3000}, "mount_move": 0, "cameras": [
-      \{"name": "main", "exposure": \{"min": 1, "max": 90}, "readout": 1, "filter_change": 0,
-       "filters": [\{"name": "Ha", "pictures": 1, "sensitivity": 1}]}],
-     "simulation": \{"sky": 16, "halving_time": 86400}}
-    """
+  equipment = camera("main", 1s, 90s, [filter("Ha", 1)])
+  source = setup_file([equipment], sky: 16.0, brightness: (1000, 3000))
+  with_setup(source, () => {
+    expect run_command("setup.json --quiet --speed 20") == success("""
+      Accepted pictures: 1 of 1 wanted (1 rejected)
+      Times count from sunset.
+      camera  filter   start  exposure  brightness  pointing
+      main    Ha      +00:02    90.00s        1439         2
 
-  expect_results(20, source, """
-    Accepted pictures: 1 of 1 wanted (1 rejected)
-    Times count from sunset.
-    camera  filter   start  exposure  brightness  pointing
-    main    Ha      +00:02    90.00s        1439         2
+      Pictures left for dawn: 0
 
-    Pictures left for dawn: 0
-
-    """)
+      """)
+  })
 }
 
 test "the dawn plan keeps the useful limit, and stops at sunrise" with scenarios {
-  source = """
-    \{"brightness": \{"min": 900, "max": 1912}, "mount_move": 0, "cameras": [
-      \{"name": "main", "exposure": \{"min": 1, "max": 3600}, "readout": 100, "filter_change": 0,
-       "filters": [\{"name": "Ha", "pictures": 2, "sensitivity": 1}]},
-      \{"name": "side", "exposure": \{"min": 1, "max": 3600}, "readout": 100, "filter_change": 0,
-       "filters": [\{"name": "OIII", "pictures": 1, "sensitivity": 0.73}]}],
-     "simulation": \{"sky": 15.003, "halving_time": 86400}}
-    """
+  cameras = [
+    camera("main", 1s, 1h, [filter("Ha", 2)], readout: 100s),
+    camera("side", 1s, 1h, [filter("OIII", 1, 0.73)], readout: 100s),
+  ]
 
-  expect_results(20, source, """
-    Accepted pictures: 0 of 3 wanted (2 rejected)
+  source = setup_file(cameras, sky: 15.003, brightness: (900, 1912))
+  with_setup(source, () => {
+    expect run_command("setup.json --quiet --speed 20") == success("""
+      Accepted pictures: 0 of 3 wanted (2 rejected)
 
-    Pictures left for dawn: 3
-    Times count from sunrise. They are a forecast, so measure the sky first.
-    camera  filter  pictures    from   until  exposure
-    main    Ha             1  -02:45  -01:06  99.02s
-    No time is set for 1 of main Ha: dawn is too short.
-    No time is set for 1 of side OIII: dawn is too short.
+      Pictures left for dawn: 3
+      Times count from sunrise. They are a forecast, so measure the sky first.
+      camera  filter  pictures    from   until  exposure
+      main    Ha             1  -02:45  -01:06  99.02s
+      No time is set for 1 of main Ha: dawn is too short.
+      No time is set for 1 of side OIII: dawn is too short.
 
-    """)
+      """)
+  })
 }
 
 fn recorded() -> List<Entry> {
@@ -252,7 +230,7 @@ fn as_listed(entries: [Entry]) -> List<Text> {
 
 test "the record gets the listed pictures, oldest first, and the next run adds to them"
     with scenarios {
-  with_tool(() => {
+  with_setup(example, () => {
     first = run_command("setup.json --record night.json --speed 10")
     before = recorded()
     expect first.exit_code == 0 and before.size == 47 and as_listed(before) == listed(first.stdout)
@@ -267,7 +245,7 @@ test "the record gets the listed pictures, oldest first, and the next run adds t
 }
 
 test "a record that can't be used is refused, and left as it is" with scenarios {
-  with_tool(() => {
+  with_setup(example, () => {
     cut_short = `{"pictures": [{"twilight": "dusk", "camera": "mai`
     write_file("night.json", cut_short)
     name = each("night.json", "setup.json", "nowhere/night.json", ".")
@@ -279,14 +257,14 @@ test "a record that can't be used is refused, and left as it is" with scenarios 
 }
 
 test "a wrong setup doesn't create a record" with scenarios {
-  with_tool(() => {
-    expect run_command("empty.json --record night.json").exit_code == 2
+  with_setup("\{}", () => {
+    expect run_command("setup.json --record night.json").exit_code == 2
     expect read_file("night.json") is none
   })
 }
 
 test "a record that's in use is refused, and its run goes on" with scenarios {
-  with_tool(() => {
+  with_setup(example, () => {
     process = start_command("setup.json --record night.json --speed 1 --quiet")
     wait(each(1s, 45s))
     expect run_command("setup.json --record night.json") == CommandResult {
@@ -300,7 +278,7 @@ test "a record that's in use is refused, and its run goes on" with scenarios {
 
 test "after a signal or a kill, the record has the pictures so far, and is free again"
     with scenarios {
-  with_tool(() => {
+  with_setup(example, () => {
     (signal, exit_code) = each((unix.SignalKind.int, 130), (:kill, 137))
     process = start_command("setup.json --record night.json --speed 1 --quiet")
     wait(45s)
@@ -312,7 +290,7 @@ test "after a signal or a kill, the record has the pictures so far, and is free 
 
 test "if a save fails, the run goes on and exits with 3, and a later save makes up for it"
     with scenarios {
-  with_tool(() => {
+  with_setup(example, () => {
     process = start_command("setup.json --record night.json --speed 1 --quiet")
     wait(45s)
     set_disk_fault(each(:full, :error))
@@ -327,7 +305,7 @@ test "if a save fails, the run goes on and exits with 3, and a later save makes 
 
 test "no camera waits for a disk that has stalled, and Ctrl-C doesn't lose what's unsaved"
     with scenarios {
-  with_tool(() => {
+  with_setup(example, () => {
     process = start_command("setup.json --record night.json --speed 1")
     wait(45s)
     set_disk_fault(:stalled("."))
@@ -344,13 +322,10 @@ test "no camera waits for a disk that has stalled, and Ctrl-C doesn't lose what'
   })
 }
 
-// A run of this setup takes two pictures, and both count.
-const brief = """
-  \{"brightness": \{"min": 20000, "max": 40000}, "mount_move": 0, "cameras": [
-    \{"name": "main", "exposure": \{"min": 2, "max": 2}, "readout": 1, "filter_change": 0,
-     "filters": [\{"name": "R", "pictures": 2, "sensitivity": 1}]}],
-   "simulation": \{"sky": 15000, "halving_time": 86400}}
-  """
+// Every picture that a run of this setup takes will count.
+fn brief(pictures: Int) -> Text {
+  setup_file([camera("main", 2s, 2s, [filter("R", pictures)])], sky: 15_000.0)
+}
 
 const one_picture = `{"pictures":[{"twilight":"dusk","camera":"wide","filter":"L",`
   + `"start":674.2,"exposure":1,"brightness":38673,"pointing":40}]}`
@@ -359,8 +334,8 @@ const brief_run = "setup.json --record night.json --speed 1 --quiet"
 
 test "whenever a run is killed, or the power or the disk fails, no recorded picture is lost"
     with scenarios {
-  files = [("setup.json", brief.bytes), ("night.json", one_picture.bytes)]
-  scenarios.run(main, autostart: false, files: files, () => {
+  with_setup(brief(2), () => {
+    write_file("night.json", one_picture)
     before = recorded()
     result = simulate(() => run_command(brief_run))
     expect recorded()[..1] == before
@@ -373,8 +348,7 @@ test "whenever a run is killed, or the power or the disk fails, no recorded pict
 test "an edit during a save is kept, unless it comes in the instant before the rename"
     with scenarios {
   // This run needs no pictures, so it saves just once.
-  source = brief.replace(`"pictures": 2`, `"pictures": 0`)
-  scenarios.run(main, autostart: false, files: [("setup.json", source)], () => {
+  with_setup(brief(0), () => {
     edited = one_picture.replace("38673", "38674")
     var lost = 0
     for operation in 1..=60 {
@@ -398,7 +372,7 @@ test "an edit during a save is kept, unless it comes in the instant before the r
 }
 
 test "of several runs at once, each is refused or has all its pictures recorded" with scenarios {
-  scenarios.run(main, autostart: false, files: [("setup.json", brief)], () => {
+  with_setup(brief(2), () => {
     sim.set_max_delay(4s)
     results = simulate(only: [], () => tasks.map_index(3, index => {
       wait(index * 2s)
@@ -411,50 +385,34 @@ test "of several runs at once, each is refused or has all its pictures recorded"
   })
 }
 
-fn expect_output(options: Str, expected: Str) {
-  expect run_command("setup.json {options}") == CommandResult { exit_code: 0, stdout: expected }
-}
-
 test "dawn goes on from the evening, and lists what is still missing" with scenarios {
-  source = """
-    \{"brightness": \{"min": 20000, "max": 40000}, "mount_move": 0, "cameras": [
-      \{"name": "main", "exposure": \{"min": 2, "max": 2}, "readout": 100, "filter_change": 0,
-       "filters": [\{"name": "R", "pictures": 3, "sensitivity": 1}]}],
-     "simulation": \{"sky": 14970.5, "halving_time": 86400}}
-    """
+  source = setup_file([camera("main", 2s, 2s, [filter("R", 3)], readout: 100s)], sky: 14_970.5)
+  with_setup(source, () => {
+    expect run_command("setup.json --record night.json --quiet --speed 20") == success("""
+      Accepted pictures: 1 of 3 wanted (0 rejected)
+      Times count from sunset.
+      camera  filter   start  exposure  brightness  pointing
+      main    R       +00:00     2.00s       29941         1
 
-  scenarios.run(main, autostart: false, files: [("setup.json", source)], () => {
-    expect_output(
-      "--record night.json --quiet --speed 20",
-      """
-        Accepted pictures: 1 of 3 wanted (0 rejected)
-        Times count from sunset.
-        camera  filter   start  exposure  brightness  pointing
-        main    R       +00:00     2.00s       29941         1
+      Pictures left for dawn: 2
+      Times count from sunrise. They are a forecast, so measure the sky first.
+      camera  filter  pictures    from   until  exposure
+      main    R              1  -01:31  -01:29  2.00s
+      No time is set for 1 of main R: dawn is too short.
 
-        Pictures left for dawn: 2
-        Times count from sunrise. They are a forecast, so measure the sky first.
-        camera  filter  pictures    from   until  exposure
-        main    R              1  -01:31  -01:29  2.00s
-        No time is set for 1 of main R: dawn is too short.
+      """)
 
-        """,
-    )
+    expect run_command("setup.json --record night.json --dawn 1 --quiet --speed 20") == success("""
+      Accepted pictures: 2 of 3 wanted (0 rejected)
+      Already have 1 of main R.
+      Times count from sunrise.
+      camera  filter   start  exposure  brightness  pointing
+      main    R       -01:00     2.00s       29927         2
 
-    expect_output(
-      "--record night.json --dawn 1 --quiet --speed 20",
-      """
-        Accepted pictures: 2 of 3 wanted (0 rejected)
-        Already have 1 of main R.
-        Times count from sunrise.
-        camera  filter   start  exposure  brightness  pointing
-        main    R       -01:00     2.00s       29927         2
+      Pictures still missing: 1
+      Still need 1 of main R.
 
-        Pictures still missing: 1
-        Still need 1 of main R.
-
-        """,
-    )
+      """)
 
     expect recorded().map(entry => (entry.twilight, entry.start < 0s))
       == [(:dusk, false), (:dawn, true)]
@@ -463,16 +421,14 @@ test "dawn goes on from the evening, and lists what is still missing" with scena
 
 test "recorded pictures that don't count stay in the file, and a full set needs no more"
     with scenarios {
-  source = """
-    \{"brightness": \{"min": 20000, "max": 40000}, "mount_move": 0, "cameras": [
-      \{"name": "main", "exposure": \{"min": 2, "max": 2}, "readout": 2.1, "filter_change": 0,
-       "filters": [\{"name": "R", "pictures": 1, "sensitivity": 0.8},
-                   \{"name": "B", "pictures": 2, "sensitivity": 1},
-                   \{"name": "G", "pictures": 1, "sensitivity": 0.9},
-                   \{"name": "L", "pictures": 1, "sensitivity": 3}]}],
-     "simulation": \{"sky": 15000, "halving_time": 86400}}
-    """
-
+  equipment = camera(
+    "main",
+    2s,
+    2s,
+    [filter("R", 1, 0.8), filter("B", 2), filter("G", 1, 0.9), filter("L", 1, 3.0)],
+    readout: 2.1s,
+  )
+  source = setup_file([equipment], sky: 15_000.0)
   earlier = """
     \{"pictures": [
       \{"twilight": "dusk", "camera": "main", "filter": "L", "start": 10.5,
@@ -489,95 +445,74 @@ test "recorded pictures that don't count stay in the file, and a full set needs 
        "exposure": 2, "brightness": 30000, "pointing": 7}]}
     """
 
-  scenarios.run(main, autostart: false, files: [("setup.json", source)], () => {
+  with_setup(source, () => {
     write_file("night.json", earlier)
-    expect_output(
-      "--record night.json --dawn 1 --quiet --speed 4",
-      """
-        Accepted pictures: 5 of 5 wanted (0 rejected)
-        Already have 1 of main B.
-        Already have 1 of main L.
-        Times count from sunrise.
-        camera  filter   start  exposure  brightness  pointing
-        main    R       -00:52     2.00s       23990        43
-        main    B       -01:00     2.00s       29986        41
-        main    G       -00:56     2.00s       26988        42
+    expect run_command("setup.json --record night.json --dawn 1 --quiet --speed 4") == success("""
+      Accepted pictures: 5 of 5 wanted (0 rejected)
+      Already have 1 of main B.
+      Already have 1 of main L.
+      Times count from sunrise.
+      camera  filter   start  exposure  brightness  pointing
+      main    R       -00:52     2.00s       23990        43
+      main    B       -01:00     2.00s       29986        41
+      main    G       -00:56     2.00s       26988        42
 
-        Pictures still missing: 0
+      Pictures still missing: 0
 
-        """,
-    )
+      """)
 
-    expect_output(
-      "--record night.json --quiet",
-      """
-        Accepted pictures: 5 of 5 wanted (0 rejected)
-        Already have 1 of main R.
-        Already have 2 of main B.
-        Already have 1 of main G.
-        Already have 1 of main L.
+    expect run_command("setup.json --record night.json --quiet") == success("""
+      Accepted pictures: 5 of 5 wanted (0 rejected)
+      Already have 1 of main R.
+      Already have 2 of main B.
+      Already have 1 of main G.
+      Already have 1 of main L.
 
-        Pictures left for dawn: 0
+      Pictures left for dawn: 0
 
-        """,
-    )
+      """)
 
     expect recorded().size == 9 and recorded()[..6] == record.parse(earlier).pictures
   })
 }
 
 test "at dawn, a saturated filter is given up, and no exposure passes sunrise" with scenarios {
-  source = """
-    \{"brightness": \{"min": 20000, "max": 40000}, "mount_move": 0, "cameras": [
-      \{"name": "slow", "exposure": \{"min": 40, "max": 40}, "readout": 1, "filter_change": 0,
-       "filters": [\{"name": "Ha", "pictures": 2, "sensitivity": 1}]},
-      \{"name": "fast", "exposure": \{"min": 1, "max": 20}, "readout": 1, "filter_change": 0,
-       "filters": [\{"name": "L", "pictures": 2, "sensitivity": 200}]}],
-     "simulation": \{"sky": 750.01, "halving_time": 86400}}
-    """
+  cameras = [
+    camera("slow", 40s, 40s, [filter("Ha", 2)]),
+    camera("fast", 1s, 20s, [filter("L", 2, 200.0)]),
+  ]
 
-  scenarios.run(main, autostart: false, files: [("setup.json", source)], () => {
-    expect_output(
-      "--dawn 1 --quiet --speed 15",
-      """
-        Accepted pictures: 1 of 4 wanted (1 rejected)
-        Times count from sunrise.
-        camera  filter   start  exposure  brightness  pointing
-        slow    Ha      -01:00    40.00s       29991         1
+  source = setup_file(cameras, sky: 750.01)
+  with_setup(source, () => {
+    expect run_command("setup.json --dawn 1 --quiet --speed 15") == success("""
+      Accepted pictures: 1 of 4 wanted (1 rejected)
+      Times count from sunrise.
+      camera  filter   start  exposure  brightness  pointing
+      slow    Ha      -01:00    40.00s       29991         1
 
-        Pictures still missing: 3
-        Still need 1 of slow Ha.
-        Still need 2 of fast L.
+      Pictures still missing: 3
+      Still need 1 of slow Ha.
+      Still need 2 of fast L.
 
-        """,
-    )
+      """)
   })
 }
 
 test "a dawn that stays dark is tested each minute until sunrise" with scenarios {
-  source = """
-    \{"brightness": \{"min": 20000, "max": 40000}, "mount_move": 0, "cameras": [
-      \{"name": "main", "exposure": \{"min": 1, "max": 20}, "readout": 1, "filter_change": 0,
-       "filters": [\{"name": "Ha", "pictures": 2, "sensitivity": 1}]}],
-     "simulation": \{"sky": 0.01, "halving_time": 200}}
-    """
+  source = setup_file([camera("main", 1s, 20s, [filter("Ha", 2)])], sky: 0.01, halving_time: 200s)
+  with_setup(source, () => {
+    expect run_command("setup.json --dawn 2 --quiet --speed 30") == success("""
+      Accepted pictures: 0 of 2 wanted (2 rejected)
 
-  scenarios.run(main, autostart: false, files: [("setup.json", source)], () => {
-    expect_output(
-      "--dawn 2 --quiet --speed 30",
-      """
-        Accepted pictures: 0 of 2 wanted (2 rejected)
+      Pictures still missing: 2
+      Still need 2 of main Ha.
 
-        Pictures still missing: 2
-        Still need 2 of main Ha.
-
-        """,
-    )
+      """)
   })
 }
 
 test "an evening and a dawn get all of the example's pictures" with scenarios {
-  with_tool(() => {
+  with_setup(example, () => {
     expect run_command("setup.json --record night.json").exit_code == 0
     result = run_command("setup.json --record night.json --dawn 15")
     expect result.exit_code == 0 and result.stdout.starts_with("Accepted pictures: 59 of 59 wanted")
@@ -590,7 +525,7 @@ test "an evening and a dawn get all of the example's pictures" with scenarios {
 
 test "after Ctrl-C at dawn, the pictures so far are listed and saved, and the rest are missing"
     with scenarios {
-  with_tool(() => {
+  with_setup(example, () => {
     process = start_command("setup.json --record night.json --dawn 15 --speed 1 --quiet")
     wait(3m)
     process.signal(:int)
@@ -602,62 +537,53 @@ test "after Ctrl-C at dawn, the pictures so far are listed and saved, and the re
 }
 
 test "an exposure is rounded down to a whole number of steps" with scenarios {
-  source = """
-    \{"brightness": \{"min": 20000, "max": 40000}, "mount_move": 0, "cameras": [
-      \{"name": "main", "exposure": \{"min": 1, "max": 20}, "exposure_step": 1, "readout": 2.1,
-       "filter_change": 0, "filters": [\{"name": "R", "pictures": 2, "sensitivity": 1}]}],
-     "simulation": \{"sky": 4200.06, "halving_time": 86400}}
-    """
+  equipment = camera("main", 1s, 20s, [filter("R", 2)], step: 1s, readout: 2.1s)
+  source = setup_file([equipment], sky: 4200.06)
+  with_setup(source, () => {
+    expect run_command("setup.json --quiet --speed 5") == success("""
+      Accepted pictures: 2 of 2 wanted (1 rejected)
+      Times count from sunset.
+      camera  filter   start  exposure  brightness  pointing
+      main    R       +00:03     7.00s       29399         2
+      main    R       +00:12     7.00s       29397         3
 
-  expect_results(5, source, """
-    Accepted pictures: 2 of 2 wanted (1 rejected)
-    Times count from sunset.
-    camera  filter   start  exposure  brightness  pointing
-    main    R       +00:03     7.00s       29399         2
-    main    R       +00:12     7.00s       29397         3
+      Pictures left for dawn: 0
 
-    Pictures left for dawn: 0
-
-    """)
+      """)
+  })
 }
 
 test "an exposure is rounded up, but only for the camera that has the step" with scenarios {
-  source = """
-    \{"brightness": \{"min": 20000, "max": 40000}, "mount_move": 0, "cameras": [
-      \{"name": "main", "exposure": \{"min": 2.5, "max": 20}, "exposure_step": 2.5, "readout": 1.6,
-       "filter_change": 0, "filters": [\{"name": "R", "pictures": 1, "sensitivity": 1}]},
-      \{"name": "side", "exposure": \{"min": 3.3, "max": 3.3}, "readout": 1, "filter_change": 0,
-       "filters": [\{"name": "L", "pictures": 1, "sensitivity": 3}]}],
-     "simulation": \{"sky": 3200.01, "halving_time": 86400}}
-    """
+  cameras = [
+    camera("main", 2.5s, 20s, [filter("R", 1)], step: 2.5s, readout: 1.6s),
+    camera("side", 3.3s, 3.3s, [filter("L", 1, 3.0)]),
+  ]
 
-  expect_results(4, source, """
-    Accepted pictures: 2 of 2 wanted (1 rejected)
-    Times count from sunset.
-    camera  filter   start  exposure  brightness  pointing
-    main    R       +00:04    10.00s       31998         2
-    side    L       +00:00     3.30s       31680         1
+  source = setup_file(cameras, sky: 3200.01)
+  with_setup(source, () => {
+    expect run_command("setup.json --quiet --speed 4") == success("""
+      Accepted pictures: 2 of 2 wanted (1 rejected)
+      Times count from sunset.
+      camera  filter   start  exposure  brightness  pointing
+      main    R       +00:04    10.00s       31998         2
+      side    L       +00:00     3.30s       31680         1
 
-    Pictures left for dawn: 0
+      Pictures left for dawn: 0
 
-    """)
+      """)
+  })
 }
 
 test "dawn takes, shows and records rounded lengths, and a recorded picture of any length counts"
     with scenarios {
-  source = """
-    \{"brightness": \{"min": 20000, "max": 40000}, "mount_move": 0, "cameras": [
-      \{"name": "main", "exposure": \{"min": 0.5, "max": 20}, "exposure_step": 0.5, "readout": 1.6,
-       "filter_change": 0, "filters": [\{"name": "B", "pictures": 3, "sensitivity": 1}]}],
-     "simulation": \{"sky": 6800.13, "halving_time": 86400}}
-    """
-
+  equipment = camera("main", 0.5s, 20s, [filter("B", 3)], step: 0.5s, readout: 1.6s)
+  source = setup_file([equipment], sky: 6800.13)
   earlier = """
     \{"pictures": [\{"twilight": "dusk", "camera": "main", "filter": "B", "start": 100.5,
       "exposure": 6.37, "brightness": 30000, "pointing": 9}]}
     """
 
-  scenarios.run(main, autostart: false, files: [("setup.json", source)], () => {
+  with_setup(source, () => {
     write_file("night.json", earlier)
     result = run_command("setup.json --record night.json --dawn 1 --speed 4")
     expect result.exit_code == 0 and result.stderr.count("shutter open for 4.50s\n") == 2
@@ -677,33 +603,32 @@ test "dawn takes, shows and records rounded lengths, and a recorded picture of a
 }
 
 test "the dawn plan's times follow from the rounded lengths" with scenarios {
-  source = """
-    \{"brightness": \{"min": 200, "max": 305}, "mount_move": 0, "cameras": [
-      \{"name": "main", "exposure": \{"min": 1, "max": 10}, "exposure_step": 1, "readout": 26,
-       "filter_change": 200, "filters": [\{"name": "Ha", "pictures": 5, "sensitivity": 1}]}],
-     "simulation": \{"sky": 19.03, "halving_time": 86400}}
-    """
+  equipment =
+    camera("main", 1s, 10s, [filter("Ha", 5)], step: 1s, readout: 26s, filter_change: 200s)
+  source = setup_file([equipment], sky: 19.03, brightness: (200, 305))
+  with_setup(source, () => {
+    expect run_command("setup.json --quiet --speed 50") == success("""
+      Accepted pictures: 0 of 5 wanted (1 rejected)
 
-  expect_results(50, source, """
-    Accepted pictures: 0 of 5 wanted (1 rejected)
+      Pictures left for dawn: 5
+      Times count from sunrise. They are a forecast, so measure the sky first.
+      camera  filter  pictures    from   until  exposure
+      main    Ha             5  -02:57  -00:29  10.00s to 7.00s
 
-    Pictures left for dawn: 5
-    Times count from sunrise. They are a forecast, so measure the sky first.
-    camera  filter  pictures    from   until  exposure
-    main    Ha             5  -02:57  -00:29  10.00s to 7.00s
-
-    """)
+      """)
+  })
 }
 
 test "a camera that saturates under a fast dawn catches up, and gets its pictures" with scenarios {
-  source = """
-    \{"brightness": \{"min": 40000, "max": 60000}, "mount_move": 3, "cameras": [
-      \{"name": "c", "exposure": \{"min": 0.01, "max": 30}, "readout": 60, "filter_change": 2,
-       "filters": [\{"name": "R", "pictures": 3, "sensitivity": 1}]}],
-     "simulation": \{"sky": 160000, "halving_time": 90}}
-    """
-
-  scenarios.run(main, autostart: false, files: [("setup.json", source)], () => {
+  equipment = camera("c", 0.01s, 30s, [filter("R", 3)], readout: 60s, filter_change: 2s)
+  source = setup_file(
+    [equipment],
+    sky: 160_000.0,
+    halving_time: 90s,
+    brightness: (40_000, 60_000),
+    mount_move: 3s,
+  )
+  with_setup(source, () => {
     result = run_command("setup.json --dawn 15 --quiet")
     expect result.exit_code == 0
     expect result.stdout.starts_with("Accepted pictures: 3 of 3 wanted")
@@ -711,16 +636,20 @@ test "a camera that saturates under a fast dawn catches up, and gets its picture
 }
 
 test "two noisy pictures from one camera don't make another quit" with scenarios {
-  source = """
-    \{"brightness": \{"min": 20000, "max": 40000}, "mount_move": 1, "cameras": [
-      \{"name": "slow", "exposure": \{"min": 5, "max": 30}, "readout": 30, "filter_change": 2,
-       "filters": [\{"name": "R", "pictures": 5, "sensitivity": 0.15}]},
-      \{"name": "fast", "exposure": \{"min": 1, "max": 30}, "readout": 1, "filter_change": 2,
-       "filters": [\{"name": "R", "pictures": 2, "sensitivity": 4}]}],
-     "simulation": \{"sky": 7000, "halving_time": 600, "noise": 0.05, "seed": {each(0..20)}}}
-    """
+  cameras = [
+    camera("slow", 5s, 30s, [filter("R", 5, 0.15)], readout: 30s, filter_change: 2s),
+    camera("fast", 1s, 30s, [filter("R", 2, 4.0)], filter_change: 2s),
+  ]
 
-  scenarios.run(main, autostart: false, files: [("setup.json", source)], () => {
+  source = setup_file(
+    cameras,
+    sky: 7000.0,
+    halving_time: 600s,
+    mount_move: 1s,
+    noise: 0.05,
+    seed: each(0..20),
+  )
+  with_setup(source, () => {
     result = run_command("setup.json --quiet")
     expect result.exit_code == 0
     expect listed(result.stdout).count(row => row.starts_with("slow ")) >= 2
@@ -729,118 +658,102 @@ test "two noisy pictures from one camera don't make another quit" with scenarios
 
 test "a camera gets its picture under a steady sky that seemed to fade for five seconds"
     with scenarios {
-  source = """
-    \{"brightness": \{"min": 20000, "max": 40000}, "mount_move": 0, "cameras": [
-      \{"name": "slow", "exposure": \{"min": 5, "max": 30}, "readout": 30.1, "filter_change": 0,
-       "filters": [\{"name": "R", "pictures": 1, "sensitivity": 0.15}]},
-      \{"name": "fast", "exposure": \{"min": 1, "max": 1}, "readout": 1, "filter_change": 0,
-       "filters": [\{"name": "R", "pictures": 2, "sensitivity": 4}]}],
-     "simulation": \{"sky": 6800.06, "halving_time": 86400, "noise": 0.05, "seed": 11}}
-    """
+  cameras = [
+    camera("slow", 5s, 30s, [filter("R", 1, 0.15)], readout: 30.1s),
+    camera("fast", 1s, 1s, [filter("R", 2, 4.0)]),
+  ]
 
-  expect_results(15, source, """
-    Accepted pictures: 3 of 3 wanted (1 rejected)
-    Times count from sunset.
-    camera  filter   start  exposure  brightness  pointing
-    slow    R       +00:35    30.00s       29643         3
-    fast    R       +00:00     1.00s       26643         1
-    fast    R       +00:05     1.00s       24962         2
+  source = setup_file(cameras, sky: 6800.06, noise: 0.05, seed: 11)
+  with_setup(source, () => {
+    expect run_command("setup.json --quiet --speed 15") == success("""
+      Accepted pictures: 3 of 3 wanted (1 rejected)
+      Times count from sunset.
+      camera  filter   start  exposure  brightness  pointing
+      slow    R       +00:35    30.00s       29643         3
+      fast    R       +00:00     1.00s       26643         1
+      fast    R       +00:05     1.00s       24962         2
 
-    Pictures left for dawn: 0
+      Pictures left for dawn: 0
 
-    """)
+      """)
+  })
 }
 
 test "a coarse step doesn't make a camera quit when the useful limit falls under it"
     with scenarios {
-  with_tool(() => {
-    (others, some(narrow)) = example.cut_text(`"narrow",`) else panic("the example has that camera")
-    coarse = narrow
-      .replace(
-        `"min": 1, "max": 20 }`,
-        "\"min\": {each(1, 60)}, \"max\": 120 }, \"exposure_step\": 60",
-      )
-      .replace(`200, "noise": 0.01, "sensitivity_error": 0.1`, "150")
-    write_file("setup.json", "{others}\"narrow\",{coarse}")
+  (others, some(narrow)) = example.cut_text(`"narrow",`) else panic("the example has that camera")
+  coarse = narrow
+    .replace(
+      `"min": 1, "max": 20 }`,
+      "\"min\": {each(1, 60)}, \"max\": 120 }, \"exposure_step\": 60",
+    )
+    .replace(`200, "noise": 0.01, "sensitivity_error": 0.1`, "150")
+  with_setup("{others}\"narrow\",{coarse}", () => {
     result = run_command("setup.json --dawn 25 --quiet")
     expect listed(result.stdout).count(row => row.starts_with("narrow ")) == 4
   })
 }
 
 // A camera whose first step is over the useful limit.
-fn coarse_setup(readout: Int, pictures: Int, sky: F64) -> Text {
-  """
-    \{"brightness": \{"min": 20000, "max": 40000}, "mount_move": 0, "cameras": [
-      \{"name": "main", "exposure": \{"min": 1, "max": 3600}, "exposure_step": 120,
-       "readout": {readout}, "filter_change": 0,
-       "filters": [\{"name": "Ha", "pictures": {pictures}, "sensitivity": 1}]}],
-     "simulation": \{"sky": {sky}, "halving_time": 86400}}
-    """
+fn coarse_setup(readout: Duration, pictures: Int, sky: F64) -> Text {
+  setup_file([camera("main", 1s, 1h, [filter("Ha", pictures)], step: 2m, readout: readout)], sky)
 }
 
 test "the evening uses a first step that's over the useful limit" with scenarios {
-  expect_results(20, coarse_setup(1, 1, 250.004), """
-    Accepted pictures: 1 of 1 wanted (0 rejected)
-    Times count from sunset.
-    camera  filter   start  exposure  brightness  pointing
-    main    Ha      +00:00   120.00s       29986         1
+  with_setup(coarse_setup(1s, 1, 250.004), () => {
+    expect run_command("setup.json --quiet --speed 20") == success("""
+      Accepted pictures: 1 of 1 wanted (0 rejected)
+      Times count from sunset.
+      camera  filter   start  exposure  brightness  pointing
+      main    Ha      +00:00   120.00s       29986         1
 
-    Pictures left for dawn: 0
+      Pictures left for dawn: 0
 
-    """)
+      """)
+  })
 }
 
 test "dawn uses a first step that's over the useful limit" with scenarios {
-  scenarios.run(
-    main,
-    autostart: false,
-    files: [("setup.json", coarse_setup(1, 2, 250.003))],
-    () => {
-      expect_output(
-        "--quiet --dawn 3 --speed 20",
-        """
-          Accepted pictures: 1 of 2 wanted (0 rejected)
-          Times count from sunrise.
-          camera  filter   start  exposure  brightness  pointing
-          main    Ha      -03:00   120.00s       29971         1
+  with_setup(coarse_setup(1s, 2, 250.003), () => {
+    expect run_command("setup.json --quiet --dawn 3 --speed 20") == success("""
+      Accepted pictures: 1 of 2 wanted (0 rejected)
+      Times count from sunrise.
+      camera  filter   start  exposure  brightness  pointing
+      main    Ha      -03:00   120.00s       29971         1
 
-          Pictures still missing: 1
-          Still need 1 of main Ha.
+      Pictures still missing: 1
+      Still need 1 of main Ha.
 
-          """,
-      )
-    },
-  )
+      """)
+  })
 }
 
 test "the dawn plan uses a first step that's over the useful limit" with scenarios {
-  expect_results(25, coarse_setup(60, 2, 199.564), """
-    Accepted pictures: 1 of 2 wanted (0 rejected)
-    Times count from sunset.
-    camera  filter   start  exposure  brightness  pointing
-    main    Ha      +00:00   120.00s       23936         1
+  with_setup(coarse_setup(60s, 2, 199.564), () => {
+    expect run_command("setup.json --quiet --speed 25") == success("""
+      Accepted pictures: 1 of 2 wanted (0 rejected)
+      Times count from sunset.
+      camera  filter   start  exposure  brightness  pointing
+      main    Ha      +00:00   120.00s       23936         1
 
-    Pictures left for dawn: 1
-    Times count from sunrise. They are a forecast, so measure the sky first.
-    camera  filter  pictures    from   until  exposure
-    main    Ha             1  -02:25  -00:25  120.00s
+      Pictures left for dawn: 1
+      Times count from sunrise. They are a forecast, so measure the sky first.
+      camera  filter  pictures    from   until  exposure
+      main    Ha             1  -02:25  -00:25  120.00s
 
-    """)
+      """)
+  })
 }
 
 test "a fine step's length is printed in full, and other lengths as usual" with scenarios {
-  source = """
-    \{"brightness": \{"min": 20000, "max": 40000}, "mount_move": 0, "cameras": [
-      \{"name": "main", "exposure": \{"min": 1, "max": 20}, "exposure_step": 0.125, "readout": 1.3,
-       "filter_change": 0, "filters": [\{"name": "R", "pictures": 1, "sensitivity": 1}]},
-      \{"name": "side", "exposure": \{"min": 1.234, "max": 1.234}, "readout": 1,
-       "filter_change": 0, "filters": [\{"name": "L", "pictures": 1, "sensitivity": 3}]},
-      \{"name": "deep", "exposure": \{"min": 1, "max": 1}, "exposure_step": 0.125, "readout": 1,
-       "filter_change": 0, "filters": [\{"name": "V", "pictures": 1, "sensitivity": 3}]}],
-     "simulation": \{"sky": 9000.04, "halving_time": 86400}}
-    """
+  cameras = [
+    camera("main", 1s, 20s, [filter("R", 1)], step: 0.125s, readout: 1.3s),
+    camera("side", 1.234s, 1.234s, [filter("L", 1, 3.0)]),
+    camera("deep", 1s, 1s, [filter("V", 1, 3.0)], step: 0.125s),
+  ]
 
-  scenarios.run(main, autostart: false, files: [("setup.json", source)], () => {
+  source = setup_file(cameras, sky: 9000.04)
+  with_setup(source, () => {
     result = run_command("setup.json --speed 2")
     expect result.exit_code == 0 and result.stderr.contains("main R: shutter open for 3.375s\n")
     expect result.stderr.contains("side L: shutter open for 1.23s\n")
@@ -859,20 +772,18 @@ test "a fine step's length is printed in full, and other lengths as usual" with 
 }
 
 test "the dawn plan prints a fine step's length in full" with scenarios {
-  source = """
-    \{"brightness": \{"min": 200, "max": 305}, "mount_move": 0, "cameras": [
-      \{"name": "main", "exposure": \{"min": 1, "max": 10}, "exposure_step": 0.125, "readout": 26,
-       "filter_change": 200, "filters": [\{"name": "Ha", "pictures": 5, "sensitivity": 1}]}],
-     "simulation": \{"sky": 19.03, "halving_time": 86400}}
-    """
+  equipment =
+    camera("main", 1s, 10s, [filter("Ha", 5)], step: 0.125s, readout: 26s, filter_change: 200s)
+  source = setup_file([equipment], sky: 19.03, brightness: (200, 305))
+  with_setup(source, () => {
+    expect run_command("setup.json --quiet --speed 35") == success("""
+      Accepted pictures: 0 of 5 wanted (1 rejected)
 
-  expect_results(35, source, """
-    Accepted pictures: 0 of 5 wanted (1 rejected)
+      Pictures left for dawn: 5
+      Times count from sunrise. They are a forecast, so measure the sky first.
+      camera  filter  pictures    from   until  exposure
+      main    Ha             5  -02:57  -00:28  10.00s to 7.375s
 
-    Pictures left for dawn: 5
-    Times count from sunrise. They are a forecast, so measure the sky first.
-    camera  filter  pictures    from   until  exposure
-    main    Ha             5  -02:57  -00:28  10.00s to 7.375s
-
-    """)
+      """)
+  })
 }
