@@ -5,6 +5,7 @@ import unix
 import server/scenarios { CommandResult, read_file, run_command, start_command, wait }
 import ./record { Entry }
 import ./samples
+import ./setup_files { camera, filter, setup_file }
 
 pub const example: Str = embed "../examples/three-cameras.json"
 
@@ -52,6 +53,18 @@ test "a wrong step is refused by name" with scenarios {
   with_setup(example.replace(`"wide",`, "\"wide\", \"exposure_step\": {step},"), () => {
     result = run_command("setup.json --quiet")
     expect result.exit_code == 2 and result.stdout == "" and result.stderr.contains("exposure_step")
+  })
+}
+
+test "a misspelled field, or too early a dawn, is refused by name" with scenarios {
+  source = setup_file([camera("main", 1s, 20s, [filter("R", 1)])], sky: 30_000.0)
+  (given, options, name) = each<(Text, Str, Str)>(
+    (source.replace("86400", `86400, "noize": 0.1`), "--quiet", "noize"),
+    (source, "--quiet --dawn 181", "--dawn"),
+  )
+  with_setup(given, () => {
+    result = run_command("setup.json {options}")
+    expect result.exit_code == 2 and result.stdout == "" and result.stderr.contains(name)
   })
 }
 

@@ -41,6 +41,27 @@ test "an exposure is rounded up, but only for the camera that has the step" with
   })
 }
 
+test "a picture that a coarse step puts out of range is rejected" with scenarios {
+  cameras = [
+    camera("coarse", 5s, 20s, [filter("R", 1)], step: 5s, readout: 46.1s),
+    camera("fine", 5s, 20s, [filter("R", 1)], step: 2.5s, readout: 46.1s),
+  ]
+
+  source = setup_file(cameras, sky: 3122.0)
+  with_setup(source, () => {
+    expect run_command("setup.json --quiet --dawn 1 --speed 15") == success("""
+      Accepted pictures: 1 of 2 wanted (2 rejected)
+      Times count from sunrise.
+      camera  filter   start  exposure  brightness  pointing
+      fine    R       -00:09     7.50s       23414         2
+
+      Pictures still missing: 1
+      Still need 1 of coarse R.
+
+      """)
+  })
+}
+
 test "dawn takes, shows and records rounded lengths, and a recorded picture of any length counts"
     with scenarios {
   equipment = camera("main", 0.5s, 20s, [filter("B", 3)], step: 0.5s, readout: 1.6s)
