@@ -46,11 +46,11 @@ These are the rules that neither SPEC.md nor README.md gives.
 ### The forecast
 - Each run's forecast starts afresh, and ignores the record. The useful limit goes by the forecast
   as it stands when the exposure is chosen.
-- Until its change is measured, the light is taken to halve, or at dawn to double, in about 200
-  seconds. It's always taken to do so at least once an hour, so the useful limit is never over 30
-  minutes.
-- The 30 seconds that it takes to believe a faster change are the sum of the times between the
-  pictures that were compared, for all the cameras, even where they overlap. Exactly 30 is enough.
+- The light is taken to halve, or at dawn to double, in about 200 seconds at first, and no faster
+  until the change has been measured over 30 seconds. That adds up the times between the pictures
+  that were compared, for all the cameras, even where they overlap. Exactly 30 seconds is enough.
+- The light is always taken to halve or double at least once an hour, so the useful limit is never
+  over 30 minutes.
 - A picture of under 10 counts is taken to show the most light that it could, but at dawn a black
   one doesn't raise the forecast.
 - For when its filter is usable, a saturated picture at dawn is taken to show the least light that

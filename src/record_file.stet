@@ -1,9 +1,10 @@
 // Keeps a record's file for one run at a time, and replaces it whole or not at all.
 //
-// The lock is on the file itself, so it holds by whatever name the file is reached, and the program
-// needs no access to any other. A run keeps a shared lock, and can only start by getting an
-// exclusive one. That lets a save lock the new file before it has the name, and keep it locked
-// while going from one handle to another.
+// The lock is on the file itself, so it holds through a symbolic link, and the program needs no
+// access to any other. A second hard link keeps the old file after a save, and so isn't locked.
+//
+// A run keeps a shared lock, and can only start by getting an exclusive one. That lets a save lock
+// the new file before it has the name, and keep it locked while going from one handle to another.
 import cores
 import file_changes { PendingFile, SaveOptions }
 import file_details

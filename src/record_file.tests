@@ -25,7 +25,7 @@ test "a missing record is created, and each run adds to it" {
   expect saved_filters() == ["R", "G"] and Fs.files.keys() == ["night.json"]
 }
 
-test "a record is in use until its run ends, by whatever name, and however often it's saved" {
+test "a record is in use until its run ends, even through a symbolic link, and however often it's saved" {
   file_details.make_symlink("night.json", "link")
   var file = open(each<Path>("night.json", "link"))
   for filter in ["R", "G"] {
