@@ -34,6 +34,8 @@ pub fn Camera.shortest_exposure(self) -> Duration {
 
 // The longest exposure before it's rounded to a step. The shortest outranks the useful limit.
 pub fn Camera.longest_unrounded(self, useful_limit: Duration) -> Duration {
+  claim if useful_limit >= @exposure.max { result == @exposure.max }
+
   useful_limit.clamp(@shortest_exposure(), @exposure.max)
 }
 
